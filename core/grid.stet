@@ -1,0 +1,47 @@
+// Evenly spaced, numbered beats. Every prediction and every decision to accept an event is made
+// here, in whole numbers, so none of them loses precision however large the clock's readings are.
+
+import ./settings { Time, WindowPercent }
+
+// The phase and the period are kept in fine units, so that rounding doesn't add up over many beats.
+pub const fine_per_tick = 1 << 20
+
+pub type FineTime = i128 where -(1 << 83) <= it <= 1 << 83
+pub type FinePeriod = i128 where 4 * fine_per_tick <= it <= 1 << 80
+
+pub data Grid {
+  number: Int,      // The latest beat that has an event.
+  phase: FineTime,  // When that beat was. Times are rounded down from this to a whole tick.
+  period: FinePeriod,
+  window_percent: WindowPercent,
+}
+
+// When a beat is predicted, in ticks.
+pub fn Grid.time_of(self, beat: Int) -> i128 {
+  (@phase + (i128(beat) - @number) * @period).floor_div(fine_per_tick)
+}
+
+// How many ticks early or late an event may be.
+pub fn Grid.window(self) -> Int { Int(@period * @window_percent / (100 * fine_per_tick)) }
+
+// The first beat that's predicted after a time, leaving out those up to the latest with an event.
+pub fn Grid.first_after(self, time: Int) -> Int {
+  claim result > @number and @time_of(result) > time
+  claim result == @number + 1 or @time_of(result - 1) <= time
+
+  distance = (i128(time) + 1) * fine_per_tick - @phase
+  if distance <= @period { return @number + 1 }
+  Int(@number + (distance + @period - 1) / @period)
+}
+
+// The first beat that can still get an event at this time or later.
+pub fn Grid.first_open(self, now: Time) -> Int { @first_after(now - @window() - 1) }
+
+// How many windows have closed without an event, since the latest beat that has one.
+pub fn Grid.misses(self, now: Time) -> Int { @first_open(now) - @number - 1 }
+
+// The beat whose window holds this time, unless that beat has an event already.
+pub fn Grid.beat_for(self, time: Time) -> Int? {
+  beat = @first_open(time)
+  if @time_of(beat) - @window() <= time { beat } else { none }
+}

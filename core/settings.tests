@@ -1,0 +1,10 @@
+test "a range may hold just one period" {
+  expect Settings.new(500, 500, 15, 6) succeeds
+  expect Settings.new(501, 500, 15, 6) fails :empty_range
+}
+
+test "the window has to be at least a tick wide" {
+  expect Settings.new(10, 20, 10, 6) succeeds
+  expect Settings.new(9, 20, 10, 6) fails :ticks_too_coarse
+  expect Settings.new(0, 20, 25, 6) fails :ticks_too_coarse
+}

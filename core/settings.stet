@@ -43,3 +43,9 @@ pub fn Settings.new(
   if shortest * i128(window_percent) < 100 { fail :ticks_too_coarse }
   Settings { shortest, longest, window_percent, max_misses }
 }
+
+pub fn Settings.nearest_plausible(self, period: F64) -> F64 {
+  period.clamp(F64(@shortest), F64(@longest))
+}
+
+pub fn Settings.window_for(self, period: F64) -> F64 { period * F64(@window_percent) / 100.0 }

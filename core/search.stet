@@ -24,7 +24,7 @@ pub data Fit {
   error: F64,  // How much later the newest event was than its beat.
   jitter: F64,
   start: Time,  // The oldest event that's on a beat.
-  beats: F64,   // How many beats that was before the newest.
+  beats: Int,   // How many beats that was before the newest.
   line: Line,   // The age of each event that's on a beat, against how many beats ago it was.
   weight: F64,
 }
@@ -98,7 +98,8 @@ fn follow(events: [Time], candidate: F64, seeded_over: F64, settings: Settings) 
 
     weight = weigh(line.count - 1.0, beats, strays, jitter / period)
     if best is none or best is some(other) and weight > other.weight {
-      best = Fit { period, error: phase, jitter, start: events[index], beats, line, weight }
+      span = beats.to_int() else panic("there are fewer beats than ticks")
+      best = Fit { period, error: phase, jitter, start: events[index], beats: span, line, weight }
     }
   }
 

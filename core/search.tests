@@ -17,7 +17,7 @@ test "six clean events are enough, and five aren't" {
 
 test "missed beats are counted in a fit" {
   fit = fit_of([0, 1000, 3000, 4000, 5000, 8000, 9000, 10_000]) else panic("no fit")
-  expect fit.period.is_near(1000.0, 1e-6) and fit.start == 0 and fit.beats == 10.0
+  expect fit.period.is_near(1000.0, 1e-6) and fit.start == 0 and fit.beats == 10
 }
 
 test "strays are left out of a fit, even inside a window" {
@@ -27,7 +27,7 @@ test "strays are left out of a fit, even inside a window" {
 
 test "events from before the rhythm began are left out of a fit" {
   fit = fit_of([-2400, -1700, -450, 0, 1000, 2000, 3000, 4000, 5000]) else panic("no fit")
-  expect fit.start == 0 and fit.beats == 5.0
+  expect fit.start == 0 and fit.beats == 5
 }
 
 test "a range of one period allows for jitter" {

@@ -1,0 +1,69 @@
+// Beats 0 to 9 have had events, 1,000 ticks apart and starting at 0.
+fn steady(max_misses: Size = 6) -> Tracker {
+  var tracker = Tracker.new(400, 2500, max_misses: max_misses)
+  for beat in 0..10 { _ = tracker.observe(beat * 1000) }
+  tracker
+}
+
+test "it searches, and then numbers the beats from the first event that fits" {
+  var tracker = Tracker.new(400, 2500)
+  for time in [-330, 0, 1000, 2000, 3000, 4000] {
+    expect tracker.observe(time) == :searching
+    expect tracker.status(time) == :searching and tracker.next_beat(time) is none
+  }
+
+  expect tracker.observe(5000) == :acquired(Match { number: 5, error: 0, missed: 0 })
+  expect tracker.status(5000) == :locked
+  expect tracker.next_beat(5000) == Beat { number: 6, time: 6000, window: 150 }
+  expect tracker.observe(6020) == :matched(Match { number: 6, error: 20, missed: 0 })
+}
+
+test "missed beats use up their numbers" {
+  var tracker = steady()
+  expect tracker.status(10_150) == :locked
+  expect tracker.status(10_151) == :coasting
+  expect tracker.next_beat(11_500) == Beat { number: 12, time: 12_000, window: 150 }
+  expect tracker.observe(13_000) == :matched(Match { number: 13, error: 0, missed: 3 })
+  expect tracker.status(13_000) == :locked
+}
+
+test "the window includes its edges" {
+  var tracker = steady()
+  error = each(-151, -150, 150, 151)
+  expect tracker.observe(10_000 + error)
+    == if error.abs() == 150 {
+      Outcome.matched(Match { number: 10, error, missed: 0 })
+    } else {
+      :stray
+    }
+}
+
+test "only the first event in a window is matched" {
+  var tracker = steady()
+  expect tracker.observe(9990) is :matched(Match { number: 10, .. })
+  expect tracker.next_beat(9990)?.number == 11
+  expect tracker.observe(each(9990, 10_000, 10_100)) == :stray
+}
+
+test "one miss too many ends the lock, with no event to prompt it" {
+  max_misses = each(0, 1, 6, 1000)
+  var tracker = steady(max_misses)
+  last_chance = (10 + max_misses) * 1000 + 150
+  expect tracker.status(last_chance) != :searching
+  expect tracker.status(last_chance + 1) == :searching
+  expect tracker.next_beat(last_chance + 1) is none
+  expect tracker.observe(last_chance + 850) is not :matched(_)
+}
+
+test "a lead skips the beats that are too close to act on" {
+  tracker = steady()
+  expect tracker.next_beat(9899, lead: 100)?.number == 10
+  expect tracker.next_beat(9900, lead: 100)?.number == 11
+  expect tracker.next_beat(9900, lead: 20_000)?.time == 30_000
+}
+
+test "an event that's out of order is refused" {
+  var tracker = steady()
+  expect tracker.observe(8999) fails OutOfOrder { time: 8999, latest: 9000 }
+  expect tracker.observe(10_000) == :matched(Match { number: 10, error: 0, missed: 0 })
+}

@@ -6,6 +6,7 @@
 
 pub module
 
+import ./core/grid { fine_per_tick }
 import ./core/lock { Lock }
 import ./core/search { Search }
 import ./core/settings { Settings }
@@ -33,6 +34,13 @@ pub type Outcome =
   | acquired(Match)  // It completed the search, and is the first match of a new lock.
   | matched(Match)
   | stray  // It's outside the window, or its beat has an event already.
+
+// What a lock has measured. The period and the jitter, a standard deviation, are in ticks.
+pub data Rhythm {
+  period: F64,
+  jitter: F64,
+  confidence: F64,  // From 0 to 1. An ordinary error moves the phase by 1 - confidence of itself.
+}
 
 pub data OutOfOrder { time: Time, latest: Time }
 
@@ -69,7 +77,7 @@ pub fn Tracker.observe(edit self, time: Time) -> Outcome fails OutOfOrder {
     number = current.grid.beat_for(time) else return :stray
     error = Int(time - current.grid.time_of(number))
     missed = number - current.grid.number - 1
-    current.accept(number)
+    current.accept(number, error, @settings)
 
     // If the lock is lost, the search only needs what has happened since it last ran smoothly.
     if missed == 0 { @search.clear() }
@@ -97,6 +105,16 @@ pub fn Tracker.next_beat(self, now: Time, lead: Ticks = 0) -> Beat? {
   grid = (try @live_lock(now)).grid
   number = grid.first_after(now + lead)
   Beat { number, time: Int(grid.time_of(number)), window: grid.window() }
+}
+
+// What has been measured, or none while searching.
+pub fn Tracker.rhythm(self, now: Time) -> Rhythm? {
+  current = try @live_lock(now)
+  Rhythm {
+    period: F64(current.grid.period) / F64(fine_per_tick),
+    jitter: current.steering.jitter * F64(current.grid.window()),
+    confidence: current.steering.confidence(F64(current.grid.misses(now) + 1)),
+  }
 }
 
 fn Tracker.live_lock(self, now: Time) -> Lock? {

@@ -1,7 +1,7 @@
-// Beats 0 to 9 have had events, 1,000 ticks apart and starting at 0.
-fn steady(max_misses: Size = 6) -> Tracker {
+// A tracker that has had an event every 1,000 ticks from 0, by default up to beat 9.
+fn steady(max_misses: Size = 6, beats: Int = 10) -> Tracker {
   var tracker = Tracker.new(400, 2500, max_misses: max_misses)
-  for beat in 0..10 { _ = tracker.observe(beat * 1000) }
+  for beat in 0..beats { _ = tracker.observe(beat * 1000) }
   tracker
 }
 
@@ -66,4 +66,24 @@ test "an event that's out of order is refused" {
   var tracker = steady()
   expect tracker.observe(8999) fails OutOfOrder { time: 8999, latest: 9000 }
   expect tracker.observe(10_000) == :matched(Match { number: 10, error: 0, missed: 0 })
+}
+
+// How far an event that's 16 ticks late moves the next prediction, after this many perfect ones.
+fn nudge_after(beats: Int) -> Int {
+  var tracker = steady(beats: beats)
+  _ = tracker.observe(beats * 1000 + 16)
+  (tracker.next_beat(beats * 1000 + 16)?.time else panic("no lock")) - (beats + 1) * 1000
+}
+
+test "nudges get gentler as confidence grows" {
+  expect 16 > nudge_after(6) > nudge_after(20) > nudge_after(200) > 0
+}
+
+test "confidence grows with matches, and falls while coasting" {
+  young = steady().rhythm(9000)?.confidence else panic("no lock")
+  settled = steady(beats: 200)
+  sure = settled.rhythm(199_000)?.confidence else panic("no lock")
+  coasting = settled.rhythm(204_500)?.confidence else panic("no lock")
+  expect 0.0 < young < coasting < sure < 1.0
+  expect settled.rhythm(210_000) is none
 }

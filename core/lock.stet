@@ -3,8 +3,9 @@
 import ./grid { FinePeriod, FineTime, Grid, fine_per_tick }
 import ./search { Fit }
 import ./settings { Settings, Time }
+import ./steering { Steering }
 
-pub type Lock { pub readonly grid: Grid }
+pub type Lock { pub readonly grid: Grid, pub readonly steering: Steering }
 
 // Starts from a fit whose newest event was at this time, and gives that event's beat this number.
 pub fn Lock.new(fit: Fit, time: Time, number: Int, settings: Settings) -> Lock {
@@ -15,17 +16,32 @@ pub fn Lock.new(fit: Fit, time: Time, number: Int, settings: Settings) -> Lock {
     window_percent: settings.window_percent,
   }
 
-  Lock { grid }
+  Lock { grid, steering: Steering.new(fit, settings.window_for(fit.period)) }
 }
 
 pub fn Lock.is_live(self, now: Time, settings: Settings) -> Bool {
   @grid.misses(now) <= settings.max_misses
 }
 
-// Gives a beat its event.
-pub fn Lock.accept(edit self, beat: Int) {
-  @grid.phase += (beat - @grid.number) * @grid.period
-  @grid.number = beat
+// Gives a beat its event, which was this many ticks late, and nudges the grid toward the event.
+pub fn Lock.accept(edit self, beat: Int, error: Int, settings: Settings) {
+  beats = beat - @grid.number
+  window = @grid.window()
+  nudge = @steering.learn(F64(beats), F64(error) / F64(window))
+
+  // Whatever the filter proposes, the beat ends up between its prediction and its event.
+  fine_error = i128(error) * fine_per_tick
+  shift = max(min(fine_error, 0), min(part_of(window, nudge.phase), max(fine_error, 0)))
+  wanted = @grid.period + part_of(window, nudge.period)
+  period = plausible(wanted, settings)
+  if period != wanted { @steering.drop_trend() }
+  @grid = Grid { ..@grid, number: beat, phase: @grid.phase + beats * @grid.period + shift, period }
+}
+
+// A fraction of the window in fine units, up to the whole window either way.
+fn part_of(window: Int, fraction: F64) -> i128 {
+  i128(window)
+    * (fraction * F64(fine_per_tick)).round().to_int_clamped(-fine_per_tick, fine_per_tick)
 }
 
 fn plausible(period: i128, settings: Settings) -> FinePeriod {

@@ -18,6 +18,10 @@ const seed_beats = 8
 // The natural log of the odds against chance that a rhythm needs. Six clean events are enough.
 const weight_needed = 14.0
 
+// How much more weight it needs than any other period. A few misses can make twice the true period
+// look as good, and a few strays half of it.
+const lead_needed = 4.0
+
 // A rhythm in which the newest event is on a beat. Lengths are in ticks.
 pub data Fit {
   period: F64,
@@ -41,19 +45,32 @@ pub fn Search.add(edit self, time: Time) {
 
 pub fn Search.clear(edit self) { @events.clear() }
 
-// The weightiest rhythm, if any has enough weight.
+// The weightiest rhythm, if it has enough weight and no other period comes close.
 pub fn Search.best_fit(self, settings: Settings) -> Fit? {
-  newest = try @events.last()
-  var best: Fit? = none
-  for seed in @events[..@events.size - 1].last_items(seed_events) {
+  var fits = fits_of(@events, settings)
+  best = try fits.max_by(fit => fit.weight)
+  if best.weight < weight_needed { return none }
+
+  // If the newest event is a stray, the true period is only a candidate without it.
+  fits.append(fits_of(@events[..@events.size - 1], settings))
+  has_rival = fits.any(fit => {
+    settings.differ(best.period, fit.period) and fit.weight > best.weight - lead_needed
+  })
+
+  if has_rival { none } else { best }
+}
+
+fn fits_of(events: [Time], settings: Settings) -> List<Fit> {
+  var fits = List<Fit>()
+  newest = events.last() else return fits
+  for seed in events[..events.size - 1].last_items(seed_events) {
     for beats in 1..=seed_beats {
       period = try_period(F64(newest - seed), F64(beats), settings) else continue
-      fit = follow(@events, period, F64(beats), settings) else continue
-      if fit.weight >= (best?.weight else weight_needed) { best = fit }
+      if follow(events, period, F64(beats), settings) is some(fit) { fits.push(fit) }
     }
   }
 
-  best
+  fits
 }
 
 // The plausible period that puts two events this many beats apart, allowing for their jitter.
@@ -91,12 +108,15 @@ fn follow(events: [Time], candidate: F64, seeded_over: F64, settings: Settings) 
     phase = line.intercept(period)
     if line.count < 4.0 { continue }
 
-    // A few events can line up by luck, so their jitter isn't believed below a floor.
     window = settings.window_for(period)
-    jitter = max(line.variance(period), (window / 16.0).powi(2)).sqrt()
+    jitter = max(line.variance(period), 0.0).sqrt()
     if jitter > window / 2.0 or phase.abs() > window { continue }
 
-    weight = weigh(line.count - 1.0, beats, strays, jitter / period)
+    // A few events can line up by luck, so their jitter isn't believed below a floor. That goes by
+    // the time between hits, so that a period and its half have the same one.
+    hits = line.count - 1.0
+    floor = window / 16.0 * beats / hits
+    weight = weigh(hits, beats, strays, max(jitter, floor) / period)
     if best is none or best is some(other) and weight > other.weight {
       span = beats.to_int() else panic("there are fewer beats than ticks")
       best = Fit { period, error: phase, jitter, start: events[index], beats: span, line, weight }

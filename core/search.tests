@@ -45,3 +45,16 @@ test "the range decides between a period, its half and its double" {
 test "events that are all at one time have no rhythm" {
   expect period_of(List.filled(40, 7)) is none
 }
+
+test "a run of alternate misses isn't taken for twice the period" {
+  times: List<Time> = [0, 1990, 3030, 4010, 5980, 8020, 10_000, 11_990, 14_010]
+  for size in 0..=times.size {
+    expect period_of(times[..size]) is none or period_of(times[..size]) == 1000
+  }
+}
+
+test "a stray midway between two beats isn't taken for half the period" {
+  expect period_of([0, 1000, 2000, 3000, 4000, 4500]) is none
+  expect period_of([0, 1000, 2000, 3000, 4000, 4500, 5000]) is none
+  expect period_of([0, 1000, 2000, 3000, 4000, 4500, 5000, 6000, 7000, 8000, 9000]) == 1000
+}

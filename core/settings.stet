@@ -49,3 +49,8 @@ pub fn Settings.nearest_plausible(self, period: F64) -> F64 {
 }
 
 pub fn Settings.window_for(self, period: F64) -> F64 { period * F64(@window_percent) / 100.0 }
+
+// Whether the other period would be outside this one's window after a single beat.
+pub fn Settings.differ(self, period: F64, other: F64) -> Bool {
+  (other - period).abs() > @window_for(period)
+}

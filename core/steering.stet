@@ -1,0 +1,127 @@
+// Decides how much of each timing error goes into the phase and into the period.
+//
+// This is a Kalman filter on the phase, the period and the trend, which is how much the period
+// grows in a beat. Each match makes it surer, and so gentler. Missed beats make it less sure, and
+// so do errors that keep falling on one side. All lengths here are fractions of the window.
+
+import ./search { Fit }
+
+// How much the trend may wander in a beat, and how large it may be in a new lock, as variances in
+// units of the jitter's. The first sets how gentle the nudges become.
+const wander = 0.000_000_01
+const first_trend = 0.001
+
+// How much of the latest error goes into each running average.
+const bias_rate = 0.3
+const jitter_rate = 0.05
+
+// These are in standard deviations of the jitter. Jitter alone seldom reaches either. Lowering
+// the first follows a change of pace sooner, but lets strays in the window pull the lock away.
+const bias_limit = 1.2
+const outlier_limit = 2.0
+
+// About how many beats it takes for a change of pace to show as a bias.
+const onset_beats = 8.0
+
+// Those limits take the jitter to be at least this much. Otherwise, after a perfectly steady
+// stretch, the start of a change of pace would be dismissed as outliers.
+const least_jitter = 0.0625
+
+pub data Nudge { phase: F64, period: F64 }
+
+// The covariance of the phase, the period and the trend, in units of the jitter's variance.
+type Doubt = [[F64; 3]; 3]
+
+pub type Steering {
+  doubt: Doubt,
+  trend: F64 = 0.0,
+  bias: F64 = 0.0,  // The average of the latest errors.
+  pub readonly jitter: F64,
+}
+
+// Starts out as sure as the fit is.
+pub fn Steering.new(fit: Fit, window: F64) -> Steering {
+  line = fit.line
+  period = 1.0 / line.sum_xx
+  both = line.mean_x * period
+  phase = 1.0 / line.count + line.mean_x * both
+  doubt = [[phase, both, 0.0], [both, period, 0.0], [0.0, 0.0, first_trend]]
+  Steering { doubt, jitter: fit.jitter / window }
+}
+
+// From 0 to 1, how far the prediction this many beats after the latest match would be trusted over
+// an event.
+pub fn Steering.confidence(self, beats: F64) -> F64 { 1.0 / (1.0 + aged(@doubt, beats)[0][0]) }
+
+// Learns from a match this many beats after the previous one.
+pub fn Steering.learn(edit self, beats: F64, error: F64) -> Nudge {
+  var doubt = aged(@doubt, beats)
+  jitter = max(@jitter, least_jitter)
+
+  // The grid coasts at a constant period, so the trend accounts for this much of the error.
+  expected = @trend * beats * (beats - 1.0) / 2.0
+  surprise = error - expected
+
+  // A stray can land inside the window, so an error that's unlike the latest ones counts for less.
+  deviation = surprise / (1.0 + doubt[0][0]).sqrt() - @bias
+  noise = max(1.0, deviation.abs() / (outlier_limit * jitter))
+  @note_deviation(deviation / noise)
+
+  // A bias means that the pace began to change a few beats ago, which puts all three in doubt.
+  excess = (@bias / jitter).powi(2) - bias_limit * bias_limit
+  if excess > 0.0 {
+    add_outer(edit doubt, excess, [1.0, 2.0 / onset_beats, 2.0 / onset_beats.powi(2)])
+  }
+
+  column = doubt[0]
+  weight = 1.0 / (column[0] + noise)
+  add_outer(edit doubt, -weight, column)
+  @doubt = doubt
+
+  nudge = Nudge {
+    phase: expected + column[0] * weight * surprise,
+    period: @trend * beats + column[1] * weight * surprise,
+  }
+
+  @trend += column[2] * weight * surprise
+  nudge
+}
+
+// For when the period is at the edge of its range, where a trend would only build up.
+pub fn Steering.drop_trend(edit self) { @trend = 0.0 }
+
+fn Steering.note_deviation(edit self, deviation: F64) {
+  @bias += bias_rate * deviation
+
+  // The mean distance is less swayed by strays than the variance is. For normal jitter, the
+  // standard deviation is 1.25 times that.
+  @jitter += jitter_rate * (1.25 * deviation.abs() - @jitter)
+}
+
+// The doubt after this many more beats.
+fn aged(doubt: Doubt, beats: F64) -> Doubt {
+  step = [[1.0, beats, beats * (beats - 1.0) / 2.0], [0.0, 1.0, beats], [0.0, 0.0, 1.0]]
+
+  // How far a change of trend at the start would have moved each of the three.
+  reach = [beats * beats / 2.0, beats, 1.0]
+  var later = [[0.0; 3]; 3]
+  for i in 0..3 {
+    for j in 0..=i {
+      var sum = wander * beats * reach[i] * reach[j] / F64(5 - i - j)
+      for k in 0..3 {
+        for m in 0..3 { sum += step[i][k] * doubt[k][m] * step[j][m] }
+      }
+
+      later[i][j] = sum
+      later[j][i] = sum
+    }
+  }
+
+  later
+}
+
+fn add_outer(edit doubt: Doubt, scale: F64, direction: [F64; 3]) {
+  for i in 0..3 {
+    for j in 0..3 { doubt[i][j] += scale * (direction[i] * direction[j]) }
+  }
+}

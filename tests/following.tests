@@ -1,0 +1,67 @@
+// How well the tracker does on made-up rhythms. No estimator is right every time, so each test
+// plays a fixed set of seeds and sets a limit on how many may go wrong.
+
+import phaselock { Tracker }
+import ./signals { Score, Signal, follow }
+
+// Plays a signal with 40 seeds, to a tracker whose range includes its half and its double.
+fn scores(signal: Signal) -> List<Score> {
+  List.filled_by(40, seed => {
+    var tracker = Tracker.new(150_000, 2_000_000) catch _ { panic("the settings are good") }
+    follow(edit tracker, signal.play(u64(seed)))
+  })
+}
+
+// It locked once, kept count of every beat, and was this close on average.
+fn held(score: Score, error: F64) -> Bool {
+  score.locks == 1 and score.slips == 0 and score.error() < error
+}
+
+test "predictions are nearer the true beats than the events are" {
+  jitter = each(0.002, 0.01, 0.03, 0.05)
+  for score in scores(Signal { jitter, beats: 400 }) {
+    expect (score.first_lock else 400) <= 12
+    expect held(score, 0.6 * jitter)
+  }
+}
+
+test "it keeps count through misses and strays" {
+  signal = Signal { jitter: each(0.0, 0.01, 0.03), miss_rate: 0.15, stray_rate: 0.15, beats: 400 }
+  expect scores(signal).count(score => held(score, 0.025)) >= 38
+}
+
+test "it follows a pace that starts to change" {
+  (jitter, ramp) = each((0.0, 0.01), (0.005, -0.005), (0.005, 0.005), (0.02, -0.003), (0.02, 0.003))
+  signal = Signal { jitter, ramp, ramp_start: 100, beats: 220, miss_rate: 0.05, stray_rate: 0.05 }
+  expect scores(signal).count(score => held(score, 0.025)) >= 38
+}
+
+test "it locks on to a pace that's already changing" {
+  signal = Signal { jitter: 0.01, ramp: each(-0.005, 0.005), beats: 150 }
+  expect scores(signal).all(score => held(score, 0.02))
+}
+
+test "it measures a display's period to a fraction of a tick, in any era" {
+  start = each(-3_999_999_999_000_000_000, 0, 1_800_000_000_000_000_000)
+  beats = Signal { period: 16_683.35, jitter: 0.0005, beats: 600, start }.play(1)
+  var tracker = Tracker.new(4000, 42_000)
+  expect held(follow(edit tracker, beats), 0.0003)
+  rhythm = tracker.rhythm(beats[599].time) else panic("no lock")
+  expect rhythm.period.is_near(16_683.35, 0.3)
+}
+
+test "it measures the jitter" {
+  jitter = each(0.0, 0.002, 0.03)
+  beats = Signal { jitter, beats: 300 }.play(1)
+  var tracker = Tracker.new(400_000, 600_000)
+  _ = follow(edit tracker, beats)
+  rhythm = tracker.rhythm(beats[299].time) else panic("no lock")
+  expect rhythm.jitter.is_near(jitter * 500_000.0, 0.3 * jitter * 500_000.0 + 1.0)
+}
+
+test "a range of one period still follows the phase" {
+  var tracker = Tracker.new(500_000, 500_000)
+  beats = Signal { period: 500_100.0, jitter: 0.01, beats: 3000 }.play(1)
+  expect held(follow(edit tracker, beats), 0.01)
+  expect tracker.rhythm(beats[2999].time)?.period == 500_000.0
+}

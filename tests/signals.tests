@@ -1,0 +1,72 @@
+// Makes up rhythms whose true beats are known, and measures how well a tracker follows them.
+
+import phaselock { Tracker }
+import random
+
+// The jitter is a fraction of the period, and the rates are for each beat.
+pub data Signal {
+  period: F64 = 500_000.0,
+  beats: Int = 1000,
+  start: Int = 0,
+  jitter: F64 = 0.0,
+  miss_rate: F64 = 0.0,
+  stray_rate: F64 = 0.0,
+  ramp: F64 = 0.0,  // The fraction by which the period grows at each beat from ramp_start on.
+  ramp_start: Int = 0,
+}
+
+// A beat, and the events from half a period before it to half a period after.
+pub data TrueBeat { time: Int, period: F64, events: List<Int> }
+
+pub fn Signal.play(self, seed: u64) -> List<TrueBeat> {
+  var rng = random.new(seed), beats = List<TrueBeat>(), elapsed = 0.0, period = @period
+  for number in 0..@beats {
+    var offsets = List<F64>()
+    if not rng.chance(@miss_rate) { offsets.push((rng.normal() * @jitter).clamp(-0.4, 0.4)) }
+    if rng.chance(@stray_rate) { offsets.push(0.98 * (rng.float() - 0.5)) }
+    events = offsets.map(offset => @start + ticks(elapsed + offset * period)).sorted()
+    beats.push(TrueBeat { time: @start + ticks(elapsed), period, events })
+    if number >= @ramp_start { period *= 1.0 + @ramp }
+    elapsed += period
+  }
+
+  beats
+}
+
+pub fn ticks(length: F64) -> Int {
+  length.round().to_int() else panic("a test's times are Ints")
+}
+
+pub data Score {
+  first_lock: Int? = none,  // The true beat at which it first locked.
+  locks: Int = 0,
+  predictions: Int = 0,
+  slips: Int = 0,  // How often a prediction's number didn't keep step with the true beats.
+  squared_errors: F64 = 0.0,
+}
+
+// The root mean square distance of the predictions from the true beats, as a fraction of the
+// period.
+pub fn Score.error(self) -> F64 { (@squared_errors / F64(@predictions)).sqrt() }
+
+// Asks for a prediction half a period before each beat, and then hands over that beat's events.
+pub fn follow(edit tracker: Tracker, beats: [TrueBeat]) -> Score {
+  var score = Score {}, offset: Int? = none
+  for index, beat in beats {
+    if tracker.next_beat(beat.time - ticks(beat.period / 2.0)) is some(next) {
+      score.predictions += 1
+      score.squared_errors += (F64(next.time - beat.time) / beat.period).powi(2)
+      if offset is some(before) and before != next.number - index { score.slips += 1 }
+      offset = next.number - index
+    }
+
+    for event in beat.events {
+      if tracker.observe(event) is :acquired(_) {
+        score.locks += 1
+        if score.first_lock is none { score.first_lock = index }
+      }
+    }
+  }
+
+  score
+}

@@ -77,21 +77,38 @@ pub fn Tracker.observe(edit self, time: Time) -> Outcome fails OutOfOrder {
     number = current.grid.beat_for(time) else return :stray
     error = Int(time - current.grid.time_of(number))
     missed = number - current.grid.number - 1
-    current.accept(number, error, @settings)
+    current.accept(number, time, @settings)
 
     // If the lock is lost, the search only needs what has happened since it last ran smoothly.
     if missed == 0 { @search.clear() }
     return :matched(Match { number, error, missed })
   }
 
-  fit = @search.best_fit(@settings) else return :searching
-  previous = @lock?.grid
-  number = if previous is some(grid) { grid.first_open(time) } else { fit.beats }
-  missed = if previous is some(grid) { number - grid.number - 1 } else { 0 }
+  if @acquire(time) is some(first) { :acquired(first) } else { :searching }
+}
+
+// Starts a new lock, if the event at this time completes a rhythm.
+fn Tracker.acquire(edit self, time: Time) -> Match? {
+  if @lock is some(lost) and lost.is_echo(time) { return none }
+  fit = try @search.best_fit(@settings)
+  (number, missed) = if @lock is some(lost) {
+    next = lost.number_for(fit, time, @settings)
+    (next, next - lost.grid.number - 1)
+  } else {
+    (fit.beats, 0)
+  }
+
   acquired = Lock.new(fit, time, number, @settings)
   @lock = acquired
   @search.clear()
-  :acquired(Match { number, error: Int(time - acquired.grid.time_of(number)), missed })
+  Match { number, error: Int(time - acquired.grid.time_of(number)), missed }
+}
+
+// Ends the lock and starts the search afresh, for when you know that the pace has jumped. The
+// numbering carries on.
+pub fn Tracker.restart(edit self) {
+  if edit @lock is some(current) { current.give_up() }
+  @search.clear()
 }
 
 pub fn Tracker.status(self, now: Time) -> Status {

@@ -87,3 +87,46 @@ test "confidence grows with matches, and falls while coasting" {
   expect 0.0 < young < coasting < sure < 1.0
   expect settled.rhythm(210_000) is none
 }
+
+// Hands over evenly spaced events until one of them starts a lock, and returns its time and number.
+fn relock(edit tracker: Tracker, start: Int, period: Int) -> (Int, Int)? {
+  for beat in 0..60 {
+    time = start + beat * period
+    outcome = tracker.observe(time) catch _ { panic("the events are in order") }
+    if outcome is :acquired(first) { return (time, first.number) }
+  }
+
+  none
+}
+
+test "the beats of a long silence are counted" {
+  var tracker = steady()
+  for beat in 500..505 { expect tracker.observe(beat * 1000) == :searching }
+  expect tracker.observe(505_000) == :acquired(Match { number: 505, error: 0, missed: 495 })
+}
+
+test "a silence is counted at the old pace, and what follows at the new one" {
+  var tracker = steady()
+  period = each(450, 1700)
+  expect relock(edit tracker, 100_000, period) == (100_000 + 5 * period, 105)
+}
+
+test "after a jump of phase, the strays find the new lock as soon as the old one ends" {
+  var tracker = steady()
+  expect relock(edit tracker, 10_300, 1000) == (16_300, 16)
+}
+
+test "a new lock never goes back on a number that was predicted" {
+  var tracker = steady(max_misses: 20)
+  expect tracker.next_beat(30_100)?.number == 31
+  expect relock(edit tracker, 10_500, 2000) == (30_500, 30)
+  expect tracker.next_beat(30_500)?.number == 31
+}
+
+test "a doubled pace is taken for strays until a restart" {
+  var tracker = steady()
+  expect relock(edit tracker, 9500, 500) is none
+  tracker.restart()
+  expect tracker.status(39_000) == :searching
+  expect relock(edit tracker, 39_500, 500) == (42_000, 45)
+}

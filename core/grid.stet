@@ -45,3 +45,9 @@ pub fn Grid.beat_for(self, time: Time) -> Int? {
   beat = @first_open(time)
   if @time_of(beat) - @window() <= time { beat } else { none }
 }
+
+// The beat that's nearest a time, which may be one from before the latest with an event.
+pub fn Grid.nearest(self, time: Time) -> Int {
+  end_of_tick = (i128(time) + 1) * fine_per_tick - 1
+  Int(@number + (end_of_tick - @phase + @period / 2).floor_div(@period))
+}

@@ -47,3 +47,12 @@ test "the grid agrees with stepping through its beats" (
   is_inside = grid.time_of(beat) - grid.window() <= time
   expect grid.beat_for(time) == if is_inside { some(beat) } else { none }
 }
+
+fn nearest(time: Time) -> Int { hundreds.nearest(time) }
+
+test nearest {
+  4749 => 7
+  4750 => 8
+  5049 => 10
+  5050 => 11
+}

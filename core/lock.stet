@@ -5,7 +5,13 @@ import ./search { Fit }
 import ./settings { Settings, Time }
 import ./steering { Steering }
 
-pub type Lock { pub readonly grid: Grid, pub readonly steering: Steering }
+// A lock is kept after it's lost, so that the next one can carry on its numbering.
+pub type Lock {
+  pub readonly grid: Grid,
+  pub readonly steering: Steering,
+  pub readonly latest_match: Time,
+  pub readonly is_given_up: Bool = false,
+}
 
 // Starts from a fit whose newest event was at this time, and gives that event's beat this number.
 pub fn Lock.new(fit: Fit, time: Time, number: Int, settings: Settings) -> Lock {
@@ -16,15 +22,31 @@ pub fn Lock.new(fit: Fit, time: Time, number: Int, settings: Settings) -> Lock {
     window_percent: settings.window_percent,
   }
 
-  Lock { grid, steering: Steering.new(fit, settings.window_for(fit.period)) }
+  Lock { grid, steering: Steering.new(fit, settings.window_for(fit.period)), latest_match: time }
 }
 
 pub fn Lock.is_live(self, now: Time, settings: Settings) -> Bool {
-  @grid.misses(now) <= settings.max_misses
+  not @is_given_up and @grid.misses(now) <= settings.max_misses
 }
 
-// Gives a beat its event, which was this many ticks late, and nudges the grid toward the event.
-pub fn Lock.accept(edit self, beat: Int, error: Int, settings: Settings) {
+pub fn Lock.give_up(edit self) { @is_given_up = true }
+
+// Whether an event is so soon after the latest match that it may belong to the same beat.
+pub fn Lock.is_echo(self, time: Time) -> Bool {
+  i128(time - @latest_match) * fine_per_tick < @grid.period / 2
+}
+
+// The number that the next lock gives to its first event. The gap before the fit began is counted
+// at this lock's pace, and the rest at the fit's. If the pace has slowed, that could go back on
+// numbers that were predicted while coasting, so it's never less than the last of those.
+pub fn Lock.number_for(self, fit: Fit, time: Time, settings: Settings) -> Int {
+  coasted = @grid.number + 1 + min(@grid.misses(time), settings.max_misses)
+  max(@grid.nearest(fit.start) + fit.beats, coasted)
+}
+
+// Gives a beat its event, and nudges the grid toward that.
+pub fn Lock.accept(edit self, beat: Int, time: Time, settings: Settings) {
+  error = Int(time - @grid.time_of(beat))
   beats = beat - @grid.number
   window = @grid.window()
   nudge = @steering.learn(F64(beats), F64(error) / F64(window))
@@ -36,6 +58,7 @@ pub fn Lock.accept(edit self, beat: Int, error: Int, settings: Settings) {
   period = plausible(wanted, settings)
   if period != wanted { @steering.drop_trend() }
   @grid = Grid { ..@grid, number: beat, phase: @grid.phase + beats * @grid.period + shift, period }
+  @latest_match = time
 }
 
 // A fraction of the window in fine units, up to the whole window either way.

@@ -6,7 +6,6 @@
 
 pub module
 
-import ./core/grid { fine_per_tick }
 import ./core/lock { Lock }
 import ./core/search { Search }
 import ./core/settings { Settings }
@@ -81,6 +80,7 @@ pub fn Tracker.observe(edit self, time: Time) -> Outcome fails OutOfOrder {
 
     // If the lock is lost, the search only needs what has happened since it last ran smoothly.
     if missed == 0 { @search.clear() }
+    if current.is_mistaken(@search, @settings) { current.give_up() }
     return :matched(Match { number, error, missed })
   }
 
@@ -128,7 +128,7 @@ pub fn Tracker.next_beat(self, now: Time, lead: Ticks = 0) -> Beat? {
 pub fn Tracker.rhythm(self, now: Time) -> Rhythm? {
   current = try @live_lock(now)
   Rhythm {
-    period: F64(current.grid.period) / F64(fine_per_tick),
+    period: current.period(),
     jitter: current.steering.jitter * F64(current.grid.window()),
     confidence: current.steering.confidence(F64(current.grid.misses(now) + 1)),
   }

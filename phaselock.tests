@@ -89,8 +89,8 @@ test "confidence grows with matches, and falls while coasting" {
 }
 
 // Hands over evenly spaced events until one of them starts a lock, and returns its time and number.
-fn relock(edit tracker: Tracker, start: Int, period: Int) -> (Int, Int)? {
-  for beat in 0..60 {
+fn relock(edit tracker: Tracker, start: Int, period: Int, events: Int = 60) -> (Int, Int)? {
+  for beat in 0..events {
     time = start + beat * period
     outcome = tracker.observe(time) catch _ { panic("the events are in order") }
     if outcome is :acquired(first) { return (time, first.number) }
@@ -129,4 +129,22 @@ test "a doubled pace is taken for strays until a restart" {
   tracker.restart()
   expect tracker.status(39_000) == :searching
   expect relock(edit tracker, 39_500, 500) == (42_000, 45)
+}
+
+test "a lock gives way to a new pace that shares some of its beats" {
+  var tracker = steady()
+  period = each(750, 1500, 2000, 667)
+
+  // At 750 only one event in four is matched, and it takes 16 matches to doubt the period.
+  (time, _) =
+    relock(edit tracker, 9000 + period, period, events: 65) else panic("it kept the old pace")
+  expect tracker.next_beat(time)?.time == time + period
+}
+
+test "a lock is kept on a source that skips most of its beats" {
+  var tracker = Tracker.new(900, 1100)
+  step = each(2000, 3000)
+  expect relock(edit tracker, 0, step) is not none
+  expect relock(edit tracker, 8 * step, step) is none
+  expect tracker.status(67 * step) == :locked
 }

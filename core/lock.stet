@@ -1,9 +1,17 @@
 // Follows one rhythm, from when it's found until it's lost.
 
 import ./grid { FinePeriod, FineTime, Grid, fine_per_tick }
-import ./search { Fit }
+import ./search { Fit, Search }
 import ./settings { Settings, Time }
 import ./steering { Steering }
+
+// Random events that fall in the window are half of it from their beats on average, and a rhythm
+// that the search would accept is at most 0.4 of it. A lock is given up in between.
+const strain_limit = 0.45
+const strain_rate = 0.03
+
+// After this many matches in a row that each followed a miss, the period is in doubt.
+const gaps_before_doubt = 16
 
 // A lock is kept after it's lost, so that the next one can carry on its numbering.
 pub type Lock {
@@ -11,6 +19,8 @@ pub type Lock {
   pub readonly steering: Steering,
   pub readonly latest_match: Time,
   pub readonly is_given_up: Bool = false,
+  strain: F64 = 0.0,  // The average size of the latest errors, as a fraction of the window.
+  gaps: Int = 0,      // How many matches in a row have followed a miss, up to gaps_before_doubt.
 }
 
 // Starts from a fit whose newest event was at this time, and gives that event's beat this number.
@@ -49,7 +59,10 @@ pub fn Lock.accept(edit self, beat: Int, time: Time, settings: Settings) {
   error = Int(time - @grid.time_of(beat))
   beats = beat - @grid.number
   window = @grid.window()
-  nudge = @steering.learn(F64(beats), F64(error) / F64(window))
+  share = F64(error) / F64(window)
+  nudge = @steering.learn(F64(beats), share)
+  @strain += strain_rate * (share.abs() - @strain)
+  @gaps = if beats == 1 { 0 } else { min(@gaps + 1, gaps_before_doubt) }
 
   // Whatever the filter proposes, the beat ends up between its prediction and its event.
   fine_error = i128(error) * fine_per_tick
@@ -60,6 +73,19 @@ pub fn Lock.accept(edit self, beat: Int, time: Time, settings: Settings) {
   @grid = Grid { ..@grid, number: beat, phase: @grid.phase + beats * @grid.period + shift, period }
   @latest_match = time
 }
+
+// Whether the matches are only a coincidence, though there's never a long enough run of misses to
+// say so. Either events fill every window, or the pace has jumped to one that shares some beats.
+pub fn Lock.is_mistaken(self, search: Search, settings: Settings) -> Bool {
+  if @strain > strain_limit { return true }
+  if @gaps < gaps_before_doubt { return false }
+
+  // Gaps alone aren't enough, since a source may really skip most of its beats.
+  search.best_fit(settings) is some(fit) and settings.differ(@period(), fit.period)
+}
+
+// The period in ticks.
+pub fn Lock.period(self) -> F64 { F64(@grid.period) / F64(fine_per_tick) }
 
 // A fraction of the window in fine units, up to the whole window either way.
 fn part_of(window: Int, fraction: F64) -> i128 {

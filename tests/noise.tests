@@ -1,0 +1,32 @@
+// What the tracker makes of events that have no rhythm.
+
+import phaselock { Tracker }
+import random
+import ./signals { Signal, follow, ticks }
+
+// Hands over random events with this mean gap, and counts those after which there's a lock.
+fn locked_on_noise(edit tracker: Tracker, start: Int, gap: F64, events: Int, seed: u64) -> Int {
+  var rng = random.new(seed), time = start, locked = 0
+  for _ in 0..events {
+    time += ticks(-(1.0 - rng.float()).ln() * gap)
+    _ = tracker.observe(time) catch _ { panic("the events are in order") }
+    if tracker.status(time) != :searching { locked += 1 }
+  }
+
+  locked
+}
+
+test "noise is seldom taken for a rhythm" {
+  var tracker = Tracker.new(300_000, 1_000_000)
+  gap = each(50_000.0, 200_000.0, 500_000.0, 1_500_000.0)
+  expect locked_on_noise(edit tracker, 0, gap, 4000, 1) < 80
+}
+
+test "a lock ends when its rhythm turns to noise, even if that fills every window" {
+  per_beat = each(1, 3, 10, 30)
+  var tracker = Tracker.new(400_000, 600_000)
+  expect follow(edit tracker, Signal { jitter: 0.01, beats: 100 }.play(1)).locks == 1
+  gap = 500_000.0 / F64(per_beat)
+  expect locked_on_noise(edit tracker, 50_000_000, gap, 400 * per_beat, each(1, 2, 3))
+    < 200 * per_beat
+}

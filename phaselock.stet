@@ -7,7 +7,7 @@
 pub module
 
 import ./core/lock { Lock }
-import ./core/search { Search }
+import ./core/search { Search, is_bounce }
 import ./core/settings { Settings }
 
 pub type Time = settings.Time
@@ -29,7 +29,7 @@ pub data Match {
 
 // What became of an event.
 pub type Outcome =
-  | searching        // There's no lock, and the event was kept for the search.
+  | searching        // There's no lock yet.
   | acquired(Match)  // It completed the search, and is the first match of a new lock.
   | matched(Match)
   | stray  // It's outside the window, or its beat has an event already.
@@ -69,8 +69,9 @@ pub fn Tracker.new(
 // Takes in an event. Events have to come in order of time, and one that doesn't changes nothing.
 pub fn Tracker.observe(edit self, time: Time) -> Outcome fails OutOfOrder {
   if @latest_event is some(latest) and time < latest { fail OutOfOrder { time, latest } }
+  is_new_pulse = not (@latest_event is some(latest) and is_bounce(time - latest, @settings))
   @latest_event = time
-  @search.add(time)
+  if is_new_pulse { @search.add(time) }
 
   if edit @lock is some(current) and current.is_live(time, @settings) {
     number = current.grid.beat_for(time) else return :stray
@@ -84,7 +85,7 @@ pub fn Tracker.observe(edit self, time: Time) -> Outcome fails OutOfOrder {
     return :matched(Match { number, error, missed })
   }
 
-  if @acquire(time) is some(first) { :acquired(first) } else { :searching }
+  if is_new_pulse and @acquire(time) is some(first) { :acquired(first) } else { :searching }
 }
 
 // Starts a new lock, if the event at this time completes a rhythm.

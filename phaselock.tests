@@ -148,3 +148,29 @@ test "a lock is kept on a source that skips most of its beats" {
   expect relock(edit tracker, 8 * step, step) is none
   expect tracker.status(67 * step) == :locked
 }
+
+test "a bouncing switch counts once for each press" {
+  var tracker = Tracker.new(400, 2500)
+  for beat in 0..20 {
+    expect tracker.observe(beat * 1000) == match beat {
+      0..=4 => Outcome.searching
+      5 => :acquired(Match { number: 5, error: 0, missed: 0 })
+      else => :matched(Match { number: beat, error: 0, missed: 0 })
+    }
+
+    for bounce in 0..12 {
+      expect tracker.observe(beat * 1000 + bounce * 5) is :searching | :stray
+    }
+  }
+}
+
+test "a second pulse of the beat that ended a lock doesn't start the next" {
+  var tracker = steady(), time = 9000
+  while tracker.status(time) != :searching {
+    time += 2000
+    expect tracker.observe(time) is :matched(_)
+  }
+
+  expect tracker.observe(time + 40) == :searching
+  expect tracker.observe(time + 2000) is :acquired(_)
+}

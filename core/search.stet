@@ -38,6 +38,12 @@ pub type Search { events: List<Time> = [] }
 
 pub fn Search.new() -> Search { Search {} }
 
+// Whether an event is so soon after the one before it that the two are one pulse, as from a switch
+// that bounces. Only the first is worth keeping, or a few bursts would crowd out all the rest.
+pub fn is_bounce(gap: Int, settings: Settings) -> Bool {
+  F64(gap) < settings.window_for(F64(settings.shortest)) / 2.0
+}
+
 pub fn Search.add(edit self, time: Time) {
   if @events.size == events_kept { @events.remove(0) }
   @events.push(time)

@@ -131,7 +131,7 @@ pub fn Tracker.rhythm(self, now: Time) -> Rhythm? {
   Rhythm {
     period: current.period(),
     jitter: current.steering.jitter * F64(current.grid.window()),
-    confidence: current.steering.confidence(F64(current.grid.misses(now) + 1)),
+    confidence: current.steering.confidence(current.grid.misses(now) + 1),
   }
 }
 

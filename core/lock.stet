@@ -60,7 +60,7 @@ pub fn Lock.accept(edit self, beat: Int, time: Time, settings: Settings) {
   beats = beat - @grid.number
   window = @grid.window()
   share = F64(error) / F64(window)
-  nudge = @steering.learn(F64(beats), share)
+  nudge = @steering.learn(beats, share)
   @strain += strain_rate * (share.abs() - @strain)
   @gaps = if beats == 1 { 0 } else { min(@gaps + 1, gaps_before_doubt) }
 

@@ -27,6 +27,10 @@ const onset_beats = 8.0
 // stretch, the start of a change of pace would be dismissed as outliers.
 const least_jitter = 0.0625
 
+// A longer gap between matches counts as this many beats. By then the next event sets the phase all
+// but alone, and more doubt would only lose the filter's small terms to rounding.
+const longest_gap = 200
+
 pub data Nudge { phase: F64, period: F64 }
 
 // The covariance of the phase, the period and the trend, in units of the jitter's variance.
@@ -51,10 +55,13 @@ pub fn Steering.new(fit: Fit, window: F64) -> Steering {
 
 // From 0 to 1, how far the prediction this many beats after the latest match would be trusted over
 // an event.
-pub fn Steering.confidence(self, beats: F64) -> F64 { 1.0 / (1.0 + aged(@doubt, beats)[0][0]) }
+pub fn Steering.confidence(self, gap: Int) -> F64 {
+  1.0 / (1.0 + aged(@doubt, F64(min(gap, longest_gap)))[0][0])
+}
 
 // Learns from a match this many beats after the previous one.
-pub fn Steering.learn(edit self, beats: F64, error: F64) -> Nudge {
+pub fn Steering.learn(edit self, gap: Int, error: F64) -> Nudge {
+  beats = F64(min(gap, longest_gap))
   var doubt = aged(@doubt, beats)
   jitter = max(@jitter, least_jitter)
 

@@ -1,0 +1,80 @@
+// The ends of every range, and input with no pattern at all.
+
+import phaselock { Ticks, Time, Tracker, WindowPercent }
+
+const earliest = -4_000_000_000_000_000_000
+const latest = 4_000_000_000_000_000_000
+const longest = 1_000_000_000_000_000_000
+
+fn is_sane(tracker: Tracker, now: Time) -> Bool {
+  rhythm = tracker.rhythm(now) else return true
+  rhythm.jitter.is_finite() and rhythm.jitter >= 0.0 and 0.0 < rhythm.confidence < 1.0
+}
+
+test "the longest period, over the whole clock" {
+  var tracker = Tracker.new(each(7, longest), longest)
+  for beat in -4..=4 { _ = tracker.observe(beat * longest) }
+  next = tracker.next_beat(latest, lead: longest) else panic("no lock")
+  expect next.number == 10 and next.time == 6 * longest
+  expect tracker.next_beat(earliest)?.number == 9
+}
+
+test "the shortest period, at both ends of the clock" {
+  var tracker = Tracker.new(4, 4, window_percent: 25)
+  for beat in 0..20 { _ = tracker.observe(earliest + 4 * beat) }
+  for beat in reverse 0..20 { _ = tracker.observe(latest - 4 * beat) }
+  expect tracker.next_beat(latest)?.number == latest / 2 + 1
+}
+
+test "a lock that may coast for ever is still steered after a long silence" {
+  var tracker = Tracker.new(90, 110, max_misses: 1 << 56)
+  for beat in 0..50 { _ = tracker.observe(beat * 100) }
+  resumed = 50 + Int(10).pow(each(0..=16))
+  for beat in resumed..resumed + 100 {
+    time = beat * 100 + beat % 3
+    expect tracker.observe(time) is :matched(found) and found.number == beat
+    expect is_sane(tracker, time)
+  }
+
+  expect tracker.next_beat((resumed + 100) * 100 - 50) is some(next)
+    and next.time - (resumed + 100) * 100 <= 2
+}
+
+// A train is evenly spaced, to start a lock. An aimed event is so many hundredths of the window
+// from a predicted beat, to pull it about.
+type Step = train(Ticks) | aimed(u8, i8) | after(Ticks) | restart
+
+test "any events and settings leave the measurements sane" (
+  start: Time,
+  one: Ticks,
+  other: Ticks,
+  window_percent: WindowPercent,
+  max_misses: Size,
+  steps: List<Step>,
+) {
+  shortest = max(min(one, other), 100)
+  var tracker = Tracker.new(shortest, max(max(one, other), 100), window_percent, max_misses)
+  var now = start
+  for step in [Step.train(shortest)] + steps {
+    times: List<i128> = match step {
+      :train(period) => List.filled_by(8, beat => now + i128(beat) * period)
+      :after(gap) => [i128(now) + gap]
+      :aimed(skipped, hundredths) => {
+        next =
+          tracker.next_beat(now, lead: Int(min(i128(shortest) * skipped, longest))) else continue
+        [next.time + i128(next.window) * hundredths / 100]
+      }
+      :restart => {
+        tracker.restart()
+        continue
+      }
+    }
+
+    for time in times {
+      if not (now <= time <= latest) { continue }
+      now = Int(time)
+      _ = tracker.observe(now)
+      expect is_sane(tracker, now)
+    }
+  }
+}

@@ -50,6 +50,9 @@ OutOfOrder is Shown {
 }
 
 pub type Tracker { settings: Settings, search: Search, lock: Lock?, latest_event: Time? }
+  claim if @lock is some(current) {
+    current.obeys(@settings) and @latest_event is some(latest) and current.latest_match <= latest
+  }
 
 // Looks for a period from shortest to longest ticks. A lock survives max_misses misses in a row.
 pub fn Tracker.new(
@@ -58,6 +61,12 @@ pub fn Tracker.new(
   window_percent: WindowPercent = 15,
   max_misses: Size = 6,
 ) -> Tracker fails BadSettings {
+  claim fails == (shortest > longest or shortest * window_percent < 100)
+  claim if succeeds {
+    result.limits() == Limits { shortest, longest, window_percent, max_misses }
+      and result.latest_match() is none
+  }
+
   Tracker {
     settings: Settings.new(shortest, longest, window_percent, max_misses),
     search: Search.new(),
@@ -68,6 +77,26 @@ pub fn Tracker.new(
 
 // Takes in an event. Events have to come in order of time, and one that doesn't changes nothing.
 pub fn Tracker.observe(edit self, time: Time) -> Outcome fails OutOfOrder {
+  claim fails == ((old @latest_event) is some(before) and time < before)
+  claim if fails { identical(self, old self) }
+  claim if succeeds { @latest_event == time }
+  claim @limits() == (old self).limits()
+
+  // A match has a higher number than the one before, and says how many numbers it skipped.
+  claim if succeeds {
+    match result {
+      :acquired(found) | :matched(found) => {
+        @latest_match() == (found.number, time)
+          and if (old self).latest_match() is some((number, at)) {
+            found.missed >= 0
+              and found.number == number + found.missed + 1
+              and 3 * (time - at) >= @settings.shortest
+          }
+      }
+      :searching | :stray => identical(@lock, old @lock)
+    }
+  }
+
   if @latest_event is some(latest) and time < latest { fail OutOfOrder { time, latest } }
   is_new_pulse = not (@latest_event is some(latest) and is_bounce(time - latest, @settings))
   @latest_event = time
@@ -90,6 +119,8 @@ pub fn Tracker.observe(edit self, time: Time) -> Outcome fails OutOfOrder {
 
 // Starts a new lock, if the event at this time completes a rhythm.
 fn Tracker.acquire(edit self, time: Time) -> Match? {
+  proved require @latest_event == time
+
   if @lock is some(lost) and lost.is_echo(time) { return none }
   fit = try @search.best_fit(@settings)
   (number, missed) = if @lock is some(lost) {
@@ -108,6 +139,9 @@ fn Tracker.acquire(edit self, time: Time) -> Match? {
 // Ends the lock and starts the search afresh, for when you know that the pace has jumped. The
 // numbering carries on.
 pub fn Tracker.restart(edit self) {
+  claim every now: Time { @status(now) == :searching }
+  claim @latest_match() == (old self).latest_match() and @limits() == (old self).limits()
+
   if edit @lock is some(current) { current.give_up() }
   @search.clear()
 }
@@ -138,4 +172,24 @@ pub fn Tracker.rhythm(self, now: Time) -> Rhythm? {
 fn Tracker.live_lock(self, now: Time) -> Lock? {
   current = try @lock
   if current.is_live(now, @settings) { current } else { none }
+}
+
+// The claims are written in terms of these, which are never compiled.
+
+pub spec data Limits { shortest: Int, longest: Int, window_percent: Int, max_misses: Int }
+
+// What the tracker was made with.
+pub spec fn Tracker.limits(self) -> Limits {
+  Limits {
+    shortest: @settings.shortest,
+    longest: @settings.longest,
+    window_percent: @settings.window_percent,
+    max_misses: @settings.max_misses,
+  }
+}
+
+// The number and the time of the latest event that was matched, by this lock or an earlier one.
+pub spec fn Tracker.latest_match(self) -> (Int, Int)? {
+  current = try @lock
+  (current.grid.number, current.latest_match)
 }

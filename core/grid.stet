@@ -18,6 +18,8 @@ pub data Grid {
 
 // When a beat is predicted, in ticks.
 pub fn Grid.time_of(self, beat: Int) -> i128 {
+  claim result == @due(beat)
+
   (@phase + (i128(beat) - @number) * @period).floor_div(fine_per_tick)
 }
 
@@ -26,8 +28,11 @@ pub fn Grid.window(self) -> Int { Int(@period * @window_percent / (100 * fine_pe
 
 // The first beat that's predicted after a time, leaving out those up to the latest with an event.
 pub fn Grid.first_after(self, time: Int) -> Int {
-  claim result > @number and @time_of(result) > time
-  claim result == @number + 1 or @time_of(result - 1) <= time
+  claim result > @number and @due(result) > time
+  claim result == @number + 1 or @due(result - 1) <= time
+  claim every beat: Int {
+    if beat > @number { (@due(beat) > time) == (beat >= result) }
+  }
 
   distance = (i128(time) + 1) * fine_per_tick - @phase
   if distance <= @period { return @number + 1 }
@@ -42,12 +47,27 @@ pub fn Grid.misses(self, now: Time) -> Int { @first_open(now) - @number - 1 }
 
 // The beat whose window holds this time, unless that beat has an event already.
 pub fn Grid.beat_for(self, time: Time) -> Int? {
-  beat = @first_open(time)
-  if @time_of(beat) - @window() <= time { beat } else { none }
+  claim if result is some(found) { @accepts(found, time) }
+  claim every beat: Int {
+    if @accepts(beat, time) { result is some(found) and found == beat }
+  }
+
+  open = @first_open(time)
+  if @time_of(open) - @window() <= time { open } else { none }
 }
 
 // The beat that's nearest a time, which may be one from before the latest with an event.
 pub fn Grid.nearest(self, time: Time) -> Int {
   end_of_tick = (i128(time) + 1) * fine_per_tick - 1
   Int(@number + (end_of_tick - @phase + @period / 2).floor_div(@period))
+}
+
+// When a beat is predicted, for any number at all.
+pub spec fn Grid.due(self, beat: Int) -> Int {
+  (Int(@phase) + (beat - @number) * Int(@period)).floor_div(fine_per_tick)
+}
+
+// Whether a beat has no event yet, and this time is in its window.
+pub spec fn Grid.accepts(self, beat: Int, time: Int) -> Bool {
+  beat > @number and (time - @due(beat)).abs() <= @window()
 }

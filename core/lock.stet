@@ -22,16 +22,30 @@ pub type Lock {
   strain: F64 = 0.0,  // The average size of the latest errors, as a fraction of the window.
   gaps: Int = 0,      // How many matches in a row have followed a miss, up to gaps_before_doubt.
 }
+  // The grid stays within a third of a period of the latest match.
+  claim 3 * (@latest_match - @grid.due(@grid.number)).abs() * fine_per_tick <= @grid.period
+
+// Whether the period is in the caller's range, and the window is as they asked.
+pub spec fn Lock.obeys(self, settings: Settings) -> Bool {
+  settings.shortest * fine_per_tick <= @grid.period <= settings.longest * fine_per_tick
+    and @grid.window_percent == settings.window_percent
+}
 
 // Starts from a fit whose newest event was at this time, and gives that event's beat this number.
 pub fn Lock.new(fit: Fit, time: Time, number: Int, settings: Settings) -> Lock {
-  grid = Grid {
+  claim result.grid.number == number and result.latest_match == time
+  claim result.obeys(settings) and not result.is_given_up
+
+  period = plausible(to_fine(fit.period), settings)
+  on_event = Grid {
     number,
-    phase: i128(time) * fine_per_tick - to_fine(fit.error) + fine_per_tick / 2,
-    period: plausible(to_fine(fit.period), settings),
+    phase: i128(time) * fine_per_tick + fine_per_tick / 2,
+    period,
     window_percent: settings.window_percent,
   }
 
+  shift = part_of(on_event.window(), -fit.error / F64(on_event.window()))
+  grid = Grid { ..on_event, phase: on_event.phase + shift }
   Lock { grid, steering: Steering.new(fit, settings.window_for(fit.period)), latest_match: time }
 }
 
@@ -56,6 +70,10 @@ pub fn Lock.number_for(self, fit: Fit, time: Time, settings: Settings) -> Int {
 
 // Gives a beat its event, and nudges the grid toward that.
 pub fn Lock.accept(edit self, beat: Int, time: Time, settings: Settings) {
+  proved require @obeys(settings) and @grid.accepts(beat, time)
+  claim @grid.number == beat and @latest_match == time and @obeys(settings)
+  claim 3 * (time - old @latest_match) >= settings.shortest
+
   error = Int(time - @grid.time_of(beat))
   beats = beat - @grid.number
   window = @grid.window()
@@ -89,6 +107,8 @@ pub fn Lock.period(self) -> F64 { F64(@grid.period) / F64(fine_per_tick) }
 
 // A fraction of the window in fine units, up to the whole window either way.
 fn part_of(window: Int, fraction: F64) -> i128 {
+  claim result.abs() <= window.abs() * fine_per_tick
+
   i128(window)
     * (fraction * F64(fine_per_tick)).round().to_int_clamped(-fine_per_tick, fine_per_tick)
 }

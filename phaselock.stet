@@ -80,6 +80,7 @@ pub fn Tracker.observe(edit self, time: Time) -> Outcome fails OutOfOrder {
   claim fails == ((old @latest_event) is some(before) and time < before)
   claim if fails { identical(self, old self) }
   claim if succeeds { @latest_event == time }
+  claim if succeeds and result is :acquired(_) { @status(time) == :locked }
   claim @limits() == (old self).limits()
 
   // A match has a higher number than the one before, and says how many numbers it skipped.
@@ -95,6 +96,11 @@ pub fn Tracker.observe(edit self, time: Time) -> Outcome fails OutOfOrder {
       }
       :searching | :stray => identical(@lock, old @lock)
     }
+  }
+
+  // It doesn't reuse the number of a beat that the lock has coasted through.
+  claim if succeeds and result is :acquired(found) | :matched(found) and old @lock is some(held) {
+    found.number >= min(held.grid.first_open(time), held.grid.number + @settings.max_misses + 1)
   }
 
   if @latest_event is some(latest) and time < latest { fail OutOfOrder { time, latest } }
@@ -147,6 +153,20 @@ pub fn Tracker.restart(edit self) {
 }
 
 pub fn Tracker.status(self, now: Time) -> Status {
+  // It coasts from when the first window after the latest match closes, until one too many have.
+  claim result
+    == if @lock is some(held) and not held.is_given_up {
+      if held.grid.has_closed(held.grid.number + @settings.max_misses + 1, now) {
+        Status.searching
+      } else if held.grid.has_closed(held.grid.number + 1, now) {
+        :coasting
+      } else {
+        :locked
+      }
+    } else {
+      :searching
+    }
+
   current = @live_lock(now) else return :searching
   if current.grid.misses(now) == 0 { :locked } else { :coasting }
 }
@@ -154,6 +174,19 @@ pub fn Tracker.status(self, now: Time) -> Status {
 // The first beat that has no event yet and is more than lead ticks away, or none while searching.
 // To act ahead of each beat, pass the time that you need as lead.
 pub fn Tracker.next_beat(self, now: Time, lead: Ticks = 0) -> Beat? {
+  claim (result is none) == (@status(now) == :searching)
+  claim if result is some(beat) {
+    beat.time > now + lead
+      and @settings.shortest * @settings.window_percent / 100
+        <= beat.window
+        <= @settings.longest * @settings.window_percent / 100
+  }
+
+  // With no lead, it's at most one past the first beat whose window is still open.
+  claim if lead == 0 and result is some(beat) and @lock is some(held) {
+    held.grid.number < beat.number <= held.grid.first_open(now) + 1
+  }
+
   grid = (try @live_lock(now)).grid
   number = grid.first_after(now + lead)
   Beat { number, time: Int(grid.time_of(number)), window: grid.window() }

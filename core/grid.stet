@@ -71,3 +71,6 @@ pub spec fn Grid.due(self, beat: Int) -> Int {
 pub spec fn Grid.accepts(self, beat: Int, time: Int) -> Bool {
   beat > @number and (time - @due(beat)).abs() <= @window()
 }
+
+// Whether a beat's window is over.
+pub spec fn Grid.has_closed(self, beat: Int, now: Int) -> Bool { now > @due(beat) + @window() }

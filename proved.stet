@@ -1,0 +1,103 @@
+// The package's rules, stated in terms of the calls that a user makes. This file is only here for
+// its proofs. It has no "pub module" line, so users can't import it.
+
+import ./phaselock { Beat, Ticks, Time, Tracker }
+
+pub type Call = observe(Time) | restart
+
+// Whatever is called, the matches' numbers only go up, so no beat is matched twice.
+pub fn matched_numbers(edit tracker: Tracker, calls: [Call]) -> List<Int> {
+  claim every i in 1..result.size { result[i - 1] < result[i] }
+
+  var numbers = List<Int>()
+  for call in calls {
+    invariant every i in 1..numbers.size { numbers[i - 1] < numbers[i] }
+    invariant if numbers.last() is some(last) {
+      tracker.latest_match() is some((number, _)) and number == last
+    }
+
+    match call {
+      :restart => tracker.restart()
+      :observe(time) => {
+        outcome = tracker.observe(time) catch _ { continue }
+        if outcome is :acquired(found) | :matched(found) { numbers.push(found.number) }
+      }
+    }
+  }
+
+  numbers
+}
+
+// The next beat's number doesn't go down as time passes, or across an event, even one that starts a
+// new lock.
+pub fn next_number_never_falls(
+  edit tracker: Tracker,
+  before: Time,
+  time: Time,
+  after: Time,
+) -> Bool {
+  require before <= time <= after
+  claim result
+
+  earlier = tracker.next_beat(before) else return true
+  if tracker.next_beat(after) is some(waited) and waited.number < earlier.number { return false }
+  _ = tracker.observe(time) catch _ { return true }
+  later = tracker.next_beat(after) else return true
+  later.number >= earlier.number
+}
+
+// Predicted beats are numbered one by one, whether or not they get events, and each is a plausible
+// period after the one before.
+pub fn beats_are_consecutive(tracker: Tracker, now: Time, lead: Ticks) -> ProofOnly<Bool> {
+  claim result
+
+  beat = tracker.next_beat(now, lead) else return proof_only(true)
+  further = Ticks.of(beat.time - now) else return proof_only(true)
+  following = tracker.next_beat(now, further) else return proof_only(false)
+  proof_only(
+    following.number == beat.number + 1
+      and tracker.limits().shortest <= following.time - beat.time <= tracker.limits().longest
+  )
+}
+
+// While there's a lock, an event in a predicted beat's window is matched to that beat.
+pub fn inside_is_matched(edit tracker: Tracker, now: Time, lead: Ticks, time: Time) -> Bool {
+  claim result
+
+  beat = tracker.next_beat(now, lead) else return true
+  error = i128(time) - beat.time
+  if error.abs() > beat.window or tracker.status(time) == :searching { return true }
+  outcome = tracker.observe(time) catch _ { return true }
+  outcome is :matched(found) and found.number == beat.number and found.error == error
+}
+
+// While there's a lock, any other event is a stray, and changes no prediction or status, for any
+// time that's asked about.
+pub fn outside_changes_nothing(edit tracker: Tracker, time: Time, now: Time, lead: Ticks) -> Bool {
+  claim result
+
+  if tracker.status(time) == :searching { return true }
+  before = copy tracker
+  match tracker.observe(time) catch _ { return true } {
+    :matched(found) => {
+      just_before = Time.of(time - found.error - 1) else return true
+      before.next_beat(just_before) is some(beat)
+        and beat.number == found.number
+        and beat.time + found.error == time
+        and found.error.abs() <= beat.window
+    }
+    :stray => tracker.next_beat(now, lead) == before.next_beat(now, lead)
+      and tracker.status(now) == before.status(now)
+    :searching | :acquired(_) => false
+  }
+}
+
+// However the lock was steered, it's over once a silence is long enough to hold too many beats of
+// the longest period. With no match at all, there's no lock.
+pub proof fn silence_ends_the_lock(tracker: Tracker, now: Time, lead: Ticks) {
+  require if tracker.latest_match() is some((_, time)) {
+    now > time + (tracker.limits().max_misses + 2) * tracker.limits().longest
+  }
+
+  claim tracker.status(now) == :searching and tracker.next_beat(now, lead) is none
+}

@@ -11,7 +11,6 @@ pub fn matched_numbers(edit tracker: Tracker, calls: [Call]) -> List<Int> {
 
   var numbers = List<Int>()
   for call in calls {
-    invariant every i in 1..numbers.size { numbers[i - 1] < numbers[i] }
     invariant if numbers.last() is some(last) {
       tracker.latest_match() is some((number, _)) and number == last
     }

@@ -3,7 +3,7 @@
 ## Open questions
 - **What unit is time in?** The spec doesn't say. Times are whole ticks of any clock that the caller likes, so nanoseconds, audio samples and timer counts all work.
 - **How many misses are too many, and how wide is the window?** Both are options. By default a lock survives 6 misses in a row, and the window is 15% of the period on each side of a beat.
-- **Should a pace that suddenly doubles take over the lock?** It doesn't. The extra events are outside the window, and the spec says that those never shift the prediction, so the lock stays on every other event.
+- **Should a pace that suddenly doubles take over the lock?** It doesn't. The extra events are outside the window, and the spec says that those never shift the prediction, so the lock stays on every other event until the caller restarts it.
 
 ## Rules that must always hold
 1. Beat numbers only go up, even from one lock to the next.
@@ -13,3 +13,16 @@
 5. Too many misses in a row always end the lock, even if no event ever comes again.
 6. The period is always in the range that I gave.
 7. A real rhythm is found and followed, and noise isn't taken for one.
+
+## Other rules
+- The first lock numbers its beats from 0, at the oldest event that fits it.
+- Between locks, the silence is counted at the old pace and the new lock's own events at the new pace. The count never goes back on a number that was predicted while coasting.
+- A second event in a beat's window is a stray, even if it's nearer than the first.
+- Two events may have the same time.
+- A question about a time before the latest match is answered from the present lock.
+- While coasting, the period and the window stay as they were at the latest match.
+- A match ends its lock if errors have lately averaged over 45% of the window, as random events would.
+- A match also ends its lock if it's at least the 16th in a row to follow a miss, and the recent events, strays included, fit another period in the range. Otherwise a source may skip most of its beats and keep its lock.
+- A new lock can't start within half the old period of the old lock's last match.
+- The search looks at the latest 32 events, including a lost lock's strays. It needs two of them to be at most 8 beats apart, no more than `max_misses` misses in a row, and jitter of at most half the window.
+- The search ignores an event that follows another by less than half the shortest period's window, so a bouncing switch counts once.

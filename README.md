@@ -50,9 +50,9 @@ Memory is constant. An event takes about 0.1 µs while locked, and about 20 µs 
 ## What's proved
 These hold for any events and settings, in calls that return (proved.stet, and the claims in phaselock.stet).
 - Each match has a higher number than the one before, even across locks, so no beat is matched twice. Two matched events are at least a third of the shortest period apart.
-- The number from `next_beat(now)` doesn't go down as time passes, or when an event comes in at a time between two such calls.
+- The number from `next_beat(now)` doesn't go down as time passes, even across locks, so long as events aren't dated before an earlier call's `now`.
 - Predicted beats are numbered one by one, and each is a period in your range after the one before. While there's a lock, an event in a predicted beat's window gets that beat's number, however many were missed.
-- While there's a lock, any other event is a stray, and leaves every prediction and status exactly as it was.
+- While there's a lock, any other event that's in order is a stray, and leaves every prediction and status exactly as it was.
 - A lock is over once `max_misses + 1` windows in a row have closed without an event, even if no event comes again.
 
 ## What's only tested

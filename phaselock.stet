@@ -146,6 +146,7 @@ fn Tracker.acquire(edit self, time: Time) -> Match? {
 // numbering carries on.
 pub fn Tracker.restart(edit self) {
   claim every now: Time { @status(now) == :searching }
+  claim @has_same_beats(old self)
   claim @latest_match() == (old self).latest_match() and @limits() == (old self).limits()
 
   if edit @lock is some(current) { current.give_up() }
@@ -226,3 +227,6 @@ pub spec fn Tracker.latest_match(self) -> (Int, Int)? {
   current = try @lock
   (current.grid.number, current.latest_match)
 }
+
+// Whether two trackers have the same beats at the same times, whether or not their locks are live.
+pub spec fn Tracker.has_same_beats(self, other: Tracker) -> Bool { @lock?.grid == other.lock?.grid }

@@ -1,7 +1,7 @@
 // The package's rules, stated in terms of the calls that a user makes. This file is only here for
 // its proofs. It has no "pub module" line, so users can't import it.
 
-import ./phaselock { Beat, Ticks, Time, Tracker }
+import ./phaselock { Ticks, Time, Tracker }
 
 pub type Call = observe(Time) | restart
 
@@ -27,20 +27,32 @@ pub fn matched_numbers(edit tracker: Tracker, calls: [Call]) -> List<Int> {
   numbers
 }
 
-// The next beat's number doesn't go down as time passes, or across an event, even one that starts a
-// new lock.
+// The next beat's number doesn't go down as time passes, whatever happens in between. That includes
+// losing the lock and finding another.
 pub fn next_number_never_falls(
   edit tracker: Tracker,
   before: Time,
-  time: Time,
+  calls: [Call],
   after: Time,
 ) -> Bool {
-  require before <= time <= after
+  require before <= after
   claim result
 
+  spec start = tracker
   earlier = tracker.next_beat(before) else return true
-  if tracker.next_beat(after) is some(waited) and waited.number < earlier.number { return false }
-  _ = tracker.observe(time) catch _ { return true }
+  for call in calls {
+    invariant tracker.limits() == start.limits()
+    invariant tracker.has_same_beats(start)
+      or (tracker.latest_match() is some((number, _)) and number + 1 >= earlier.number)
+
+    match call {
+      :restart => tracker.restart()
+      :observe(time) => if time >= before {
+        _ = tracker.observe(time) catch _ { continue }
+      }
+    }
+  }
+
   later = tracker.next_beat(after) else return true
   later.number >= earlier.number
 }

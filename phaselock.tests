@@ -174,3 +174,10 @@ test "a second pulse of the beat that ended a lock doesn't start the next" {
   expect tracker.observe(time + 40) == :searching
   expect tracker.observe(time + 2000) is :acquired(_)
 }
+
+test "failures say what's wrong" {
+  expect "{OutOfOrder { time: 5, latest: 9 }}"
+    == "the event at 5 is earlier than the one before it, at 9"
+  expect "{BadSettings.empty_range}" == "the shortest period is longer than the longest"
+  expect "{BadSettings.ticks_too_coarse}".contains("use finer ticks")
+}

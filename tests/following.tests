@@ -1,16 +1,18 @@
 // How well the tracker does on made-up rhythms. No estimator is right every time, so each test
 // plays a fixed set of seeds and sets a limit on how many may go wrong.
 
+import math { tau }
 import phaselock { Tracker }
-import ./signals { Score, Signal, follow }
+import random
+import ./signals { Score, Signal, Sway, follow }
 
-// Plays a signal with 40 seeds, to a tracker whose range includes its half and its double.
-fn scores(signal: Signal) -> List<Score> {
-  List.filled_by(40, seed => {
-    var tracker = Tracker.new(150_000, 2_000_000) catch _ { panic("the settings are good") }
-    follow(edit tracker, signal.play(u64(seed)))
-  })
+// Plays a signal to a tracker whose range includes its half and its double.
+fn score_of(signal: Signal, seed: Int) -> Score {
+  var tracker = Tracker.new(150_000, 2_000_000) catch _ { panic("the settings are good") }
+  follow(edit tracker, signal.play(u64(seed)))
 }
+
+fn scores(signal: Signal) -> List<Score> { List.filled_by(40, seed => score_of(signal, seed)) }
 
 // It locked once, kept count of every beat, and was this close on average.
 fn held(score: Score, error: F64) -> Bool {
@@ -39,6 +41,55 @@ test "it follows a pace that starts to change" {
 test "it locks on to a pace that's already changing" {
   signal = Signal { jitter: 0.01, ramp: each(-0.005, 0.005), beats: 150 }
   expect scores(signal).all(score => held(score, 0.02))
+}
+
+// A sway that changes the period by up to this fraction in a beat, with a cycle of 8 to 128 beats.
+// Half are there from the start, and the rest follow a steady stretch.
+fn draw_sway(steepest: F64, seed: Int) -> Sway {
+  var rng = random.new(u64(1000 + seed))
+  cycle = 8.0 * F64(16).pow(rng.float())
+  start = if rng.chance(0.5) { 0 } else { rng.between(1, 200) }
+  Sway { depth: steepest * cycle / tau, cycle, start, angle: tau * rng.float() }
+}
+
+test "it follows any gentle sway, whenever that starts" {
+  (jitter, steepest) = each((0.02, 0.006), (0.02, 0.003), (0.01, 0.01))
+  runs = List.filled_by(40, seed => {
+    score_of(Signal { jitter, sway: draw_sway(steepest, seed), beats: 400 }, seed)
+  })
+
+  expect runs.count(score => held(score, 0.045)) >= 39
+}
+
+test "it keeps count through a sway with a few misses and strays" {
+  signal = Signal { jitter: 0.01, miss_rate: 0.05, stray_rate: 0.05, beats: 400 }
+  runs =
+    List.filled_by(40, seed => score_of(Signal { ..signal, sway: draw_sway(0.006, seed) }, seed))
+  expect runs.count(score => held(score, 0.045)) >= 38
+}
+
+const tappers_sway = Sway { depth: 0.03, cycle: 32.0, start: 0, angle: 0.0 }
+
+test "a sway isn't taken for jitter" {
+  beats = Signal { jitter: 0.02, sway: tappers_sway, beats: 300 }.play(each(1, 2, 3))
+  var tracker = Tracker.new(400_000, 600_000)
+  expect held(follow(edit tracker, beats), 0.045)
+  rhythm = tracker.rhythm(beats[299].time) else panic("no lock")
+  expect rhythm.jitter.is_near(10_000.0, 3000.0)
+}
+
+test "nudges get gentle again once a sway is over" {
+  jitter = each(0.0, 0.02)
+  swaying = Signal { jitter, sway: tappers_sway, beats: 129 }.play(each(1, 2, 3))
+  steady = Signal { jitter, start: swaying[128].time, beats: 400 }.play(4)
+  var tracker = Tracker.new(400_000, 600_000)
+  expect held(follow(edit tracker, swaying[..128]), 0.045)
+  during = tracker.rhythm(swaying[127].time)?.confidence else panic("no lock")
+
+  expect follow(edit tracker, steady[..200]).locks == 0
+  expect follow(edit tracker, steady[200..]).error() < 0.6 * jitter + 0.001
+  after = tracker.rhythm(steady[399].time)?.confidence else panic("no lock")
+  expect during < 0.8 < after
 }
 
 test "it measures a display's period to a fraction of a tick, in any era" {

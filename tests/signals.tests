@@ -1,5 +1,6 @@
 // Makes up rhythms whose true beats are known, and measures how well a tracker follows them.
 
+import math { tau }
 import phaselock { Tracker }
 import random
 
@@ -13,6 +14,19 @@ pub data Signal {
   stray_rate: F64 = 0.0,
   ramp: F64 = 0.0,  // The fraction by which the period grows at each beat from ramp_start on.
   ramp_start: Int = 0,
+  sway: Sway? = none,
+}
+
+// From its start on, the period follows a sine wave. Until then it stays where the wave begins.
+pub data Sway {
+  depth: F64,  // The fraction by which the period grows and shrinks.
+  cycle: F64,  // How many beats it takes to come back.
+  start: Int,
+  angle: F64,  // Where the wave begins, in radians.
+}
+
+fn Sway.stretch(self, beat: Int) -> F64 {
+  1.0 + @depth * (@angle + tau * F64(max(beat - @start, 0)) / @cycle).sin()
 }
 
 // A beat, and the events from half a period before it to half a period after.
@@ -27,7 +41,7 @@ pub fn Signal.play(self, seed: u64) -> List<TrueBeat> {
     events = offsets.map(offset => @start + ticks(elapsed + offset * period)).sorted()
     beats.push(TrueBeat { time: @start + ticks(elapsed), period, events })
     if number >= @ramp_start { period *= 1.0 + @ramp }
-    elapsed += period
+    elapsed += period * (@sway.map(sway => sway.stretch(number)) else 1.0)
   }
 
   beats

@@ -36,7 +36,7 @@ pub data Nudge { phase: F64, period: F64 }
 // The covariance of the phase, the period and the trend, in units of the jitter's variance.
 type Doubt = [[F64; 3]; 3]
 
-pub type Steering {
+pub type Filter {
   doubt: Doubt,
   trend: F64 = 0.0,
   bias: F64 = 0.0,  // The average of the latest errors.
@@ -44,23 +44,23 @@ pub type Steering {
 }
 
 // Starts out as sure as the fit is.
-pub fn Steering.new(fit: Fit, window: F64) -> Steering {
+pub fn Filter.new(fit: Fit, window: F64) -> Filter {
   line = fit.line
   period = 1.0 / line.sum_xx
   both = line.mean_x * period
   phase = 1.0 / line.count + line.mean_x * both
   doubt = [[phase, both, 0.0], [both, period, 0.0], [0.0, 0.0, first_trend]]
-  Steering { doubt, jitter: fit.jitter / window }
+  Filter { doubt, jitter: fit.jitter / window }
 }
 
 // From 0 to 1, how far the prediction this many beats after the latest match would be trusted over
 // an event.
-pub fn Steering.confidence(self, gap: Int) -> F64 {
+pub fn Filter.confidence(self, gap: Int) -> F64 {
   1.0 / (1.0 + aged(@doubt, F64(min(gap, longest_gap)))[0][0])
 }
 
 // Learns from a match this many beats after the previous one.
-pub fn Steering.learn(edit self, gap: Int, error: F64) -> Nudge {
+pub fn Filter.learn(edit self, gap: Int, error: F64) -> Nudge {
   beats = F64(min(gap, longest_gap))
   var doubt = aged(@doubt, beats)
   jitter = max(@jitter, least_jitter)
@@ -95,9 +95,9 @@ pub fn Steering.learn(edit self, gap: Int, error: F64) -> Nudge {
 }
 
 // For when the period is at the edge of its range, where a trend would only build up.
-pub fn Steering.drop_trend(edit self) { @trend = 0.0 }
+pub fn Filter.drop_trend(edit self) { @trend = 0.0 }
 
-fn Steering.note_deviation(edit self, deviation: F64) {
+fn Filter.note_deviation(edit self, deviation: F64) {
   @bias += bias_rate * deviation
 
   // The mean distance is less swayed by strays than the variance is. For normal jitter, the

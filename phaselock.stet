@@ -198,7 +198,7 @@ pub fn Tracker.rhythm(self, now: Time) -> Rhythm? {
   current = try @live_lock(now)
   Rhythm {
     period: current.period(),
-    jitter: current.steering.jitter * F64(current.grid.window()),
+    jitter: current.steering.jitter() * F64(current.grid.window()),
     confidence: current.steering.confidence(current.grid.misses(now) + 1),
   }
 }

@@ -1,4 +1,4 @@
-// Decides how much of each timing error goes into the phase and into the period.
+// Estimates where the beats really are, from the timing errors.
 //
 // This is a Kalman filter on the phase, the period and the trend, which is how much the period
 // grows in a beat. Each match makes it surer, and so gentler. Missed beats make it less sure, and
@@ -6,9 +6,15 @@
 
 import ./search { Fit }
 
-// How much the trend may wander in a beat, and how large it may be in a new lock, as variances in
-// units of the jitter's. The first sets how gentle the nudges become.
-const wander = 0.000_000_01
+// What a filter takes the pace to be like. The wander is how much the trend may change in a beat,
+// as a variance in units of the jitter's, and sets how gentle the nudges become. The persistence is
+// how much of the trend is left after each match, since a sway's trend soon turns round.
+pub table Pace | wander: F64  | persistence: F64 {
+  steady       | 0.000_000_01 | 1.0
+  swaying      | 0.01         | 0.85
+}
+
+// How large the trend may be in a new lock, as a variance in units of the jitter's.
 const first_trend = 0.001
 
 // How much of the latest error goes into each running average.
@@ -25,7 +31,7 @@ const onset_beats = 8.0
 
 // Those limits take the jitter to be at least this much. Otherwise, after a perfectly steady
 // stretch, the start of a change of pace would be dismissed as outliers.
-const least_jitter = 0.0625
+pub const least_jitter = 0.0625
 
 // A longer gap between matches counts as this many beats. By then the next event sets the phase all
 // but alone, and more doubt would only lose the filter's small terms to rounding.
@@ -37,6 +43,8 @@ pub data Nudge { phase: F64, period: F64 }
 type Doubt = [[F64; 3]; 3]
 
 pub type Filter {
+  pace: Pace,
+  pub readonly nudge: Nudge = Nudge { phase: 0.0, period: 0.0 },  // From the grid to the estimate.
   doubt: Doubt,
   trend: F64 = 0.0,
   bias: F64 = 0.0,  // The average of the latest errors.
@@ -44,29 +52,30 @@ pub type Filter {
 }
 
 // Starts out as sure as the fit is.
-pub fn Filter.new(fit: Fit, window: F64) -> Filter {
+pub fn Filter.new(pace: Pace, fit: Fit, window: F64) -> Filter {
   line = fit.line
   period = 1.0 / line.sum_xx
   both = line.mean_x * period
   phase = 1.0 / line.count + line.mean_x * both
   doubt = [[phase, both, 0.0], [both, period, 0.0], [0.0, 0.0, first_trend]]
-  Filter { doubt, jitter: fit.jitter / window }
+  Filter { pace, doubt, jitter: fit.jitter / window }
 }
 
 // From 0 to 1, how far the prediction this many beats after the latest match would be trusted over
 // an event.
 pub fn Filter.confidence(self, gap: Int) -> F64 {
-  1.0 / (1.0 + aged(@doubt, F64(min(gap, longest_gap)))[0][0])
+  1.0 / (1.0 + @aged(F64(min(gap, longest_gap)))[0][0])
 }
 
-// Learns from a match this many beats after the previous one.
-pub fn Filter.learn(edit self, gap: Int, error: F64) -> Nudge {
+// Learns from a match this many beats after the previous one, whose error is measured from the
+// grid. Returns how far the event was from this filter's own prediction.
+pub fn Filter.learn(edit self, gap: Int, error: F64) -> F64 {
   beats = F64(min(gap, longest_gap))
-  var doubt = aged(@doubt, beats)
+  var doubt = @aged(beats)
   jitter = max(@jitter, least_jitter)
 
-  // The grid coasts at a constant period, so the trend accounts for this much of the error.
-  expected = @trend * beats * (beats - 1.0) / 2.0
+  // The grid coasts at a constant period, so the estimate accounts for this much of the error.
+  expected = @nudge.phase + @nudge.period * beats + @trend * beats * (beats - 1.0) / 2.0
   surprise = error - expected
 
   // A stray can land inside the window, so an error that's unlike the latest ones counts for less.
@@ -85,17 +94,32 @@ pub fn Filter.learn(edit self, gap: Int, error: F64) -> Nudge {
   add_outer(edit doubt, -weight, column)
   @doubt = doubt
 
-  nudge = Nudge {
+  @nudge = Nudge {
     phase: expected + column[0] * weight * surprise,
-    period: @trend * beats + column[1] * weight * surprise,
+    period: @nudge.period + @trend * beats + column[1] * weight * surprise,
   }
 
   @trend += column[2] * weight * surprise
-  nudge
+  @fade_trend()
+  surprise
+}
+
+// Keeps the estimate where it is when the grid is nudged.
+pub fn Filter.note_nudge(edit self, made: Nudge) {
+  @nudge = Nudge { phase: @nudge.phase - made.phase, period: @nudge.period - made.period }
 }
 
 // For when the period is at the edge of its range, where a trend would only build up.
 pub fn Filter.drop_trend(edit self) { @trend = 0.0 }
+
+// The trend's row and column of the doubt shrink with it, so its own variance does so twice.
+fn Filter.fade_trend(edit self) {
+  @trend *= @pace.persistence
+  for i in 0..3 {
+    @doubt[2][i] *= @pace.persistence
+    @doubt[i][2] *= @pace.persistence
+  }
+}
 
 fn Filter.note_deviation(edit self, deviation: F64) {
   @bias += bias_rate * deviation
@@ -106,7 +130,7 @@ fn Filter.note_deviation(edit self, deviation: F64) {
 }
 
 // The doubt after this many more beats.
-fn aged(doubt: Doubt, beats: F64) -> Doubt {
+fn Filter.aged(self, beats: F64) -> Doubt {
   step = [[1.0, beats, beats * (beats - 1.0) / 2.0], [0.0, 1.0, beats], [0.0, 0.0, 1.0]]
 
   // How far a change of trend at the start would have moved each of the three.
@@ -114,9 +138,9 @@ fn aged(doubt: Doubt, beats: F64) -> Doubt {
   var later = [[0.0; 3]; 3]
   for i in 0..3 {
     for j in 0..=i {
-      var sum = wander * beats * reach[i] * reach[j] / F64(5 - i - j)
+      var sum = @pace.wander * beats * reach[i] * reach[j] / F64(5 - i - j)
       for k in 0..3 {
-        for m in 0..3 { sum += step[i][k] * doubt[k][m] * step[j][m] }
+        for m in 0..3 { sum += step[i][k] * @doubt[k][m] * step[j][m] }
       }
 
       later[i][j] = sum

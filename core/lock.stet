@@ -3,7 +3,7 @@
 import ./grid { FinePeriod, FineTime, Grid, fine_per_tick }
 import ./search { Fit, Search }
 import ./settings { Settings, Time }
-import ./filter { Filter }
+import ./steering { Steering }
 
 // Random events that fall in the window are half of it from their beats on average, and a rhythm
 // that the search would accept is at most 0.4 of it. A lock is given up in between.
@@ -16,7 +16,7 @@ const gaps_before_doubt = 16
 // A lock is kept after it's lost, so that the next one can carry on its numbering.
 pub type Lock {
   pub readonly grid: Grid,
-  pub readonly steering: Filter,
+  pub readonly steering: Steering,
   pub readonly latest_match: Time,
   pub readonly is_given_up: Bool = false,
   strain: F64 = 0.0,  // The average size of the latest errors, as a fraction of the window.
@@ -46,7 +46,7 @@ pub fn Lock.new(fit: Fit, time: Time, number: Int, settings: Settings) -> Lock {
 
   shift = part_of(on_event.window(), -fit.error / F64(on_event.window()))
   grid = Grid { ..on_event, phase: on_event.phase + shift }
-  Lock { grid, steering: Filter.new(fit, settings.window_for(fit.period)), latest_match: time }
+  Lock { grid, steering: Steering.new(fit, settings.window_for(fit.period)), latest_match: time }
 }
 
 pub fn Lock.is_live(self, now: Time, settings: Settings) -> Bool {

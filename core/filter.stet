@@ -4,6 +4,7 @@
 // grows in a beat. Each match makes it surer, and so gentler. Missed beats make it less sure, and
 // so do errors that keep falling on one side. All lengths here are fractions of the window.
 
+import arrays
 import ./search { Fit }
 
 // What a filter takes the pace to be like. The wander is how much the trend may change in a beat,
@@ -131,24 +132,26 @@ fn Filter.note_deviation(edit self, deviation: F64) {
 
 // The doubt after this many more beats.
 fn Filter.aged(self, beats: F64) -> Doubt {
-  step = [[1.0, beats, beats * (beats - 1.0) / 2.0], [0.0, 1.0, beats], [0.0, 0.0, 1.0]]
+  rows = arrays.map(@doubt, row => advanced(row, beats))
 
   // How far a change of trend at the start would have moved each of the three.
   reach = [beats * beats / 2.0, beats, 1.0]
   var later = [[0.0; 3]; 3]
   for i in 0..3 {
+    column = advanced([rows[0][i], rows[1][i], rows[2][i]], beats)
     for j in 0..=i {
-      var sum = @pace.wander * beats * reach[i] * reach[j] / F64(5 - i - j)
-      for k in 0..3 {
-        for m in 0..3 { sum += step[i][k] * @doubt[k][m] * step[j][m] }
-      }
-
-      later[i][j] = sum
-      later[j][i] = sum
+      later[i][j] = column[j] + @pace.wander * beats * reach[i] * reach[j] / F64(5 - i - j)
+      later[j][i] = later[i][j]
     }
   }
 
   later
+}
+
+// What a phase, a period and a trend come to after this many beats.
+fn advanced(state: [F64; 3], beats: F64) -> [F64; 3] {
+  [phase, period, trend] = state
+  [phase + period * beats + trend * beats * (beats - 1.0) / 2.0, period + trend * beats, trend]
 }
 
 fn add_outer(edit doubt: Doubt, scale: F64, direction: [F64; 3]) {

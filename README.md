@@ -45,7 +45,31 @@ Times are whole ticks of any clock that doesn't go backward, such as `(Clock.mon
 
 A lock takes about six clean events, and more if they're noisy. Give the narrowest range that you can, since one whose longest period is under twice its shortest can't lock on to every other beat. If the pace suddenly doubles, the new events are strays, so call `restart()`.
 
-Memory is constant. An event takes about 0.1 µs while locked, and about 20 µs while searching or when every match follows a miss.
+Memory is constant. An event takes about 0.15 µs while locked, and about 20 µs while searching or when every match follows a miss.
+
+## A tempo that sways
+With the default settings, a sway is followed if the period changes by up to **0.6% a beat at 2% jitter**, or **1% a beat at 1% jitter**. It may be there from the start, or begin after a steady stretch. Jitter here is a standard deviation, as a share of the period, so 2% is 10 ms at 120 a minute.
+
+The quicker a sway is, the shallower it has to be. This is how far the period may go either way.
+
+| Beats for a sway to come back | 8 | 16 | 32 | 64 | 128 |
+|-|-|-|-|-|-|
+| At 2% jitter | 0.75% | 1.5% | 3% | 6% | 12% |
+| At 1% jitter | 1.25% | 2.5% | 5% | 10% | 20% |
+
+Predictions are then typically 1 to 4% of a period from the true beats, which may be further than the events are. Nudges get gentle again once the pace settles.
+
+Past that, timing alone can't always tell a sway from jitter or strays. Good events fall outside the window, the lock ends, and the next lock may be off in its count. This is how many runs of 400 beats lost their lock or count, out of 1,000 simulated sine waves, at the worst cycle of those tried from 8 to 128 beats.
+
+| Steepest change in a beat | No jitter | 1% jitter | 2% jitter | 3% jitter | 4% jitter |
+|-|-|-|-|-|-|
+| 0.3% | 0 | 0 | 0 | 20 | 377 |
+| 0.6% | 0 | 0 | 3 | 128 | 701 |
+| 1% | 0 | 2 | 58 | 591 | 979 |
+| 1.5% | 10 | 110 | 587 | 992 | all |
+| 2% | all | all | all | all | all |
+
+Misses and strays cost more in a sway than in a steady rhythm. At 3% over 32 beats and 1% jitter, about 3 runs in 100 are lost with 5% of each, and about a third with 15% of each.
 
 ## What's proved
 These hold for any events and settings, in calls that return (proved.stet, and the claims in phaselock.stet).
@@ -58,6 +82,7 @@ These hold for any events and settings, in calls that return (proved.stet, and t
 ## What's only tested
 - That the search finds the right period, and seldom finds one in noise.
 - How close the predictions are, that nudges get gentler, and what `rhythm` returns. With the default window, the tests follow jitter of up to 5% of the period, 15% misses with 15% strays, and a pace that changes by 0.3% a beat at 2% jitter or 1% a beat at none. In the last three, up to 2 runs in 40 may lose count.
+- That a sway is followed. The tests draw sways at the two limits above, where 1 run in 40 may lose count, and at 0.6% a beat and 1% jitter with 5% misses and 5% strays, where 2 may. The figures past those limits were measured, and no test keeps them.
 - How many beats are counted between two locks, which is an estimate.
 - That a lock is given up when only noise or coincidence keeps it alive.
 - That no call panics. Overflow is checked at run time, and is tested at the ends of every range.

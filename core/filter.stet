@@ -4,7 +4,6 @@
 // grows in a beat. Each match makes it surer, and so gentler. Missed beats make it less sure, and
 // so do errors that keep falling on one side. All lengths here are fractions of the window.
 
-import arrays
 import ./search { Fit }
 
 // What a filter takes the pace to be like. The wander is how much the trend may change in a beat,
@@ -132,7 +131,8 @@ fn Filter.note_deviation(edit self, deviation: F64) {
 
 // The doubt after this many more beats.
 fn Filter.aged(self, beats: F64) -> Doubt {
-  rows = arrays.map(@doubt, row => advanced(row, beats))
+  var rows = @doubt
+  for edit row in rows { row = advanced(row, beats) }
 
   // How far a change of trend at the start would have moved each of the three.
   reach = [beats * beats / 2.0, beats, 1.0]

@@ -82,7 +82,7 @@ These hold for any events and settings, in calls that return (proved.stet, and t
 ## What's only tested
 - That the search finds the right period, and seldom finds one in noise.
 - How close the predictions are, that nudges get gentler, and what `rhythm` returns. With the default window, the tests follow jitter of up to 5% of the period, 15% misses with 15% strays, and a pace that changes by 0.3% a beat at 2% jitter or 1% a beat at none. In the last three, up to 2 runs in 40 may lose count.
-- That a sway is followed. The tests draw sways at the two limits above, where 1 run in 40 may lose count, and at 0.6% a beat and 1% jitter with 5% misses and 5% strays, where 2 may. The figures past those limits were measured, and no test keeps them.
+- That a sway is followed. The tests draw sways at the two limits above, where 1 run in 40 may lose count, and at 0.6% a beat and 1% jitter with 5% misses and 5% strays, where 2 may. They also follow 3% over 32 beats with a fixed pattern of taps up to 21 ms off a 500 ms beat. The figures past those limits were measured, and no test keeps them.
 - How many beats are counted between two locks, which is an estimate.
 - That a lock is given up when only noise or coincidence keeps it alive.
 - That no call panics. Overflow is checked at run time, and is tested at the ends of every range.

@@ -1,0 +1,114 @@
+// A source gives an event on every beat, then skips most of them for a while, and then gives every
+// beat again.
+
+import phaselock { Match, Outcome, Tracker }
+import random
+import ./signals { ticks }
+import ./tapping { wobbles }
+
+// The beats that have events: 0 to 60, then 40 that are a step apart, and then the next 120.
+fn thinned_by(step: Int) -> List<Int> {
+  List.filled_by(61, k => k)
+    + List.filled_by(40, k => 60 + (k + 1) * step)
+    + List.filled_by(120, k => 61 + 40 * step + k)
+}
+
+// What became of an event, and the period just after it.
+data Answer { outcome: Outcome, period: F64? }
+
+fn answer(edit tracker: Tracker, time: Int) -> Answer {
+  outcome = tracker.observe(time) catch _ { panic("the events are in order") }
+  Answer { outcome, period: tracker.rhythm(time)?.period }
+}
+
+fn answers_to(edit tracker: Tracker, times: [Int]) -> List<Answer> {
+  times.map(time => answer(edit tracker, time))
+}
+
+// It locked by beat 12 and never lost the lock, and each later event was matched to its own beat.
+fn holds(beats: [Int], answers: [Answer]) -> Bool {
+  first = answers.find_where(answer => answer.outcome is :acquired(_)) else return false
+  for i in first + 1..beats.size {
+    :matched(found) = answers[i].outcome else return false
+    if found.number != beats[i] or found.missed != beats[i] - beats[i - 1] - 1 { return false }
+  }
+
+  beats[first] <= 12 and answers[first..].all(answer => answer.period is not none)
+}
+
+test "exact events keep the lock, the period and the count while beats are skipped" {
+  (shortest, longest, period, step, last) =
+    each((14_000, 20_000, 16_667, 6, 420), (250, 1500, 500, 2, 260))
+  var tracker = Tracker.new(shortest, longest)
+  beats = thinned_by(step)
+  answers = answers_to(edit tracker, beats.map(k => k * period))
+  expect holds(beats, answers)
+  for later in answers[6..] {
+    expect later.outcome is :matched(Match { error: 0, .. }) and later.period == F64(period)
+  }
+
+  expect answers.last()?.outcome == Outcome.matched(Match { number: last, error: 0, missed: 0 })
+}
+
+test "wobbly taps keep the lock while beats are skipped" {
+  (shortest, longest) = each((360, 700), (250, 1500))
+  var tracker = Tracker.new(shortest, longest)
+  beats = thinned_by(each(2..=7))
+  expect holds(beats, answers_to(edit tracker, beats.map(k => 500 * k + wobbles[k % 13])))
+}
+
+test "taps with normal jitter keep the lock while beats are skipped" {
+  beats = thinned_by(4)
+  var held = 0
+  for seed in 0..40 {
+    var tracker = Tracker.new(360, 700), rng = random.new(u64(seed))
+    times = beats.map(k => 500 * k + ticks(10.0 * rng.normal()))
+    if holds(beats, answers_to(edit tracker, times)) { held += 1 }
+  }
+
+  expect held >= 39
+}
+
+test "an odd stray among skipped beats changes nothing" {
+  var plain = Tracker.new(14_000, 20_000), tracker = Tracker.new(14_000, 20_000)
+  beats = thinned_by(6)
+  var answers = List<Answer>()
+  for k in beats {
+    answers.push(answer(edit tracker, 16_667 * k))
+    if k == 150 { expect tracker.observe(2_508_050) == :stray }
+    if k == 240 { expect tracker.observe(4_008_080) == :stray }
+  }
+
+  expect holds(beats, answers)
+  expect answers == answers_to(edit plain, beats.map(k => 16_667 * k))
+}
+
+test "repeated strays still show a new pace" {
+  var tracker = Tracker.new(250, 1500)
+  _ = answers_to(edit tracker, List.filled_by(61, k => 500 * k))
+  period = each(375, 750)
+  answers = answers_to(edit tracker, List.filled_by(65, k => 30_000 + (k + 1) * period))
+  expect answers.first_where(answer => answer.outcome is :acquired(_))?.period == F64(period)
+}
+
+// A tracker that has had taps 500 apart up to beat 60, and then every other one up to beat 140.
+fn after_half_time() -> Tracker {
+  var tracker = Tracker.new(250, 1500)
+  _ = answers_to(edit tracker, thinned_by(2).filter(k => k <= 140).map(k => 500 * k))
+  tracker
+}
+
+test "after skipped beats, too many misses of the true period end the lock" {
+  tracker = after_half_time()
+  expect tracker.rhythm(70_000)?.period == 500.0
+  expect tracker.status(73_575) == :coasting
+  expect tracker.status(73_576) == :searching
+}
+
+test "a halved pace is taken for misses until a restart" {
+  var tracker = after_half_time()
+  tracker.restart()
+  for time in 71_000..76_000 by 1000 { expect tracker.observe(time) == :searching }
+  expect tracker.observe(76_000) == :acquired(Match { number: 147, error: 0, missed: 6 })
+  expect tracker.rhythm(76_000)?.period == 1000.0
+}

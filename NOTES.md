@@ -13,6 +13,8 @@ None.
 7. A real rhythm is found and followed, and noise isn't taken for one.
 8. A tempo that sways gently keeps its lock and its count with the default settings, whether it sways from the start or after a long steady stretch. Gently includes 3% either way over 32 beats, with each tap within about 4% of a period of its beat.
 9. On a steady rhythm, nudges get gentler, and predictions are nearer the true beats than the events are.
+10. Skipping beats never costs me the lock or the count, unless I miss too many in a row. While the events fit the lock, the gaps are missed beats, however long that lasts and whatever other period in my range would fit. An odd stray among them doesn't change that.
+11. A lock still gives way when repeated strays show a new pace, or when its rhythm turns to noise.
 
 ## Other rules
 - The first lock numbers its beats from 0, at the oldest event that fits it.
@@ -22,7 +24,7 @@ None.
 - A question about a time before the latest match is answered from the present lock.
 - While coasting, the period and the window stay as they were at the latest match.
 - A match ends its lock if errors have lately averaged over 45% of the window, as random events would.
-- A match also ends its lock if it's at least the 16th in a row to follow a miss, and the recent events, strays included, fit another period in the range. Otherwise a source may skip most of its beats and keep its lock.
+- A match also ends its lock if it's at least the 16th in a row to follow a miss, and repeated strays show a new pace. That takes another period in the range that fits the recent events, explains half as many again as the lock matched, and is a rhythm in the strays alone.
 - A new lock can't start within half the old period of the old lock's last match.
 - The search looks at the latest 32 events, including a lost lock's strays. It needs two of them to be at most 8 beats apart, no more than `max_misses` misses in a row, and jitter of at most half the window.
 - The search ignores an event that follows another by less than half the shortest period's window, so a bouncing switch counts once.

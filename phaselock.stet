@@ -103,6 +103,18 @@ pub fn Tracker.observe(edit self, time: Time) -> Outcome fails OutOfOrder {
     found.number >= min(held.grid.first_open(time), held.grid.number + @settings.max_misses + 1)
   }
 
+  // A new lock, or one that's just matched two beats running, has nothing against it. A close match
+  // keeps it that way, however many beats it skips.
+  claim if succeeds and result is :acquired(_) | :matched(Match { missed: 0, .. }) {
+    @is_untroubled() or @status(time) == :searching
+  }
+
+  claim if succeeds and result is :matched(found) and old @lock is some(held) {
+    if (old self).is_untroubled() and held.grid.is_close(found.error) {
+      @is_untroubled() and @status(time) == :locked
+    }
+  }
+
   if @latest_event is some(latest) and time < latest { fail OutOfOrder { time, latest } }
   is_new_pulse = not (@latest_event is some(latest) and is_bounce(time - latest, @settings))
   @latest_event = time
@@ -230,3 +242,6 @@ pub spec fn Tracker.latest_match(self) -> (Int, Int)? {
 
 // Whether two trackers have the same beats at the same times, whether or not their locks are live.
 pub spec fn Tracker.has_same_beats(self, other: Tracker) -> Bool { @lock?.grid == other.lock?.grid }
+
+// Whether there's a lock, and nothing has been seen that could count against it.
+pub spec fn Tracker.is_untroubled(self) -> Bool { @lock is some(held) and held.is_calm() }

@@ -1,7 +1,7 @@
 // The package's rules, stated in terms of the calls that a user makes. This file is only here for
 // its proofs. It has no "pub module" line, so users can't import it.
 
-import ./phaselock { Ticks, Time, Tracker }
+import ./phaselock { Match, Ticks, Time, Tracker }
 
 pub type Call = observe(Time) | restart
 
@@ -101,6 +101,29 @@ pub fn outside_changes_nothing(edit tracker: Tracker, time: Time, now: Time, lea
       and tracker.status(now) == before.status(now)
     :searching | :acquired(_) => false
   }
+}
+
+// Once a lock has just been found, or has matched two beats running, events that are within 40% of
+// the window of their beats never end it. That holds however many there are, and whichever beats
+// they skip, so only too many misses in a row can.
+pub fn skipping_keeps_the_lock(edit tracker: Tracker, first: Time, times: [Time]) -> Bool {
+  claim result
+
+  start = tracker.observe(first) catch _ { return true }
+  if start is not (:acquired(_) | :matched(Match { missed: 0, .. })) { return true }
+  if tracker.status(first) == :searching { return true }
+
+  for time in times {
+    invariant tracker.is_untroubled()
+
+    beat = tracker.next_beat(time) else return true
+    outcome = tracker.observe(time) catch _ { return true }
+    :matched(found) = outcome else return true
+    if 5 * i128(found.error).abs() > 2 * i128(beat.window) { return true }
+    if tracker.status(time) != :locked { return false }
+  }
+
+  true
 }
 
 // However the lock was steered, it's over once a silence is long enough to hold too many beats of

@@ -74,3 +74,6 @@ pub spec fn Grid.accepts(self, beat: Int, time: Int) -> Bool {
 
 // Whether a beat's window is over.
 pub spec fn Grid.has_closed(self, beat: Int, now: Int) -> Bool { now > @due(beat) + @window() }
+
+// Whether an error is within 40% of the window.
+pub spec fn Grid.is_close(self, error: Int) -> Bool { 5 * error.abs() <= 2 * @window() }

@@ -24,6 +24,7 @@ pub type Lock {
 }
   // The grid stays within a third of a period of the latest match.
   claim 3 * (@latest_match - @grid.due(@grid.number)).abs() * fine_per_tick <= @grid.period
+  claim @strain.abs() <= 2.0  // It's really from 0 to 1, and this leaves room for rounding.
 
 // Whether the period is in the caller's range, and the window is as they asked.
 pub spec fn Lock.obeys(self, settings: Settings) -> Bool {
@@ -31,10 +32,13 @@ pub spec fn Lock.obeys(self, settings: Settings) -> Bool {
     and @grid.window_percent == settings.window_percent
 }
 
+// Whether it hasn't been given up, and its errors have lately been smaller than noise's.
+pub spec fn Lock.is_calm(self) -> Bool { not @is_given_up and @strain <= strain_limit }
+
 // Starts from a fit whose newest event was at this time, and gives that event's beat this number.
 pub fn Lock.new(fit: Fit, time: Time, number: Int, settings: Settings) -> Lock {
   claim result.grid.number == number and result.latest_match == time
-  claim result.obeys(settings) and not result.is_given_up
+  claim result.obeys(settings) and result.is_calm()
 
   period = plausible(to_fine(fit.period), settings)
   on_event = Grid {
@@ -73,13 +77,15 @@ pub fn Lock.accept(edit self, beat: Int, time: Time, settings: Settings) {
   proved require @obeys(settings) and @grid.accepts(beat, time)
   claim @grid.number == beat and @latest_match == time and @obeys(settings)
   claim 3 * (time - old @latest_match) >= settings.shortest
+  claim if (old self).is_calm() and (old @grid).is_close(time - (old @grid).due(beat)) {
+    @is_calm()
+  }
 
   error = Int(time - @grid.time_of(beat))
   beats = beat - @grid.number
   window = @grid.window()
-  share = F64(error) / F64(window)
-  nudge = @steering.learn(beats, share)
-  @strain += strain_rate * (share.abs() - @strain)
+  nudge = @steering.learn(beats, F64(error) / F64(window))
+  @strain = strain_after(@strain, error, window)
   @gaps = if beats == 1 { 0 } else { min(@gaps + 1, gaps_before_doubt) }
 
   // Whatever the filter proposes, the beat ends up between its prediction and its event.
@@ -104,6 +110,15 @@ pub fn Lock.is_mistaken(self, search: Search, settings: Settings) -> Bool {
 
 // The period in ticks.
 pub fn Lock.period(self) -> F64 { F64(@grid.period) / F64(fine_per_tick) }
+
+// The strain after one more match.
+fn strain_after(strain: F64, error: Int, window: Int) -> F64 {
+  proved require strain.abs() <= 2.0 and window >= 1 and error.abs() <= window
+  claim result.abs() <= 2.0
+  claim if strain <= strain_limit and 5 * error.abs() <= 2 * window { result <= strain_limit }
+
+  strain + strain_rate * ((F64(error) / F64(window)).abs() - strain)
+}
 
 // A fraction of the window in fine units, up to the whole window either way.
 fn part_of(window: Int, fraction: F64) -> i128 {

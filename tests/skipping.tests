@@ -1,7 +1,7 @@
 // A source gives an event on every beat, then skips most of them for a while, and then gives every
 // beat again.
 
-import phaselock { Match, Outcome, Tracker }
+import phaselock { Match, Outcome, Tracker, WindowPercent }
 import random
 import ./signals { ticks }
 import ./tapping { wobbles }
@@ -111,4 +111,82 @@ test "a halved pace is taken for misses until a restart" {
   for time in 71_000..76_000 by 1000 { expect tracker.observe(time) == :searching }
   expect tracker.observe(76_000) == :acquired(Match { number: 147, error: 0, missed: 6 })
   expect tracker.rhythm(76_000)?.period == 1000.0
+}
+
+type Period = Int where 400 <= it <= 1_000_000
+type Spread = Int where 0 <= it <= 300
+type Step = Int where 1 <= it <= 12
+type Stretches = List<(Step, u8)> where it.size <= 4
+
+// The range reaches some percentage beyond the period on either side. Each stretch is a number of
+// events that are a step apart.
+test "exact events keep the lock, whatever the settings and the beats that are skipped" (
+  period: Period,
+  below: Spread,
+  above: Spread,
+  window_percent: WindowPercent,
+  stretches: Stretches,
+) {
+  max_misses = (stretches.map(((step, _)) => step).max() else 1) - 1
+  shortest = period * 100 / (100 + below)
+  var tracker = Tracker.new(shortest, period * (100 + above) / 100, window_percent, max_misses)
+  var beats = List.filled_by(13, k => k)
+  for (step, events) in stretches {
+    for _ in 0..Int(events) { beats.push(beats[beats.size - 1] + step) }
+  }
+
+  answers = answers_to(edit tracker, beats.map(k => k * period))
+  expect holds(beats, answers)
+  expect answers[12..].all(answer => answer.period == F64(period))
+}
+
+// What comes after each tap while beats are skipped, besides the next tap.
+type Clutter = nothing | stray_by_chance(F64) | echo
+
+// Draws a range, a way of skipping and 150 taps with 2% jitter, and says whether the taps held.
+fn holds_through(clutter: Clutter, seed: Int) -> Bool {
+  var rng = random.new(u64(seed))
+  shortest = rng.between(200, 450)
+  var tracker = Tracker.new(shortest, rng.between(700, 2000)) catch _ { panic("the range is good") }
+  var beats = List.filled_by(61, k => k)
+  var answers = answers_to(edit tracker, beats.map(k => 500 * k + ticks(10.0 * rng.normal())))
+
+  // A step that's sometimes doubled still fits every period that the step does.
+  step = 2 + seed % 6
+  echo_delay = rng.between(20, 110)
+  var beat = 60
+  for _ in 0..150 {
+    beat += if 2 * step <= 7 and rng.chance(0.1) { 2 * step } else { step }
+    tap = 500 * beat + ticks(10.0 * rng.normal())
+    beats.push(beat)
+    answers.push(answer(edit tracker, tap))
+    match clutter {
+      :nothing => {}
+      :stray_by_chance(chance) => if rng.chance(chance) {
+        _ = answer(edit tracker, 500 * (beat + rng.below(step)) + rng.between(110, 390))
+      }
+      :echo => _ = answer(edit tracker, tap + echo_delay)
+    }
+  }
+
+  holds(beats, answers)
+}
+
+test "strays that show no new pace don't end a lock while beats are skipped" {
+  clutter = each(Clutter.nothing, :stray_by_chance(0.1), :stray_by_chance(0.7), :echo)
+  expect List.filled_by(40, seed => holds_through(clutter, seed)).count(held => held) >= 39
+}
+
+test "a new pace is found from its strays, with jitter and after skipped beats" {
+  period = each(333, 375, 625, 667, 750, 1250)
+  step = each(1, 3)
+  for seed in 0..5 {
+    var tracker = Tracker.new(250, 1500), rng = random.new(u64(seed))
+    before = thinned_by(step)[..101].map(k => 500 * k)
+    after = List.filled_by(100, k => before[100] + (k + 1) * period)
+    answers =
+      answers_to(edit tracker, (before + after).map(time => time + ticks(10.0 * rng.normal())))
+    expect answers.count(answer => answer.outcome is :acquired(_)) == 2
+    expect answers.last()?.period is some(found) and found.is_near(F64(period), 5.0)
+  }
 }

@@ -121,7 +121,11 @@ pub fn Tracker.observe(edit self, time: Time) -> Outcome fails OutOfOrder {
   if is_new_pulse { @search.add(time) }
 
   if edit @lock is some(current) and current.is_live(time, @settings) {
-    number = current.grid.beat_for(time) else return :stray
+    number = current.grid.beat_for(time) else {
+      if is_new_pulse { @search.note_stray(time) }
+      return :stray
+    }
+
     error = Int(time - current.grid.time_of(number))
     missed = number - current.grid.number - 1
     current.accept(number, time, @settings)
@@ -244,4 +248,6 @@ pub spec fn Tracker.latest_match(self) -> (Int, Int)? {
 pub spec fn Tracker.has_same_beats(self, other: Tracker) -> Bool { @lock?.grid == other.lock?.grid }
 
 // Whether there's a lock, and nothing has been seen that could count against it.
-pub spec fn Tracker.is_untroubled(self) -> Bool { @lock is some(held) and held.is_calm() }
+pub spec fn Tracker.is_untroubled(self) -> Bool {
+  @lock is some(held) and held.is_calm() and not @search.has_strays()
+}

@@ -133,7 +133,7 @@ test "a doubled pace is taken for strays until a restart" {
 
 test "a lock gives way to a new pace that shares some of its beats" {
   var tracker = steady()
-  period = each(750, 1500, 2000, 667)
+  period = each(750, 1500, 667)
 
   // At 750 only one event in four is matched, and it takes 16 matches to doubt the period.
   (time, _) =
@@ -167,12 +167,13 @@ test "a bouncing switch counts once for each press" {
 test "a second pulse of the beat that ended a lock doesn't start the next" {
   var tracker = steady(), time = 9000
   while tracker.status(time) != :searching {
-    time += 2000
+    expect tracker.observe(time + 1500) == :stray
+    time += 3000
     expect tracker.observe(time) is :matched(_)
   }
 
   expect tracker.observe(time + 40) == :searching
-  expect tracker.observe(time + 2000) is :acquired(_)
+  expect tracker.observe(time + 1500) is :acquired(_)
 }
 
 test "failures say what's wrong" {

@@ -10,7 +10,7 @@ import ./steering { Steering }
 const strain_limit = 0.45
 const strain_rate = 0.03
 
-// After this many matches in a row that each followed a miss, the period is in doubt.
+// After this many matches in a row that each followed a miss, strays put the period in doubt.
 const gaps_before_doubt = 16
 
 // A lock is kept after it's lost, so that the next one can carry on its numbering.
@@ -102,10 +102,12 @@ pub fn Lock.accept(edit self, beat: Int, time: Time, settings: Settings) {
 // say so. Either events fill every window, or the pace has jumped to one that shares some beats.
 pub fn Lock.is_mistaken(self, search: Search, settings: Settings) -> Bool {
   if @strain > strain_limit { return true }
-  if @gaps < gaps_before_doubt { return false }
 
-  // Gaps alone aren't enough, since a source may really skip most of its beats.
-  search.best_fit(settings) is some(fit) and settings.differ(@period(), fit.period)
+  // Gaps are missed beats, whatever other period would fit them. Only strays can show a new pace.
+  if @gaps < gaps_before_doubt or not search.has_strays() { return false }
+  search.best_fit(settings) is some(fit)
+    and settings.differ(@period(), fit.period)
+    and search.strays_show(fit, settings)
 }
 
 // The period in ticks.

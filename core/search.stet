@@ -22,6 +22,10 @@ const weight_needed = 14.0
 // look as good, and a few strays half of it.
 const lead_needed = 4.0
 
+// How many times as many events as a lock has matched a new pace has to explain. A pace that only
+// fits the lock's own matches explains as many, and one that shares every other beat twice as many.
+const gain_needed = 1.5
+
 // A rhythm in which the newest event is on a beat. Lengths are in ticks.
 pub data Fit {
   period: F64,
@@ -33,8 +37,8 @@ pub data Fit {
   weight: F64,
 }
 
-// The events are oldest first.
-pub type Search { events: List<Time> = [] }
+// The events are oldest first. Those that a live lock didn't match are also among the strays.
+pub type Search { events: List<Time> = [], strays: List<Time> = [] }
 
 pub fn Search.new() -> Search { Search {} }
 
@@ -44,12 +48,22 @@ pub fn is_bounce(gap: Int, settings: Settings) -> Bool {
   F64(gap) < settings.window_for(F64(settings.shortest)) / 2.0
 }
 
-pub fn Search.add(edit self, time: Time) {
-  if @events.size == events_kept { @events.remove(0) }
-  @events.push(time)
+pub fn Search.add(edit self, time: Time) { keep(edit @events, time) }
+
+// Notes that the event that was just added is a stray.
+pub fn Search.note_stray(edit self, time: Time) { keep(edit @strays, time) }
+
+fn keep(edit latest: List<Time>, time: Time) {
+  if latest.size == events_kept { latest.remove(0) }
+  latest.push(time)
 }
 
-pub fn Search.clear(edit self) { @events.clear() }
+pub fn Search.clear(edit self) {
+  @events.clear()
+  @strays.clear()
+}
+
+pub fn Search.has_strays(self) -> Bool { not @strays.is_empty() }
 
 // The weightiest rhythm, if it has enough weight and no other period comes close.
 pub fn Search.best_fit(self, settings: Settings) -> Fit? {
@@ -64,6 +78,17 @@ pub fn Search.best_fit(self, settings: Settings) -> Fit? {
   })
 
   if has_rival { none } else { best }
+}
+
+// Whether repeated strays show this rhythm. It has to explain many more events than were matched,
+// which it doesn't if each stray only echoes a match. And the strays have to keep its pace by
+// themselves, since a few random ones can fall on its beats by luck.
+pub fn Search.strays_show(self, fit: Fit, settings: Settings) -> Bool {
+  strays = @strays.filter(time => time >= fit.start)
+  matches = @events.count(time => time >= fit.start) - strays.size
+  fit.line.count >= gain_needed * F64(matches)
+    and follow(strays, fit.period, F64(seed_beats), settings) is some(alone)
+    and alone.weight >= weight_needed
 }
 
 fn fits_of(events: [Time], settings: Settings) -> List<Fit> {

@@ -190,3 +190,9 @@ test "a new pace is found from its strays, with jitter and after skipped beats" 
     expect answers.last()?.period is some(found) and found.is_near(F64(period), 5.0)
   }
 }
+
+test "a display that draws every ten seconds keeps its count, if that many misses are allowed" {
+  var tracker = Tracker.new(14_000, 20_000, max_misses: 600)
+  beats = thinned_by(600)
+  expect holds(beats, answers_to(edit tracker, beats.map(k => k * 50_000 / 3 + wobbles[k % 13])))
+}

@@ -196,3 +196,20 @@ test "a display that draws every ten seconds keeps its count, if that many misse
   beats = thinned_by(600)
   expect holds(beats, answers_to(edit tracker, beats.map(k => k * 50_000 / 3 + wobbles[k % 13])))
 }
+
+type Doublings = Int where 0 <= it <= 11
+type Leaps = List<(Doublings, u8)> where it.size <= 4
+
+// Each stretch has 30 events, from 1 to about 4,000 beats apart. They're a tick or two off, which
+// gives the steering something to overdo.
+test "small errors stay small, however many beats are skipped" (stretches: Leaps, seed: u64) {
+  var tracker = Tracker.new(400_000, 600_000, max_misses: 4096), rng = random.new(seed)
+  var beats = List.filled_by(61, k => k)
+  for (doublings, extra) in stretches {
+    step = (1 << doublings) * (256 + Int(extra)) / 256
+    for _ in 0..30 { beats.push(beats[beats.size - 1] + step) }
+  }
+
+  answers = answers_to(edit tracker, beats.map(k => 500_000 * k + rng.between(-2, 2)))
+  expect holds(beats, answers)
+}

@@ -35,7 +35,7 @@ pub const least_jitter = 0.0625
 
 // A longer gap between matches counts as this many beats. By then the next event sets the phase all
 // but alone, and more doubt would only lose the filter's small terms to rounding.
-const longest_gap = 200
+pub const longest_gap = 200
 
 pub data Nudge { phase: F64, period: F64 }
 

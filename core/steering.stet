@@ -4,7 +4,7 @@
 // there's one for each. Both learn from every match. The steady one steers, and the other gets a
 // share for as long as it predicts the events better. All lengths here are fractions of the window.
 
-import ./filter { Filter, Nudge, least_jitter }
+import ./filter { Filter, Nudge, least_jitter, longest_gap }
 import ./search { Fit }
 
 // The swaying filter's share grows from nothing at the first of these leads to everything at the
@@ -59,7 +59,13 @@ pub fn Steering.learn(edit self, gap: Int, error: F64) -> Nudge {
 
   @steady.note_nudge(nudge)
   @swaying.note_nudge(nudge)
-  nudge
+
+  // The filters took a very long gap for a shorter one, but its error built up over every beat.
+  if gap > longest_gap {
+    Nudge { ..nudge, period: nudge.period * F64(longest_gap) / F64(gap) }
+  } else {
+    nudge
+  }
 }
 
 // For when the period is at the edge of its range, where a trend would only build up.

@@ -43,9 +43,16 @@ Times are whole ticks of any clock that doesn't go backward, such as `(Clock.mon
 | `window_percent` | 15 | How early or late an event may be, from 1 to 25% of the period. Make it at least three times the jitter. The first event in a window takes the beat, so narrow it if strays are common. |
 | `max_misses` | 6 | How many beats in a row may be missed without ending the lock. |
 
-A lock takes about six clean events, and more if they're noisy. Give the narrowest range that you can, since one whose longest period is under twice its shortest can't lock on to every other beat. If the pace suddenly doubles, the new events are strays, so call `restart()`.
+A lock takes about six clean events, and more if they're noisy. Give the narrowest range that you can, since one whose longest period is under twice its shortest can't lock on to every other beat.
 
-Memory is constant. An event takes about 0.15 µs while locked, and about 20 µs while searching or when every match follows a miss.
+Memory is constant. An event takes about 0.15 µs while locked, and about 20 µs while searching, or when every match follows a miss and there have been strays among them.
+
+## Skipped beats and sudden changes of pace
+While the events fit the lock, with no more than `max_misses` misses in a row, the gaps are missed beats. That's so however long it lasts, and whatever other period in your range would also fit. An odd stray among them doesn't change that.
+
+Timing alone can't tell skipped beats from a pace that falls to a half or a third. So **a pace that suddenly halves is taken for misses, just as one that doubles is taken for strays.** If you know better, call `restart()`. A lock does give way when repeated strays show a new pace, such as 3/4 or 3/2 of its period, or when its rhythm turns to noise.
+
+Skipping leaves less room for error. An event that falls outside its window is a stray, so its beat is missed too: with an event on every fourth beat, one such event makes seven misses in a row, which ends the lock by default. Raise `max_misses` to allow for that. Long gaps also make predictions less exact, most of all if the tempo sways.
 
 ## A tempo that sways
 With the default settings, a sway is followed if the period changes by up to **0.6% a beat at 2% jitter**, or **1% a beat at 1% jitter**. It may be there from the start, or begin after a steady stretch. Jitter here is a standard deviation, as a share of the period, so 2% is 10 ms at 120 a minute.
@@ -77,12 +84,14 @@ These hold for any events and settings, in calls that return (proved.stet, and t
 - The number from `next_beat(now)` doesn't go down as time passes, even across locks, so long as events aren't dated before an earlier call's `now`.
 - Predicted beats are numbered one by one, and each is a period in your range after the one before. While there's a lock, an event in a predicted beat's window gets that beat's number, however many were missed.
 - While there's a lock, any other event that's in order is a stray, and leaves every prediction and status exactly as it was.
+- Skipping beats doesn't end a lock, however long it goes on, unless too many are missed in a row. That's proved for a run that starts when the lock is new or has just matched two beats running, has no strays, and has every error within 40% of the window.
 - A lock is over once `max_misses + 1` windows in a row have closed without an event, even if no event comes again.
 
 ## What's only tested
 - That the search finds the right period, and seldom finds one in noise.
 - How close the predictions are, that nudges get gentler, and what `rhythm` returns. With the default window, the tests follow jitter of up to 5% of the period, 15% misses with 15% strays, and a pace that changes by 0.3% a beat at 2% jitter or 1% a beat at none. In the last three, up to 2 runs in 40 may lose count.
 - That a sway is followed. The tests draw sways at the two limits above, where 1 run in 40 may lose count, and at 0.6% a beat and 1% jitter with 5% misses and 5% strays, where 2 may. They also follow 3% over 32 beats with a fixed pattern of taps up to 21 ms off a 500 ms beat. The figures past those limits were measured, and no test keeps them.
+- That skipping beats keeps the lock and the count with larger errors, or among strays. The tests have an event on every 2nd to 7th beat at 2% jitter, alone or with random strays or echoes, where 1 run in 40 may lose count. They also skip up to 4,000 beats at a time, with events a few ticks off.
 - How many beats are counted between two locks, which is an estimate.
-- That a lock is given up when only noise or coincidence keeps it alive.
+- That a lock is given up when its rhythm turns to noise, or when repeated strays show a new pace.
 - That no call panics. Overflow is checked at run time, and is tested at the ends of every range.

@@ -41,6 +41,7 @@ pub fn next_number_never_falls(
   spec start = tracker
   earlier = tracker.next_beat(before) else return true
   for call in calls {
+    // No call changes the limit on misses, so the same beats give the same predictions.
     invariant tracker.limits() == start.limits()
     invariant tracker.has_same_beats(start)
       or (tracker.latest_match() is some((number, _)) and number + 1 >= earlier.number)

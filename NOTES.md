@@ -24,7 +24,8 @@ None.
 - A question about a time before the latest match is answered from the present lock.
 - While coasting, the period and the window stay as they were at the latest match.
 - A match ends its lock if errors have lately averaged over 45% of the window, as random events would.
-- A match also ends its lock if it's at least the 16th in a row to follow a miss, and repeated strays show a new pace. That takes another period in the range that fits the recent events, explains half as many again as the lock matched, and is a rhythm in the strays alone.
+- A match also ends its lock if 16 matches have followed a miss since the lock last ran smoothly, there's been a stray since the match before, and repeated strays show a new pace. That takes another period in the range that fits the recent events, gains or loses more than a window on the lock over them, explains half as many again as the lock matched, and is a rhythm in the strays alone.
+- A lock runs smoothly when it matches two beats running, or six if most of the events since it last did so are strays.
 - A new lock can't start within half the old period of the old lock's last match.
 - The search looks at the latest 32 events, including a lost lock's strays. It needs two of them to be at most 8 beats apart, no more than `max_misses` misses in a row, and jitter of at most half the window.
 - The search ignores an event that follows another by less than half the shortest period's window, so a bouncing switch counts once.

@@ -45,12 +45,18 @@ Times are whole ticks of any clock that doesn't go backward, such as `(Clock.mon
 
 A lock takes about six clean events, and more if they're noisy. Give the narrowest range that you can, since one whose longest period is under twice its shortest can't lock on to every other beat.
 
-Memory is constant. An event takes about 0.15 µs while locked, and about 20 µs while searching, or when every match follows a miss and there have been strays among them.
+Memory is constant. An event takes about 0.15 µs while locked, and about 20 µs while searching, or for a match that follows a stray while beats keep being missed.
 
 ## Skipped beats and sudden changes of pace
 While the events fit the lock, with no more than `max_misses` misses in a row, the gaps are missed beats. That's so however long it lasts, and whatever other period in your range would also fit. An odd stray among them doesn't change that.
 
-Timing alone can't tell skipped beats from a pace that falls to a half or a third. So **a pace that suddenly halves is taken for misses, just as one that doubles is taken for strays.** If you know better, call `restart()`. A lock does give way when repeated strays show a new pace, such as 3/4 or 3/2 of its period, or when its rhythm turns to noise.
+Timing alone can't tell skipped beats from a pace that falls to a half or a third. So **a pace that suddenly halves is taken for misses, just as one that doubles is taken for strays.** If you know better, call `restart()`. A lock does give way when repeated strays show a new pace, such as 3/4 or 3/2 of its period, or when its rhythm turns to noise. A pace that's near a half or a multiple can pass for one too: after a period of 500, some paces up to 283 are taken for doubled, and 972 to 1,029 for halved.
+
+**Giving way can take a few hundred events,** and until then the predictions are at the old pace and most events are strays. It's quick if the new pace misses too many beats in a row, and slow if its events keep falling in the old windows. This is how many exact events it takes, with a range of 250 to 1,500, after events 500 apart from 0 to 30,000.
+
+| New pace | 460 | 400 | 450 | Half of all paces | Every pace | Any window and phase |
+|-|-|-|-|-|-|-|
+| Events until it's followed | 9 | 81 | 160 | Up to 10 | Up to 170 | Up to 350 |
 
 Skipping leaves less room for error. An event that falls outside its window is a stray, so its beat is missed too: with an event on every fourth beat, one such event makes seven misses in a row, which ends the lock by default. Raise `max_misses` to allow for that. Long gaps also make predictions less exact, most of all if the tempo sways.
 
@@ -93,5 +99,5 @@ These hold for any events and settings, in calls that return (proved.stet, and t
 - That a sway is followed. The tests draw sways at the two limits above, where 1 run in 40 may lose count, and at 0.6% a beat and 1% jitter with 5% misses and 5% strays, where 2 may. They also follow 3% over 32 beats with a fixed pattern of taps up to 21 ms off a 500 ms beat. The figures past those limits were measured, and no test keeps them.
 - That skipping beats keeps the lock and the count with larger errors, or among strays. The tests have an event on every 2nd to 7th beat at 2% jitter, alone or with random strays or echoes, where 1 run in 40 may lose count. They also skip up to 4,000 beats at a time, with events a few ticks off.
 - How many beats are counted between two locks, which is an estimate.
-- That a lock is given up when its rhythm turns to noise, or when repeated strays show a new pace.
+- That a lock is given up when its rhythm turns to noise, or when repeated strays show a new pace, and how long that takes. The tests try every whole pace in the range above, and draw other windows and phases. With jitter, they try six paces.
 - That no call panics. Overflow is checked at run time, and is tested at the ends of every range.

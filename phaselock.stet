@@ -131,8 +131,13 @@ pub fn Tracker.observe(edit self, time: Time) -> Outcome fails OutOfOrder {
     current.accept(number, time, @settings)
 
     // If the lock is lost, the search only needs what has happened since it last ran smoothly.
-    if missed == 0 { @search.clear() }
+    if current.runs_smoothly(@search) {
+      current.forget_gaps()
+      @search.clear()
+    }
+
     if current.is_mistaken(@search, @settings) { current.give_up() }
+    @search.note_match()
     return :matched(Match { number, error, missed })
   }
 
@@ -249,5 +254,5 @@ pub spec fn Tracker.has_same_beats(self, other: Tracker) -> Bool { @lock?.grid =
 
 // Whether there's a lock, and nothing has been seen that could count against it.
 pub spec fn Tracker.is_untroubled(self) -> Bool {
-  @lock is some(held) and held.is_calm() and not @search.has_strays()
+  @lock is some(held) and held.is_calm() and not @search.has_new_stray
 }

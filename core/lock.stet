@@ -10,8 +10,13 @@ import ./steering { Steering }
 const strain_limit = 0.45
 const strain_rate = 0.03
 
-// After this many matches in a row that each followed a miss, strays put the period in doubt.
+// After this many matches that each followed a miss, with no smooth run between them, strays put
+// the period in doubt.
 const gaps_before_doubt = 16
+
+// Matching two beats running is a smooth run, unless most events are strays. Then it takes this
+// many, since a wrong period can match a few beats running each time that the events drift past.
+const run_among_strays = 6
 
 // A lock is kept after it's lost, so that the next one can carry on its numbering.
 pub type Lock {
@@ -20,7 +25,8 @@ pub type Lock {
   pub readonly latest_match: Time,
   pub readonly is_given_up: Bool = false,
   strain: F64 = 0.0,  // The average size of the latest errors, as a fraction of the window.
-  gaps: Int = 0,      // How many matches in a row have followed a miss, up to gaps_before_doubt.
+  gaps: Int = 0,      // How many matches have followed a miss, up to gaps_before_doubt.
+  run: Int = 1,       // How many beats running have been matched, up to run_among_strays.
 }
   // The grid stays within a third of a period of the latest match.
   claim 3 * (@latest_match - @grid.due(@grid.number)).abs() * fine_per_tick <= @grid.period
@@ -86,7 +92,8 @@ pub fn Lock.accept(edit self, beat: Int, time: Time, settings: Settings) {
   window = @grid.window()
   nudge = @steering.learn(beats, F64(error) / F64(window))
   @strain = strain_after(@strain, error, window)
-  @gaps = if beats == 1 { 0 } else { min(@gaps + 1, gaps_before_doubt) }
+  @run = if beats == 1 { min(@run + 1, run_among_strays) } else { 1 }
+  if beats > 1 { @gaps = min(@gaps + 1, gaps_before_doubt) }
 
   // Whatever the filter proposes, the beat ends up between its prediction and its event.
   fine_error = i128(error) * fine_per_tick
@@ -98,16 +105,28 @@ pub fn Lock.accept(edit self, beat: Int, time: Time, settings: Settings) {
   @latest_match = time
 }
 
+// Whether the latest matches show that the period is right.
+pub fn Lock.runs_smoothly(self, search: Search) -> Bool {
+  @run == run_among_strays or (@run >= 2 and not search.is_mostly_strays())
+}
+
+pub fn Lock.forget_gaps(edit self) { @gaps = 0 }
+
 // Whether the matches are only a coincidence, though there's never a long enough run of misses to
 // say so. Either events fill every window, or the pace has jumped to one that shares some beats.
 pub fn Lock.is_mistaken(self, search: Search, settings: Settings) -> Bool {
   if @strain > strain_limit { return true }
 
   // Gaps are missed beats, whatever other period would fit them. Only strays can show a new pace.
-  if @gaps < gaps_before_doubt or not search.has_strays() { return false }
+  if @gaps < gaps_before_doubt or not search.has_new_stray { return false }
   search.best_fit(settings) is some(fit)
-    and settings.differ(@period(), fit.period)
+    and @drifts_from(fit, settings)
     and search.strays_show(fit, settings)
+}
+
+// Whether a fit's period is far enough from this one to gain or lose a window over its beats.
+fn Lock.drifts_from(self, fit: Fit, settings: Settings) -> Bool {
+  (fit.period - @period()).abs() * F64(fit.beats) > settings.window_for(@period())
 }
 
 // The period in ticks.

@@ -38,7 +38,11 @@ pub data Fit {
 }
 
 // The events are oldest first. Those that a live lock didn't match are also among the strays.
-pub type Search { events: List<Time> = [], strays: List<Time> = [] }
+pub type Search {
+  events: List<Time> = [],
+  strays: List<Time> = [],
+  pub readonly has_new_stray: Bool = false,  // Whether there's been one since the latest match.
+}
 
 pub fn Search.new() -> Search { Search {} }
 
@@ -51,7 +55,12 @@ pub fn is_bounce(gap: Int, settings: Settings) -> Bool {
 pub fn Search.add(edit self, time: Time) { keep(edit @events, time) }
 
 // Notes that the event that was just added is a stray.
-pub fn Search.note_stray(edit self, time: Time) { keep(edit @strays, time) }
+pub fn Search.note_stray(edit self, time: Time) {
+  keep(edit @strays, time)
+  @has_new_stray = true
+}
+
+pub fn Search.note_match(edit self) { @has_new_stray = false }
 
 fn keep(edit latest: List<Time>, time: Time) {
   if latest.size == events_kept { latest.remove(0) }
@@ -61,9 +70,13 @@ fn keep(edit latest: List<Time>, time: Time) {
 pub fn Search.clear(edit self) {
   @events.clear()
   @strays.clear()
+  @has_new_stray = false
 }
 
-pub fn Search.has_strays(self) -> Bool { not @strays.is_empty() }
+pub fn Search.is_mostly_strays(self) -> Bool {
+  oldest = @events.first() else return false
+  2 * @strays.count(time => time >= oldest) > @events.size
+}
 
 // The weightiest rhythm, if it has enough weight and no other period comes close.
 pub fn Search.best_fit(self, settings: Settings) -> Fit? {

@@ -89,13 +89,14 @@ These hold for any events and settings, in calls that return (proved.stet, and t
 - Each match has a higher number than the one before, even across locks, so no beat is matched twice. Two matched events are at least a third of the shortest period apart.
 - The number from `next_beat(now)` doesn't go down as time passes, even across locks, so long as events aren't dated before an earlier call's `now`.
 - Predicted beats are numbered one by one, and each is a period in your range after the one before. While there's a lock, an event in a predicted beat's window gets that beat's number, however many were missed.
-- While there's a lock, any other event that's in order is a stray, and leaves every prediction and status exactly as it was.
+- While there's a lock, any other event that's in order is a stray, and leaves every prediction, status and `rhythm` exactly as it was.
+- `rhythm` is none just when the status is `:searching`. Its period is in your range, and is within a tick of the time between any two neighboring predictions. Coasting doesn't change the period, the jitter or the window.
 - Skipping beats doesn't end a lock, however long it goes on, unless too many are missed in a row. That's proved for a run that starts when the lock is new or has just matched two beats running, has no strays, and has every error within 40% of the window.
 - A lock is over once `max_misses + 1` windows in a row have closed without an event, even if no event comes again.
 
 ## What's only tested
 - That the search finds the right period, and seldom finds one in noise.
-- How close the predictions are, that nudges get gentler, and what `rhythm` returns. With the default window, the tests follow jitter of up to 5% of the period, 15% misses with 15% strays, and a pace that changes by 0.3% a beat at 2% jitter or 1% a beat at none. In the last three, up to 2 runs in 40 may lose count.
+- How close the predictions are, that nudges get gentler, that `rhythm` gives the true period and jitter, and that an ordinary error moves the phase by 1 - `confidence` of itself. With the default window, the tests follow jitter of up to 5% of the period, 15% misses with 15% strays, and a pace that changes by 0.3% a beat at 2% jitter or 1% a beat at none. In the last three, up to 2 runs in 40 may lose count.
 - That a sway is followed. The tests draw sways at the two limits above, where 1 run in 40 may lose count, and at 0.6% a beat and 1% jitter with 5% misses and 5% strays, where 2 may. They also follow 3% over 32 beats with a fixed pattern of taps up to 21 ms off a 500 ms beat. The figures past those limits were measured, and no test keeps them.
 - That skipping beats keeps the lock and the count with larger errors, or among strays. The tests have an event on every 2nd to 7th beat at 2% jitter, alone or with random strays or echoes, where 1 run in 40 may lose count. They also skip up to 4,000 beats at a time, with events a few ticks off.
 - How many beats are counted between two locks, which is an estimate.

@@ -216,6 +216,11 @@ pub fn Tracker.next_beat(self, now: Time, lead: Ticks = 0) -> Beat? {
 
 // What has been measured, or none while searching.
 pub fn Tracker.rhythm(self, now: Time) -> Rhythm? {
+  claim (result is none) == (@status(now) == :searching)
+  claim if result is some(measured) {
+    F64(@settings.shortest) <= measured.period <= F64(@settings.longest)
+  }
+
   current = try @live_lock(now)
   Rhythm {
     period: current.period(),

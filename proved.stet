@@ -136,3 +136,36 @@ pub proof fn silence_ends_the_lock(tracker: Tracker, now: Time, lead: Ticks) {
 
   claim tracker.status(now) == :searching and tracker.next_beat(now, lead) is none
 }
+
+// A stray leaves what has been measured exactly as it was, for any time that's asked about.
+pub fn stray_leaves_the_rhythm(edit tracker: Tracker, time: Time, now: Time) -> ProofOnly<Bool> {
+  claim result
+
+  before = tracker.rhythm(now)
+  outcome = tracker.observe(time) catch _ { return proof_only(true) }
+  proof_only(outcome != :stray or identical(tracker.rhythm(now), before))
+}
+
+// The measured period is the one that predictions use, to within the tick that they're rounded to.
+pub fn period_is_the_spacing(tracker: Tracker, now: Time, lead: Ticks) -> ProofOnly<Bool> {
+  claim result
+
+  beat = tracker.next_beat(now, lead) else return proof_only(true)
+  further = Ticks.of(beat.time - now) else return proof_only(true)
+  following = tracker.next_beat(now, further) else return proof_only(false)
+  rhythm = tracker.rhythm(now) else return proof_only(false)
+  spacing = following.time - beat.time
+  prove following.number == beat.number + 1
+  proof_only(F64(spacing - 1) <= rhythm.period <= F64(spacing + 1))
+}
+
+// Coasting changes neither the period, the jitter nor the window.
+pub proof fn coasting_keeps_the_pace(tracker: Tracker, now: Time, later: Time) {
+  claim if tracker.rhythm(now) is some(first) and tracker.rhythm(later) is some(second) {
+    identical(first.period, second.period) and identical(first.jitter, second.jitter)
+  }
+
+  claim if tracker.next_beat(now) is some(first) and tracker.next_beat(later) is some(second) {
+    first.window == second.window
+  }
+}

@@ -130,7 +130,7 @@ fn Lock.drifts_from(self, fit: Fit, settings: Settings) -> Bool {
 }
 
 // The period in ticks.
-pub fn Lock.period(self) -> F64 { F64(@grid.period) / F64(fine_per_tick) }
+pub fn Lock.period(self) -> F64 { from_fine(@grid.period) }
 
 // The strain after one more match.
 fn strain_after(strain: F64, error: Int, window: Int) -> F64 {
@@ -158,4 +158,19 @@ fn to_fine(ticks: F64) -> i128 {
   whole = ticks.floor().to_int() else panic("a fit's lengths are within an Int")
   fraction = ((ticks - ticks.floor()) * F64(fine_per_tick)).round().to_int(0, fine_per_tick)
   i128(whole) * fine_per_tick + (fraction else panic("a fraction is from 0 to 1"))
+}
+
+// Rounding never takes the result past a whole tick, so a period in a range stays in it.
+fn from_fine(period: FinePeriod) -> F64 {
+  claim every ticks: Int {
+    if ticks * fine_per_tick <= period { F64(ticks) <= result }
+  }
+
+  claim every ticks: Int {
+    if period <= ticks * fine_per_tick { result <= F64(ticks) }
+  }
+
+  whole = Int(period / fine_per_tick)
+  fraction = F64(Int(period % fine_per_tick)) / F64(fine_per_tick)
+  if fraction == 0.0 { F64(whole) } else { min(F64(whole) + fraction, F64(whole + 1)) }
 }

@@ -92,6 +92,33 @@ test "nudges get gentle again once a sway is over" {
   expect during < 0.8 < after
 }
 
+// Where the tracker puts a beat, once that has had an event at this time.
+fn phase_after(tracker: Tracker, time: Int) -> F64 {
+  var nudged = tracker
+  _ = nudged.observe(time) catch _ { panic("the events are in order") }
+  next = nudged.next_beat(time) else panic("no lock")
+  F64(next.time) - (nudged.rhythm(time)?.period else panic("no lock"))
+}
+
+test "an ordinary error moves the phase by 1 - confidence of itself" {
+  (count, sway, skipped) = each(
+    (6, none, 0),
+    (6, none, 3),
+    (20, none, 0),
+    (20, none, 5),
+    (300, none, 0),
+    (129, some(tappers_sway), 0),
+  )
+  beats = Signal { beats: count, sway }.play(1)
+  var tracker = Tracker.new(400_000, 600_000)
+  _ = follow(edit tracker, beats)
+  due = tracker.next_beat(beats[count - 1].time, lead: skipped * 500_000 + 250_000)?.time
+    else panic("no lock")
+  confidence = tracker.rhythm(due)?.confidence else panic("no lock")
+  moved = phase_after(tracker, due + 1000) - phase_after(tracker, due)
+  expect moved.is_near(1000.0 * (1.0 - confidence), 2.0)
+}
+
 test "it measures a display's period to a fraction of a tick, in any era" {
   start = each(-3_999_999_999_000_000_000, 0, 1_800_000_000_000_000_000)
   beats = Signal { period: 16_683.35, jitter: 0.0005, beats: 600, start }.play(1)

@@ -89,6 +89,7 @@ These hold for any events and settings, in calls that return (proved.stet, and t
 - Each match has a higher number than the one before, even across locks, so no beat is matched twice. Two matched events are at least a third of the shortest period apart.
 - The number from `next_beat(now)` doesn't go down as time passes, even across locks, so long as events aren't dated before an earlier call's `now`.
 - Predicted beats are numbered one by one, and each is a period in your range after the one before. While there's a lock, an event in a predicted beat's window gets that beat's number, however many were missed.
+- A match's `error` is its event's distance from its beat, and is inside the window. A lock's predictions go on from the beat that its first match gives, and a later match moves its beat toward the event but never past it.
 - While there's a lock, any other event that's in order is a stray, and leaves every prediction, status and `rhythm` exactly as it was.
 - `rhythm` is none just when the status is `:searching`. Its period is in your range, and is within a tick of the time between any two neighboring predictions. Coasting doesn't change the period, the jitter or the window.
 - Skipping beats doesn't end a lock, however long it goes on, unless too many are missed in a row. That's proved for a run that starts when the lock is new or has just matched two beats running, has no strays, and has every error within 40% of the window.

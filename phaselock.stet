@@ -98,6 +98,16 @@ pub fn Tracker.observe(edit self, time: Time) -> Outcome fails OutOfOrder {
     }
   }
 
+  // A lock's first error is measured from the beat that the lock starts on, and a later one from
+  // the beat's prediction. Either way, it's inside the window.
+  claim if succeeds and result is :acquired(found) {
+    @lock is some(held) and held.grid.has_error(found.number, time, found.error)
+  }
+
+  claim if succeeds and result is :matched(found) {
+    old @lock is some(held) and held.grid.has_error(found.number, time, found.error)
+  }
+
   // It doesn't reuse the number of a beat that the lock has coasted through.
   claim if succeeds and result is :acquired(found) | :matched(found) and old @lock is some(held) {
     found.number >= min(held.grid.first_open(time), held.grid.number + @settings.max_misses + 1)

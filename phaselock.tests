@@ -18,6 +18,17 @@ test "it searches, and then numbers the beats from the first event that fits" {
   expect tracker.observe(6020) == :matched(Match { number: 6, error: 20, missed: 0 })
 }
 
+// A lock starts on the least-squares line through its events. If the sixth is late, the line takes
+// 11/21 of that into the sixth beat, and 1/7 of it into the period.
+test "a lock's first match has its error, and predictions go on from its beat" {
+  (late, error, next, far) =
+    each((21, 10, 6014, 105_311), (-21, -10, 5986, 104_689), (9, 4, 6006, 105_133))
+  var tracker = steady(beats: 5)
+  expect tracker.observe(5000 + late) == :acquired(Match { number: 5, error, missed: 0 })
+  expect tracker.next_beat(5100)?.time == next
+  expect tracker.next_beat(5100, lead: 99_400)?.time == far
+}
+
 test "missed beats use up their numbers" {
   var tracker = steady()
   expect tracker.status(10_150) == :locked

@@ -72,6 +72,22 @@ pub fn beats_are_consecutive(tracker: Tracker, now: Time, lead: Ticks) -> ProofO
   )
 }
 
+// A new lock's error says where its first beat was, and its predictions go on from there.
+pub fn first_error_places_the_beat(edit tracker: Tracker, time: Time) -> ProofOnly<Bool> {
+  claim result
+
+  outcome = tracker.observe(time) catch _ { return proof_only(true) }
+  :acquired(first) = outcome else return proof_only(true)
+  next = tracker.next_beat(time) else return proof_only(false)
+  rhythm = tracker.rhythm(time) else return proof_only(false)
+  spacing = next.time - (time - first.error)
+  proof_only(
+    next.number == first.number + 1
+      and first.error.abs() <= next.window
+      and F64(spacing - 1) <= rhythm.period <= F64(spacing + 1)
+  )
+}
+
 // While there's a lock, an event in a predicted beat's window is matched to that beat.
 pub fn inside_is_matched(edit tracker: Tracker, now: Time, lead: Ticks, time: Time) -> Bool {
   claim result

@@ -77,3 +77,8 @@ pub spec fn Grid.has_closed(self, beat: Int, now: Int) -> Bool { now > @due(beat
 
 // Whether an error is within 40% of the window.
 pub spec fn Grid.is_close(self, error: Int) -> Bool { 5 * error.abs() <= 2 * @window() }
+
+// Whether an event at this time is this late for a beat, and is in its window.
+pub spec fn Grid.has_error(self, beat: Int, time: Int, error: Int) -> Bool {
+  error == time - @due(beat) and error.abs() <= @window()
+}

@@ -45,6 +45,7 @@ pub spec fn Lock.is_calm(self) -> Bool { not @is_given_up and @strain <= strain_
 pub fn Lock.new(fit: Fit, time: Time, number: Int, settings: Settings) -> Lock {
   claim result.grid.number == number and result.latest_match == time
   claim result.obeys(settings) and result.is_calm()
+  claim (time - result.grid.due(number)).abs() <= result.grid.window()
 
   period = plausible(to_fine(fit.period), settings)
   on_event = Grid {
@@ -83,6 +84,7 @@ pub fn Lock.accept(edit self, beat: Int, time: Time, settings: Settings) {
   proved require @obeys(settings) and @grid.accepts(beat, time)
   claim @grid.number == beat and @latest_match == time and @obeys(settings)
   claim 3 * (time - old @latest_match) >= settings.shortest
+  claim min(time, (old @grid).due(beat)) <= @grid.due(beat) <= max(time, (old @grid).due(beat))
   claim if (old self).is_calm() and (old @grid).is_close(time - (old @grid).due(beat)) {
     @is_calm()
   }

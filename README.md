@@ -92,7 +92,7 @@ These hold for any events and settings, in calls that return (proved.stet, and t
 - A match's `error` is its event's distance from its beat, and is inside the window. A lock's predictions go on from the beat that its first match gives, and a later match moves its beat toward the event but never past it.
 - While there's a lock, any other event that's in order is a stray, and leaves every prediction, status and `rhythm` exactly as it was.
 - `rhythm` is none just when the status is `:searching`. Its period is in your range, and is within a tick of the time between any two neighboring predictions. Coasting doesn't change the period, the jitter or the window.
-- Skipping beats doesn't end a lock, however long it goes on, unless too many are missed in a row. That's proved for a run that starts when the lock is new or has just matched two beats running, has no strays, and has every error within 40% of the window.
+- Skipping beats doesn't end a lock, however long it goes on, unless too many are missed in a row. That's proved for a run that starts at any match that leaves the lock standing, has no strays after that, and has every error within 40% of the window.
 - A lock is over once `max_misses + 1` windows in a row have closed without an event, even if no event comes again.
 
 ## What's only tested

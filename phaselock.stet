@@ -113,9 +113,9 @@ pub fn Tracker.observe(edit self, time: Time) -> Outcome fails OutOfOrder {
     found.number >= min(held.grid.first_open(time), held.grid.number + @settings.max_misses + 1)
   }
 
-  // A new lock, or one that's just matched two beats running, has nothing against it. A close match
-  // keeps it that way, however many beats it skips.
-  claim if succeeds and result is :acquired(_) | :matched(Match { missed: 0, .. }) {
+  // A lock that has just survived a match has nothing against it. A close match keeps it that way,
+  // however many beats it skips.
+  claim if succeeds and result is :acquired(_) | :matched(_) {
     @is_untroubled() or @status(time) == :searching
   }
 

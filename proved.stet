@@ -1,7 +1,7 @@
 // The package's rules, stated in terms of the calls that a user makes. This file is only here for
 // its proofs. It has no "pub module" line, so users can't import it.
 
-import ./phaselock { Match, Ticks, Time, Tracker }
+import ./phaselock { Ticks, Time, Tracker }
 
 pub type Call = observe(Time) | restart
 
@@ -120,14 +120,14 @@ pub fn outside_changes_nothing(edit tracker: Tracker, time: Time, now: Time, lea
   }
 }
 
-// Once a lock has just been found, or has matched two beats running, events that are within 40% of
-// the window of their beats never end it. That holds however many there are, and whichever beats
-// they skip, so only too many misses in a row can.
+// After any match that leaves a lock standing, events that are within 40% of the window of their
+// beats never end it. That holds however many there are, whichever beats they skip and whatever
+// strays came before that match, so only too many misses in a row can.
 pub fn skipping_keeps_the_lock(edit tracker: Tracker, first: Time, times: [Time]) -> Bool {
   claim result
 
   start = tracker.observe(first) catch _ { return true }
-  if start is not (:acquired(_) | :matched(Match { missed: 0, .. })) { return true }
+  if start is not (:acquired(_) | :matched(_)) { return true }
   if tracker.status(first) == :searching { return true }
 
   for time in times {

@@ -100,6 +100,7 @@ These hold for any events and settings, in calls that return (proved.stet, and t
 - How close the predictions are, that nudges get gentler, that `rhythm` gives the true period and jitter, and that an ordinary error moves the phase by 1 - `confidence` of itself. With the default window, the tests follow jitter of up to 5% of the period, 15% misses with 15% strays, and a pace that changes by 0.3% a beat at 2% jitter or 1% a beat at none. In the last three, up to 2 runs in 40 may lose count.
 - That a sway is followed. The tests draw sways at the two limits above, where 1 run in 40 may lose count, and at 0.6% a beat and 1% jitter with 5% misses and 5% strays, where 2 may. They also follow 3% over 32 beats with a fixed pattern of taps up to 21 ms off a 500 ms beat. The figures past those limits were measured, and no test keeps them.
 - That skipping beats keeps the lock and the count with larger errors, or among strays. The tests have an event on every 2nd to 7th beat at 2% jitter, alone or with random strays or echoes, where 1 run in 40 may lose count. They also skip up to 4,000 beats at a time, with events a few ticks off.
+- That a pace that has been just out of range is followed closely when it comes back.
 - How many beats are counted between two locks, which is an estimate.
 - That a lock is given up when its rhythm turns to noise, or when repeated strays show a new pace, and how long that takes. The tests try every whole pace in the range above, and draw other windows and phases. With jitter, they try six paces.
 - That no call panics. Overflow is checked at run time, and is tested at the ends of every range.

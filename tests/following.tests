@@ -137,6 +137,23 @@ test "it measures the jitter" {
   expect rhythm.jitter.is_near(jitter * 500_000.0, 0.3 * jitter * 500_000.0 + 1.0)
 }
 
+// The pace moves by 0.5% a beat to 1% past an end of the range, stays there, and then comes back.
+test "a pace that has been just out of range is followed closely when it comes back" {
+  (beyond, step) = each((606_000, 2500), (396_000, -2000))
+  var tracker = Tracker.new(400_000, 600_000), time = 0
+  outward = List.filled_by(40, k => beyond - (40 - k) * step)
+  for period in List.filled(50, outward[0]) + outward + List.filled(each(50, 1000), beyond) {
+    time += period
+    expect tracker.observe(time) != :stray
+    if tracker.rhythm(time) is some(rhythm) { expect 400_000.0 <= rhythm.period <= 600_000.0 }
+  }
+
+  for period in outward.reversed() + List.filled(50, outward[0]) {
+    time += period
+    expect tracker.observe(time) is :matched(found) and found.error.abs() < beyond / 40
+  }
+}
+
 test "a range of one period still follows the phase" {
   var tracker = Tracker.new(500_000, 500_000)
   beats = Signal { period: 500_100.0, jitter: 0.01, beats: 3000 }.play(1)

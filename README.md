@@ -97,8 +97,21 @@ These hold for any events and settings, in calls that return (proved.stet, and t
 
 ## What's only tested
 - That the search finds the right period, and seldom finds one in noise.
-- How close the predictions are, that nudges get gentler, that `rhythm` gives the true period and jitter, and that an ordinary error moves the phase by 1 - `confidence` of itself. With the default window, the tests follow jitter of up to 5% of the period, 15% misses with 15% strays, and a pace that changes by 0.3% a beat at 2% jitter or 1% a beat at none. In the last three, up to 2 runs in 40 may lose count.
-- That a sway is followed. The tests draw sways at the two limits above, where 1 run in 40 may lose count, and at 0.6% a beat and 1% jitter with 5% misses and 5% strays, where 2 may. They also follow 3% over 32 beats with a fixed pattern of taps up to 21 ms off a 500 ms beat. The figures past those limits were measured, and no test keeps them.
+- How close the predictions are, that nudges get gentler, that `rhythm` gives the true period and jitter, and that an ordinary error moves the phase by 1 - `confidence` of itself.
+- That it keeps its lock and count, with the default settings. Each of these is played 1,000 times. The rates were measured over 30,000.
+
+  | Rhythm | Runs in 1,000 that go wrong | The test allows |
+  |-|-|-|
+  | Steady, at 5% jitter | 10 | 25 |
+  | 15% misses and 15% strays, at up to 3% jitter | 3 to 9 | 22 |
+  | 5% of each, and a pace that changes by 0.3% a beat at 2% jitter | 6 to 13 | 28 |
+  | 5% of each, and 0.5% a beat at 0.5% jitter | 1 or 2 | 10 |
+  | 5% of each, and 1% a beat at no jitter | 47 | 75 |
+  | Drawn sways at the two limits above | Under 1 | 5 |
+  | 5% of each, and sways of 0.6% a beat at 1% jitter | 18 | 35 |
+
+  A run also goes wrong if its predictions are poor, and the tests limit the median error too. Exact events lose nothing to misses alone, and are followed at 1% a beat.
+- That a sway of 3% over 32 beats is followed, with a fixed pattern of taps up to 21 ms off a 500 ms beat. The figures for sways past the two limits were measured, and no test keeps them.
 - That skipping beats keeps the lock and the count with larger errors, or among strays. The tests have an event on every 2nd to 7th beat at 2% jitter, alone or with random strays or echoes, where 1 run in 40 may lose count. They also skip up to 4,000 beats at a time, with events a few ticks off.
 - That a pace that has been just out of range is followed closely when it comes back.
 - How many beats are counted between two locks, which is an estimate.

@@ -1,5 +1,6 @@
-// How well the tracker does on made-up rhythms. No estimator is right every time, so each test
-// plays a fixed set of seeds and sets a limit on how many may go wrong.
+// How well the tracker does on made-up rhythms. No estimator is right every time, so most tests
+// play 1,000 seeds and limit how many may go wrong. Each such limit is about four standard
+// deviations above the rate over 30,000 seeds, so that it doesn't rest on which seeds these are.
 
 import math { tau }
 import phaselock { Tracker }
@@ -12,35 +13,78 @@ fn score_of(signal: Signal, seed: Int) -> Score {
   follow(edit tracker, signal.play(u64(seed)))
 }
 
-fn scores(signal: Signal) -> List<Score> { List.filled_by(40, seed => score_of(signal, seed)) }
+fn scores(signal: Signal, runs: Int = 1000) -> List<Score> {
+  List.filled_by(runs, seed => score_of(signal, seed))
+}
 
 // It locked once, kept count of every beat, and was this close on average.
 fn held(score: Score, error: F64) -> Bool {
   score.locks == 1 and score.slips == 0 and score.error() < error
 }
 
+fn lost(runs: [Score], error: F64) -> Int { runs.count(score => not held(score, error)) }
+
+fn median_error(runs: [Score]) -> F64 {
+  runs.sorted_by(score => score.error())[runs.size / 2].error()
+}
+
 test "predictions are nearer the true beats than the events are" {
-  jitter = each(0.002, 0.01, 0.03, 0.05)
-  for score in scores(Signal { jitter, beats: 400 }) {
+  jitter = each(0.002, 0.01, 0.03)
+  for score in scores(Signal { jitter, beats: 400 }, runs: 40) {
     expect (score.first_lock else 400) <= 12
     expect held(score, 0.6 * jitter)
   }
 }
 
-test "it keeps count through misses and strays" {
-  signal = Signal { jitter: each(0.0, 0.01, 0.03), miss_rate: 0.15, stray_rate: 0.15, beats: 400 }
-  expect scores(signal).count(score => held(score, 0.025)) >= 38
+test "predictions are typically under 0.4 as far from the true beats as the events are" {
+  set_time_limit(120s)
+  (jitter, most_lost) = each((0.01, 2), (0.03, 4), (0.05, 25))
+  runs = scores(Signal { jitter, beats: 400 })
+  expect runs.count(score => (score.first_lock else 400) > 12) <= 6
+  expect lost(runs, 0.6 * jitter) <= most_lost
+  expect median_error(runs) < 0.4 * jitter
 }
 
+test "misses alone cost exact events nothing" {
+  var tracker = Tracker.new(150_000, 2_000_000, max_misses: 400)
+  beats = Signal { miss_rate: 0.15, beats: 400 }.play(u64(each(0..40)))
+  expect held(follow(edit tracker, beats), 1e-9)
+}
+
+// What's left at no jitter comes from the strays that take a beat by falling in its window.
+test "it keeps count through misses and strays" {
+  set_time_limit(120s)
+  jitter = each(0.0, 0.01, 0.03)
+  runs = scores(Signal { jitter, miss_rate: 0.15, stray_rate: 0.15, beats: 400 })
+  expect lost(runs, 0.006 + 0.6 * jitter) <= 22
+  expect median_error(runs) < 0.0016 + 0.4 * jitter
+}
+
+test "it follows exact events whose pace starts to change by 1% a beat, whenever that is" {
+  ramp_start = each(20, 100, 1000)
+  signal = Signal { ramp: each(-0.01, 0.01), ramp_start, beats: ramp_start + 110 }
+  expect held(score_of(signal, 0), 0.015)
+}
+
+// At 1% a beat, about 47 runs in 1,000 are lost to the misses and strays.
 test "it follows a pace that starts to change" {
-  (jitter, ramp) = each((0.0, 0.01), (0.005, -0.005), (0.005, 0.005), (0.02, -0.003), (0.02, 0.003))
+  set_time_limit(120s)
+  (jitter, ramp, most_lost, median) = each(
+    (0.0, 0.01, 75, 0.012),
+    (0.005, -0.005, 10, 0.009),
+    (0.005, 0.005, 10, 0.009),
+    (0.02, -0.003, 28, 0.0145),
+    (0.02, 0.003, 28, 0.0145),
+  )
   signal = Signal { jitter, ramp, ramp_start: 100, beats: 220, miss_rate: 0.05, stray_rate: 0.05 }
-  expect scores(signal).count(score => held(score, 0.025)) >= 38
+  runs = scores(signal)
+  expect lost(runs, 0.02) <= most_lost
+  expect median_error(runs) < median
 }
 
 test "it locks on to a pace that's already changing" {
   signal = Signal { jitter: 0.01, ramp: each(-0.005, 0.005), beats: 150 }
-  expect scores(signal).all(score => held(score, 0.02))
+  expect scores(signal, runs: 40).all(score => held(score, 0.02))
 }
 
 // A sway that changes the period by up to this fraction in a beat, with a cycle of 8 to 128 beats.
@@ -52,20 +96,24 @@ fn draw_sway(steepest: F64, seed: Int) -> Sway {
   Sway { depth: steepest * cycle / tau, cycle, start, angle: tau * rng.float() }
 }
 
-test "it follows any gentle sway, whenever that starts" {
-  (jitter, steepest) = each((0.02, 0.006), (0.02, 0.003), (0.01, 0.01))
-  runs = List.filled_by(40, seed => {
-    score_of(Signal { jitter, sway: draw_sway(steepest, seed), beats: 400 }, seed)
-  })
+fn sway_scores(signal: Signal, steepest: F64) -> List<Score> {
+  List.filled_by(1000, seed => score_of(Signal { ..signal, sway: draw_sway(steepest, seed) }, seed))
+}
 
-  expect runs.count(score => held(score, 0.045)) >= 39
+test "it follows any gentle sway, whenever that starts" {
+  set_time_limit(120s)
+  (jitter, steepest, median) =
+    each((0.02, 0.006, 0.0245), (0.02, 0.003, 0.0205), (0.01, 0.01, 0.026))
+  runs = sway_scores(Signal { jitter, beats: 400 }, steepest)
+  expect lost(runs, 0.045) <= 5
+  expect median_error(runs) < median
 }
 
 test "it keeps count through a sway with a few misses and strays" {
-  signal = Signal { jitter: 0.01, miss_rate: 0.05, stray_rate: 0.05, beats: 400 }
-  runs =
-    List.filled_by(40, seed => score_of(Signal { ..signal, sway: draw_sway(0.006, seed) }, seed))
-  expect runs.count(score => held(score, 0.045)) >= 38
+  set_time_limit(120s)
+  runs = sway_scores(Signal { jitter: 0.01, miss_rate: 0.05, stray_rate: 0.05, beats: 400 }, 0.006)
+  expect lost(runs, 0.045) <= 35
+  expect median_error(runs) < 0.019
 }
 
 const tappers_sway = Sway { depth: 0.03, cycle: 32.0, start: 0, angle: 0.0 }

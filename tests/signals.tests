@@ -34,11 +34,15 @@ pub data TrueBeat { time: Int, period: F64, events: List<Int> }
 
 pub fn Signal.play(self, seed: u64) -> List<TrueBeat> {
   var rng = random.new(seed), beats = List<TrueBeat>(), elapsed = 0.0, period = @period
+  var latest = Int.min_value()
   for number in 0..@beats {
     var offsets = List<F64>()
     if not rng.chance(@miss_rate) { offsets.push((rng.normal() * @jitter).clamp(-0.4, 0.4)) }
     if rng.chance(@stray_rate) { offsets.push(0.98 * (rng.float() - 0.5)) }
-    events = offsets.map(offset => @start + ticks(elapsed + offset * period)).sorted()
+
+    // A sway can shorten a beat so much that an early stray would come before a late one.
+    events = offsets.map(offset => max(latest, @start + ticks(elapsed + offset * period))).sorted()
+    latest = events.last() else latest
     beats.push(TrueBeat { time: @start + ticks(elapsed), period, events })
     if number >= @ramp_start { period *= 1.0 + @ramp }
     elapsed += period * (@sway.map(sway => sway.stretch(number)) else 1.0)

@@ -1,5 +1,5 @@
-fn fit_of(times: [Time], shortest: Int = 200, longest: Int = 2500) -> Fit? {
-  settings = Settings { shortest, longest, window_percent: 15, max_misses: 6 }
+fn fit_of(times: [Time], shortest: Int = 200, longest: Int = 2500, max_misses: Size = 6) -> Fit? {
+  settings = Settings { shortest, longest, window_percent: 15, max_misses }
   var search = Search.new()
   for time in times { search.add(time) }
   search.best_fit(settings)
@@ -57,4 +57,73 @@ test "a stray midway between two beats isn't taken for half the period" {
   expect period_of([0, 1000, 2000, 3000, 4000, 4500]) is none
   expect period_of([0, 1000, 2000, 3000, 4000, 4500, 5000]) is none
   expect period_of([0, 1000, 2000, 3000, 4000, 4500, 5000, 6000, 7000, 8000, 9000]) == 1000
+}
+
+test "a stray that comes last doesn't make a shorter period look best" {
+  expect period_of([2000, 3000, 5000, 6000, 7000, 8000, 9000, 9510]) is none
+  expect period_of([0, 1000, 2000, 3000, 4000, 5000, 6000, 7000, 8360]) is none
+}
+
+test "of two events in a window, a fit takes the nearer" {
+  times: List<Time> = [0, 1000, 2000, 3000, each(2880, 2980, 3020, 3120), 4000, 5000]
+  expect fit_of(times.sorted()) is some(fit) and fit.period.is_near(1000.0, 1e-6)
+}
+
+test "a fit goes back 32 events" {
+  expect fit_of(List.filled_by(40, k => k * 1000))?.start == 8000
+}
+
+test "two events have to be at most 8 beats apart" {
+  step = each(8, 9)
+  fit = fit_of(List.filled_by(20, k => k * step * 1000), 990, 1010, max_misses: 20)
+  expect (fit is not none) == (step == 8)
+}
+
+test "a fit doesn't go back past too many misses in a row" {
+  misses = each(6, 7)
+  times: List<Time> = List.filled_by(30, k => (if k < 20 { k } else { k + misses }) * 1000)
+  expect fit_of(times)?.start == if misses == 6 { 0 } else { 27_000 }
+}
+
+test "jitter of over half the window is too much for a fit" {
+  jitter = each(70, 80)
+  times: List<Time> = List.filled_by(30, k => k * 1000 + if k % 2 == 0 { jitter } else { -jitter })
+  expect (fit_of(times + [30_000], 1000, 1000) is not none) == (jitter == 70)
+}
+
+test "a fit's period stays in the range" {
+  pace = each(990, 1010)
+  expect fit_of(List.filled_by(10, k => k * pace), 1000, 1000)?.period == 1000.0
+}
+
+test "the newest event is in its window, even if leaving that would fit more events" {
+  times: List<Time> = List.filled_by(10, k => k * 1000) + [9900, 10_750]
+  expect fit_of(times) is some(fit) and fit.error.abs() <= 0.15 * fit.period
+}
+
+// The shortest period's window is 60.
+fn bounces(gap: Int) -> Bool {
+  is_bounce(gap, Settings { shortest: 400, longest: 2500, window_percent: 15, max_misses: 6 })
+}
+
+test bounces {
+  0  => true
+  29 => true
+  30 => false
+}
+
+// Each letter is an event, and s is a stray.
+fn is_mostly_strays(events: Str) -> Bool {
+  var search = Search.new()
+  for time, letter in events.bytes {
+    search.add(time)
+    if letter == 's' { search.note_stray(time) }
+  }
+
+  search.is_mostly_strays()
+}
+
+test "most is over half of the events that are still kept" {
+  expect is_mostly_strays("sms")
+  expect not is_mostly_strays(each("", "sm", "s".repeat(40) + "m".repeat(16)))
 }

@@ -8,3 +8,9 @@ test "the window has to be at least a tick wide" {
   expect Settings.new(9, 20, 10, 6) fails :ticks_too_coarse
   expect Settings.new(0, 20, 25, 6) fails :ticks_too_coarse
 }
+
+test "two periods differ if one is outside the other's window after a beat" {
+  settings = Settings.new(500, 2000, 15, 6)
+  expect not settings.differ(1000.0, each(850.0, 1000.0, 1150.0))
+  expect settings.differ(1000.0, each(849.0, 1151.0))
+}

@@ -1,7 +1,7 @@
 # Notes
 
 ## Open questions
-None.
+- Should rule 11 cover a pace that's nearly doubled? After a period of 500, a pace of 270 pulls the lock to 540, where every beat is matched and every other event is a stray for good. I've left that, since it can't be told from a rhythm with offbeats, and README.md says so.
 
 ## Rules that must always hold
 1. Beat numbers only go up, even from one lock to the next.

@@ -50,9 +50,9 @@ Memory is constant. An event takes about 0.15 µs while locked, and about 20 µs
 ## Skipped beats and sudden changes of pace
 While the events fit the lock, with no more than `max_misses` misses in a row, the gaps are missed beats. That's so however long it lasts, and whatever other period in your range would also fit. An odd stray among them doesn't change that.
 
-Timing alone can't tell skipped beats from a pace that falls to a half or a third. So **a pace that suddenly halves is taken for misses, just as one that doubles is taken for strays.** If you know better, call `restart()`. A lock does give way when repeated strays show a new pace, such as 3/4 or 3/2 of its period, or when its rhythm turns to noise. A pace that's near a half or a multiple can pass for one too: after a period of 500, some paces up to 283 are taken for doubled, and 972 to 1,029 for halved.
+Timing alone can't tell skipped beats from a pace that falls to a half or a third. So **a pace that suddenly halves is taken for misses, just as one that doubles is taken for strays.** If you know better, call `restart()`. A lock does give way when repeated strays show a new pace, such as 3/4 or 3/2 of its period, or when its rhythm turns to noise. A pace that's near a half or a multiple can pass for one too: after a period of 500, some paces up to 283 are taken for doubled, 972 to 1,029 for halved, and 1,467 to 1,500 for a third.
 
-**Giving way can take a few hundred events,** and until then the predictions are at the old pace and most events are strays. It's quick if the new pace misses too many beats in a row, and slow if its events keep falling in the old windows. This is how many exact events it takes, with a range of 250 to 1,500, after events 500 apart from 0 to 30,000.
+**Giving way can take a few hundred events,** and until then the predictions are at the old pace and many events are strays. It's quick if the new pace misses too many beats in a row, and slow if its events keep falling in the old windows. This is how many exact events it takes, with a range of 250 to 1,500, after events 500 apart from 0 to 30,000.
 
 | New pace | 460 | 400 | 450 | Half of all paces | Every pace | Any window and phase |
 |-|-|-|-|-|-|-|

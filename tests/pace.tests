@@ -53,6 +53,17 @@ test events_by_default {
   450 => 160
 }
 
+test "only a pace near a half or a multiple of the old one passes for that" {
+  set_time_limit(120s)
+  for pace in 250..=1500 {
+    var tracker = Tracker.new(250, 1500)
+    for k in 0..=60 { _ = tracker.observe(500 * k) }
+    for k in 1..=170 { _ = tracker.observe(30_000 + k * pace) }
+    period = tracker.rhythm(30_000 + 170 * pace)?.period else panic("no lock")
+    expect period.is_near(F64(pace), 1.0) or pace is 250..=283 | 972..=1029 | 1467..=1500
+  }
+}
+
 // These once kept the old lock for ever, though most of their events were strays.
 test "a lock gives way to a pace that matches a few beats running each time it drifts past" {
   (pace, window_percent) = each((292, 15), (446, 15), (285, 25), (357, 25), (429, 25), (643, 25))

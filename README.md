@@ -89,11 +89,13 @@ These hold for any events and settings, in calls that return (proved.stet, and t
 - Each match has a higher number than the one before, even across locks, so no beat is matched twice. Two matched events are at least a third of the shortest period apart.
 - The number from `next_beat(now)` doesn't go down as time passes, even across locks, so long as events aren't dated before an earlier call's `now`.
 - Predicted beats are numbered one by one, and each is a period in your range after the one before. While there's a lock, an event in a predicted beat's window gets that beat's number, however many were missed.
-- A match's `error` is its event's distance from its beat, and is inside the window. A lock's predictions go on from the beat that its first match gives, and a later match moves its beat toward the event but never past it.
 - While there's a lock, any other event that's in order is a stray, and leaves every prediction, status and `rhythm` exactly as it was.
+- A match's `error` is its event's distance from its beat, and is inside the window. A lock's predictions go on from the beat that its first match gives. A later match never moves its beat away from the event or past it.
 - `rhythm` is none just when the status is `:searching`. Its period is in your range, and is within a tick of the time between any two neighboring predictions. Coasting doesn't change the period, the jitter or the window.
 - Skipping beats doesn't end a lock, however long it goes on, unless too many are missed in a row. That's proved for a run that starts at any match that leaves the lock standing, has no strays after that, and has every error within 40% of the window.
 - A lock is over once `max_misses + 1` windows in a row have closed without an event, even if no event comes again.
+
+The proofs take whatever the search and the filters propose, so they say nothing of whether a lock is found or how good it is. Of the window, they say only that it's `window_percent` of some period in your range.
 
 ## What's only tested
 - That the search finds the right period, and seldom finds one in noise.
@@ -114,6 +116,7 @@ These hold for any events and settings, in calls that return (proved.stet, and t
 - That a sway of 3% over 32 beats is followed, with a fixed pattern of taps up to 21 ms off a 500 ms beat. The figures for sways past the two limits were measured, and no test keeps them.
 - That skipping beats keeps the lock and the count with larger errors, or among strays. The tests have an event on every 2nd to 7th beat at 2% jitter, alone or with random strays or echoes, where 1 run in 40 may lose count. They also skip up to 4,000 beats at a time, with events a few ticks off.
 - That a pace that has been just out of range is followed closely when it comes back.
+- That the window is `window_percent` of the present period.
 - How many beats are counted between two locks, which is an estimate.
 - That a lock is given up when its rhythm turns to noise, or when repeated strays show a new pace, and how long that takes. The tests try every whole pace in the range above, and draw other windows and phases. With jitter, they try six paces.
 - That no call panics. Overflow is checked at run time, and is tested at the ends of every range.

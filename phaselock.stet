@@ -108,6 +108,12 @@ pub fn Tracker.observe(edit self, time: Time) -> Outcome fails OutOfOrder {
     old @lock is some(held) and held.grid.has_error(found.number, time, found.error)
   }
 
+  // A match leaves its beat between where it was predicted and the event.
+  claim if succeeds and result is :matched(found) {
+    @lock is some(held)
+      and min(found.error, 0) <= time - held.grid.due(found.number) <= max(found.error, 0)
+  }
+
   // It doesn't reuse the number of a beat that the lock has coasted through.
   claim if succeeds and result is :acquired(found) | :matched(found) and old @lock is some(held) {
     found.number >= min(held.grid.first_open(time), held.grid.number + @settings.max_misses + 1)

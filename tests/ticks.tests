@@ -8,3 +8,16 @@ test "a pulse each second, timed to 20 ns, is predicted more closely than that" 
   beats = Signal { period: 1_000_012_345.6, jitter: 20e-9, beats: 400 }.play(1)
   expect follow(edit tracker, beats).error() < 0.6 * 20e-9
 }
+
+// The period and the jitter are so many powers of ten of ticks.
+test "predictions are nearer than the events, however small the jitter is beside the period" {
+  period_digits = each(3..=13)
+  jitter_digits = each(1..=period_digits - 2)
+  period = Int(10).pow(period_digits)
+  jitter = F64(Int(10).pow(jitter_digits)) / F64(period)
+  var tracker = Tracker.new(period / 2, period * 2, window_percent: each(5, 15, 25))
+  beats = Signal { period: F64(period) + 0.5, jitter, beats: 400 }.play(u64(period_digits))
+  score = follow(edit tracker, beats)
+  expect score.locks == 1 and score.slips == 0
+  expect score.error() < 0.6 * jitter
+}

@@ -147,8 +147,8 @@ fn strain_after(strain: F64, error: Int, window: Int) -> F64 {
 fn part_of(window: Int, fraction: F64) -> i128 {
   claim result.abs() <= window.abs() * fine_per_tick
 
-  i128(window)
-    * (fraction * F64(fine_per_tick)).round().to_int_clamped(-fine_per_tick, fine_per_tick)
+  whole = i128(window).abs() * fine_per_tick
+  to_fine(fraction.clamp(-1.0, 1.0) * F64(window)).clamp(-whole, whole)
 }
 
 fn plausible(period: i128, settings: Settings) -> FinePeriod {
@@ -157,7 +157,7 @@ fn plausible(period: i128, settings: Settings) -> FinePeriod {
 
 // The whole ticks are converted separately, since a long period in fine units isn't within an Int.
 fn to_fine(ticks: F64) -> i128 {
-  whole = ticks.floor().to_int() else panic("a fit's lengths are within an Int")
+  whole = ticks.floor().to_int() else panic("a period or a nudge is within an Int")
   fraction = ((ticks - ticks.floor()) * F64(fine_per_tick)).round().to_int(0, fine_per_tick)
   i128(whole) * fine_per_tick + (fraction else panic("a fraction is from 0 to 1"))
 }

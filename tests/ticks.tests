@@ -21,3 +21,10 @@ test "predictions are nearer than the events, however small the jitter is beside
   expect score.locks == 1 and score.slips == 0
   expect score.error() < 0.6 * jitter
 }
+
+test "a display that's timed in whole milliseconds keeps its lock" {
+  (hertz, shortest, window_percent) = each((143.9, 4, 25), (99.9, 7, 15))
+  var tracker = Tracker.new(shortest, 20, window_percent)
+  score = follow(edit tracker, Signal { period: 1000.0 / hertz, beats: 3000 }.play(1))
+  expect score.locks == 1 and score.slips == 0
+}

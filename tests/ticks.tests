@@ -1,7 +1,8 @@
 // A rhythm is followed as well as its clock allows, however fine or coarse the ticks are.
 
-import phaselock { Tracker }
-import ./signals { Signal, follow }
+import phaselock { Match, Tracker, WindowPercent }
+import random
+import ./signals { Signal, follow, ticks }
 
 test "a pulse each second, timed to 20 ns, is predicted more closely than that" {
   var tracker = Tracker.new(900_000_000, 1_100_000_000)
@@ -27,4 +28,37 @@ test "a display that's timed in whole milliseconds keeps its lock" {
   var tracker = Tracker.new(shortest, 20, window_percent)
   score = follow(edit tracker, Signal { period: 1000.0 / hertz, beats: 3000 }.play(1))
   expect score.locks == 1 and score.slips == 0
+}
+
+// The range starts at the shortest period that's allowed, whose window is one tick.
+fn coarse_tracker(window_percent: WindowPercent) -> (Tracker, Int) {
+  shortest = Int(100).ceil_div(window_percent)
+  tracker = Tracker.new(shortest, 3 * shortest, window_percent) catch _ { panic("it's allowed") }
+  (tracker, shortest)
+}
+
+test "rounding to ticks never costs an exact rhythm a match, whatever its period and phase" (
+  window_percent: WindowPercent,
+  seed: u64,
+) {
+  var (tracker, shortest) = coarse_tracker(window_percent)
+  var rng = random.new(seed), has_locked = false
+  period = F64(shortest) * (1.0 + 2.0 * rng.float())
+  phase = rng.float()
+  for k in 0..1000 {
+    outcome = tracker.observe(ticks(phase + F64(k) * period))
+    expect if has_locked { outcome is :matched(Match { missed: 0, .. }) } else { k < 20 }
+    has_locked = has_locked or outcome is :acquired(_)
+  }
+}
+
+// Each event is as likely to be rounded up as down, so half are a whole window from their beats.
+test "beats that fall between two ticks keep their lock" {
+  var (tracker, shortest) = coarse_tracker(each(1, 15, 25))
+  var rng = random.new(u64(each(0..10))), locks = 0
+  for k in 0..1000 {
+    if tracker.observe(k * (shortest + 1) + rng.below(2)) is :acquired(_) { locks += 1 }
+  }
+
+  expect locks == 1
 }

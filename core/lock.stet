@@ -50,7 +50,7 @@ pub fn Lock.new(fit: Fit, time: Time, number: Int, settings: Settings) -> Lock {
   period = plausible(to_fine(fit.period), settings)
   on_event = Grid {
     number,
-    phase: i128(time) * fine_per_tick + fine_per_tick / 2,
+    phase: middle_of(time),
     period,
     window_percent: settings.window_percent,
   }
@@ -89,21 +89,23 @@ pub fn Lock.accept(edit self, beat: Int, time: Time, settings: Settings) {
     @is_calm()
   }
 
-  error = Int(time - @grid.time_of(beat))
+  // The steering needs the error before it's rounded, since a tick may be the whole window.
   beats = beat - @grid.number
+  predicted = @grid.phase + beats * @grid.period
+  fine_error = middle_of(time) - predicted
   window = @grid.window()
-  nudge = @steering.learn(beats, F64(error) / F64(window))
-  @strain = strain_after(@strain, error, window)
+  fraction = F64(fine_error) / F64(fine_per_tick) / F64(window)
+  nudge = @steering.learn(beats, fraction)
+  @strain = strain_after(@strain, Int(time - @grid.time_of(beat)), window, fraction)
   @run = if beats == 1 { min(@run + 1, run_among_strays) } else { 1 }
   if beats > 1 { @gaps = min(@gaps + 1, gaps_before_doubt) }
 
   // Whatever the filter proposes, the beat ends up between its prediction and its event.
-  fine_error = i128(error) * fine_per_tick
   shift = max(min(fine_error, 0), min(part_of(window, nudge.phase), max(fine_error, 0)))
   wanted = @grid.period + part_of(window, nudge.period)
   period = plausible(wanted, settings)
   if period != wanted { @steering.drop_trend() }
-  @grid = Grid { ..@grid, number: beat, phase: @grid.phase + beats * @grid.period + shift, period }
+  @grid = Grid { ..@grid, number: beat, phase: predicted + shift, period }
   @latest_match = time
 }
 
@@ -134,14 +136,20 @@ fn Lock.drifts_from(self, fit: Fit, settings: Settings) -> Bool {
 // The period in ticks.
 pub fn Lock.period(self) -> F64 { from_fine(@grid.period) }
 
-// The strain after one more match.
-fn strain_after(strain: F64, error: Int, window: Int) -> F64 {
+// The strain after one more match, whose error is given both in whole ticks and as an exact
+// fraction of the window. The smaller counts, so that rounding alone never ends a lock.
+fn strain_after(strain: F64, error: Int, window: Int, fraction: F64) -> F64 {
   proved require strain.abs() <= 2.0 and window >= 1 and error.abs() <= window
   claim result.abs() <= 2.0
   claim if strain <= strain_limit and 5 * error.abs() <= 2 * window { result <= strain_limit }
 
-  strain + strain_rate * ((F64(error) / F64(window)).abs() - strain)
+  rounded = (F64(error) / F64(window)).abs()
+  size = if fraction.abs() < rounded { fraction.abs() } else { rounded }
+  strain + strain_rate * (size - strain)
 }
+
+// An event may have come at any time in its tick, so it's taken to be in the middle.
+fn middle_of(time: Time) -> i128 { i128(time) * fine_per_tick + fine_per_tick / 2 }
 
 // A fraction of the window in fine units, up to the whole window either way.
 fn part_of(window: Int, fraction: F64) -> i128 {

@@ -30,3 +30,9 @@ test "a lock ends when its rhythm turns to noise, even if that fills every windo
   expect locked_on_noise(edit tracker, 50_000_000, gap, 400 * per_beat, each(1, 2, 3))
     < 200 * per_beat
 }
+
+test "noise also ends a lock whose window is one tick, however many misses are allowed" {
+  var tracker = Tracker.new(10, 13, max_misses: 1000)
+  for beat in 0..100 { _ = tracker.observe(beat * 11) }
+  expect locked_on_noise(edit tracker, 1100, each(4.0, 11.0, 30.0), 2000, each(1, 2, 3)) < 500
+}

@@ -1,0 +1,30 @@
+// How the beats are counted from a lock that was given up to the next one.
+
+import phaselock { Match, Tracker }
+
+// A tracker that has had an event every 500 ticks, up to beat 60 at 30,000.
+fn steady(max_misses: Size = 6) -> Tracker {
+  var tracker = Tracker.new(250, 1500, max_misses: max_misses) catch _ {
+    panic("the range is good")
+  }
+
+  for k in 0..=60 {
+    _ = tracker.observe(500 * k) catch _ { panic("the events are in order") }
+  }
+
+  tracker
+}
+
+test "after a restart, six slower events are six beats" {
+  var tracker = steady(max_misses: 20)
+  tracker.restart()
+  for time in 30_500..38_000 by 1500 { expect tracker.observe(time) == :searching }
+  expect tracker.observe(38_000) == :acquired(Match { number: 66, error: 0, missed: 5 })
+}
+
+test "no beat is missed when a lock gives way to a slower pace" {
+  var tracker = steady()
+  for k in 1..32 { _ = tracker.observe(30_000 + 750 * k) }
+  expect tracker.observe(54_000) is :matched(Match { number: 108, .. })
+  expect tracker.observe(54_750) == :acquired(Match { number: 109, error: 0, missed: 0 })
+}

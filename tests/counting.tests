@@ -28,3 +28,36 @@ test "no beat is missed when a lock gives way to a slower pace" {
   expect tracker.observe(54_000) is :matched(Match { number: 108, .. })
   expect tracker.observe(54_750) == :acquired(Match { number: 109, error: 0, missed: 0 })
 }
+
+type Pace = Int where 250 <= it <= 1500
+type Silence = Int where 250 <= it <= 20_000
+
+test "after a restart, the silence is counted at the old pace and the events one by one" (
+  pace: Pace,
+  silence: Silence,
+  max_misses: Size,
+) {
+  var tracker = steady(max_misses)
+  tracker.restart()
+  first_number = 60 + (silence + 250) / 500
+  for k in 0..5 {
+    expect tracker.observe(30_000 + silence + k * pace) == :searching
+  }
+
+  expect tracker.observe(30_000 + silence + 5 * pace) is :acquired(found)
+    and found.number == first_number + 5
+}
+
+// Each of these paces shares enough beats with the old one that a match ends the lock.
+test "when a lock gives way to a slower pace, just the beats that had no event are missed" {
+  pace = each(625, 667, 750, 875, 1250)
+  skipped = each(0..=4)
+  var tracker = steady(max_misses: each(6, 20, 600)), time = 30_000
+  while tracker.status(time) != :searching {
+    time += pace
+    _ = tracker.observe(time)
+  }
+
+  expect tracker.observe(time + (skipped + 1) * pace) is :acquired(found)
+    and found.missed == skipped
+}

@@ -18,7 +18,7 @@
 
 ## Other rules
 - The first lock numbers its beats from 0, at the oldest event that fits it.
-- Between locks, the silence is counted at the old pace and the new lock's own events at the new pace. The count never goes back on a number that was predicted while coasting.
+- Between locks, the silence is counted at the old pace and the new lock's own events at the new pace. The count never goes back on a number that was matched, or predicted while coasting. A lock that's restarted is taken to have coasted until the next event.
 - A second event in a beat's window is a stray, even if it's nearer than the first.
 - Two events may have the same time.
 - A question about a time before the latest match is answered from the present lock.

@@ -49,9 +49,21 @@ OutOfOrder is Shown {
   }
 }
 
-pub type Tracker { settings: Settings, search: Search, lock: Lock?, latest_event: Time? }
+pub type Tracker {
+  settings: Settings,
+  search: Search,
+  lock: Lock?,
+  latest_event: Time?,
+  lost_by: Time? = none,  // The first event that found the lock over, or that ended it.
+}
   claim if @lock is some(current) {
     current.obeys(@settings) and @latest_event is some(latest) and current.latest_match <= latest
+  }
+
+  claim if @lost_by is some(time) {
+    @latest_event is some(latest)
+      and time <= latest
+      and if @lock is some(lost) { not lost.is_live(time, @settings) }
   }
 
 // Looks for a period from shortest to longest ticks. A lock survives max_misses misses in a row.
@@ -114,9 +126,11 @@ pub fn Tracker.observe(edit self, time: Time) -> Outcome fails OutOfOrder {
       and min(found.error, 0) <= time - held.grid.due(found.number) <= max(found.error, 0)
   }
 
-  // It doesn't reuse the number of a beat that the lock has coasted through.
+  // It doesn't reuse the number of a beat that the lock coasted through before it was over.
+  claim if succeeds and @lost_by is some(lost_by) { lost_by == ((old @lost_by) else time) }
   claim if succeeds and result is :acquired(found) | :matched(found) and old @lock is some(held) {
-    found.number >= min(held.grid.first_open(time), held.grid.number + @settings.max_misses + 1)
+    open = held.grid.first_open((old @lost_by) else time)
+    found.number >= min(open, held.grid.number + @settings.max_misses + 1)
   }
 
   // A lock that has just survived a match has nothing against it. A close match keeps it that way,
@@ -152,28 +166,39 @@ pub fn Tracker.observe(edit self, time: Time) -> Outcome fails OutOfOrder {
       @search.clear()
     }
 
-    if current.is_mistaken(@search, @settings) { current.give_up() }
+    if current.is_mistaken(@search, @settings) {
+      current.give_up()
+      @lost_by = time
+    }
+
     @search.note_match()
     return :matched(Match { number, error, missed })
   }
 
-  if is_new_pulse and @acquire(time) is some(first) { :acquired(first) } else { :searching }
+  lost_by = @lost_by else time
+  @lost_by = lost_by
+  if is_new_pulse and @acquire(time, lost_by) is some(first) {
+    :acquired(first)
+  } else {
+    :searching
+  }
 }
 
 // Starts a new lock, if the event at this time completes a rhythm.
-fn Tracker.acquire(edit self, time: Time) -> Match? {
+fn Tracker.acquire(edit self, time: Time, lost_by: Time) -> Match? {
   proved require @latest_event == time
 
   if @lock is some(lost) and lost.is_echo(time) { return none }
   fit = try @search.best_fit(@settings)
   (number, missed) = if @lock is some(lost) {
-    next = lost.number_for(fit, time, @settings)
+    next = lost.number_for(fit, time, lost_by, @settings)
     (next, next - lost.grid.number - 1)
   } else {
     (fit.beats, 0)
   }
 
   acquired = Lock.new(fit, time, number, @settings)
+  @lost_by = none
   @lock = acquired
   @search.clear()
   Match { number, error: Int(time - acquired.grid.time_of(number)), missed }
@@ -183,7 +208,7 @@ fn Tracker.acquire(edit self, time: Time) -> Match? {
 // numbering carries on.
 pub fn Tracker.restart(edit self) {
   claim every now: Time { @status(now) == :searching }
-  claim @has_same_beats(old self)
+  claim @has_same_beats(old self) and @lost_by == old @lost_by
   claim @latest_match() == (old self).latest_match() and @limits() == (old self).limits()
 
   if edit @lock is some(current) { current.give_up() }
@@ -272,6 +297,11 @@ pub spec fn Tracker.latest_match(self) -> (Int, Int)? {
 
 // Whether two trackers have the same beats at the same times, whether or not their locks are live.
 pub spec fn Tracker.has_same_beats(self, other: Tracker) -> Bool { @lock?.grid == other.lock?.grid }
+
+// Whether an event from before this time has found the lock over, or ended it.
+pub spec fn Tracker.was_lost_before(self, now: Time) -> Bool {
+  @lost_by is some(time) and time < now
+}
 
 // Whether there's a lock, and nothing has been seen that could count against it.
 pub spec fn Tracker.is_untroubled(self) -> Bool {

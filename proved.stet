@@ -43,7 +43,7 @@ pub fn next_number_never_falls(
   for call in calls {
     // No call changes the limit on misses, so the same beats give the same predictions.
     invariant tracker.limits() == start.limits()
-    invariant tracker.has_same_beats(start)
+    invariant (tracker.has_same_beats(start) and not tracker.was_lost_before(before))
       or (tracker.latest_match() is some((number, _)) and number + 1 >= earlier.number)
 
     match call {

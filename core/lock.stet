@@ -71,12 +71,19 @@ pub fn Lock.is_echo(self, time: Time) -> Bool {
   i128(time - @latest_match) * fine_per_tick < @grid.period / 2
 }
 
-// The number that the next lock gives to its first event. The gap before the fit began is counted
-// at this lock's pace, and the rest at the fit's. If the pace has slowed, that could go back on
-// numbers that were predicted while coasting, so it's never less than the last of those.
-pub fn Lock.number_for(self, fit: Fit, time: Time, settings: Settings) -> Int {
-  coasted = @grid.number + 1 + min(@grid.misses(time), settings.max_misses)
-  max(@grid.nearest(fit.start) + fit.beats, coasted)
+// The number that the next lock gives to its first event, if this one was over by `lost_by`. It's
+// never less than the last that was predicted while coasting, even if the pace has slowed.
+pub fn Lock.number_for(self, fit: Fit, time: Time, lost_by: Time, settings: Settings) -> Int {
+  coasted = @grid.number + 1 + min(@grid.misses(lost_by), settings.max_misses)
+
+  // The gap before the fit began is counted at this lock's pace, and the rest at the fit's.
+  counted = @grid.nearest(fit.start) + fit.beats
+  if fit.start >= @latest_match { return max(counted, coasted) }
+
+  // A slower fit has fewer beats than this lock has already numbered, but those since still count.
+  since = (F64(time - @latest_match) / fit.period).round().to_int()
+    else panic("there are fewer beats than ticks")
+  max(max(counted, @grid.number + since), coasted)
 }
 
 // Gives a beat its event, and nudges the grid toward that.

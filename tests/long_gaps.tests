@@ -50,3 +50,41 @@ test "a stray in a skipped beat's window doesn't cost an exact rhythm its lock" 
       and found.number == 300 + 600 * draw
   }
 }
+
+// Each run draws its longest gap, and how many of its gaps are that long and not shorter.
+test "gaps of up to 100 beats seldom cost a jittery rhythm a match, however they're mixed" {
+  set_time_limit(120s)
+  (jitter, most_lost) = each((0.01, 4), (0.02, 30))
+  runs = List.filled_by(1000, seed => {
+    var rng = random.new(u64(5000 + seed))
+    longest = rng.between(8, 100)
+    regular = rng.float()
+    gaps =
+      List.filled_by(100, _ => if rng.chance(regular) { longest } else { rng.between(1, longest) })
+    holds_over(gaps, jitter, seed)
+  })
+
+  expect runs.count(held => not held) <= most_lost
+}
+
+type Step = Int where 2 <= it <= 600
+
+// In the first long gap, a stray in a window can't be told from a slight change of pace.
+test "one stray never costs an exact rhythm its lock, wherever it falls after the first gap" (
+  step: Step,
+  seed: u64,
+) {
+  var rng = random.new(seed)
+  var tracker = settled(edit rng, 0.0)
+  stray_before = rng.between(2, 20)
+  for draw in 1..=40 {
+    if draw == stray_before {
+      _ = tracker.observe(
+        step * draw * period - rng.between(period / 2, step * period - period / 2)
+      )
+    }
+
+    expect tracker.observe(step * draw * period) is :matched(found)
+      and found.number == 300 + step * draw
+  }
+}

@@ -33,9 +33,14 @@ const onset_beats = 8.0
 // stretch, the start of a change of pace would be dismissed as outliers.
 pub const least_jitter = 0.0625
 
-// A longer gap between matches counts as this many beats. By then the next event sets the phase all
-// but alone, and more doubt would only lose the filter's small terms to rounding.
-pub const longest_gap = 200
+// A longer gap between matches counts as this many beats, since more doubt would lose the filter's
+// small terms to rounding.
+pub const longest_gap = 10_000
+
+// A trend counts for at most this many beats of a gap, and what it does to the period is spread
+// over the whole gap. Otherwise its doubt grows so fast that jitter is taken for a change of pace.
+// Lowering this makes sparse events steer more gently, but follows their sways less well.
+const longest_trend = 16.0
 
 pub data Nudge { phase: F64, period: F64 }
 
@@ -75,7 +80,7 @@ pub fn Filter.learn(edit self, gap: Int, error: F64) -> F64 {
   jitter = max(@jitter, least_jitter)
 
   // The grid coasts at a constant period, so the estimate accounts for this much of the error.
-  expected = @nudge.phase + @nudge.period * beats + @trend * beats * (beats - 1.0) / 2.0
+  [expected, expected_period, _] = advanced([@nudge.phase, @nudge.period, @trend], beats)
   surprise = error - expected
 
   // A stray can land inside the window, so an error that's unlike the latest ones counts for less.
@@ -86,7 +91,8 @@ pub fn Filter.learn(edit self, gap: Int, error: F64) -> F64 {
   // A bias means that the pace began to change a few beats ago, which puts all three in doubt.
   excess = (@bias / jitter).powi(2) - bias_limit * bias_limit
   if excess > 0.0 {
-    add_outer(edit doubt, excess, [1.0, 2.0 / onset_beats, 2.0 / onset_beats.powi(2)])
+    slope = 2.0 / onset_beats * trend_span(beats) / beats
+    add_outer(edit doubt, excess, [1.0, slope, 2.0 / onset_beats.powi(2)])
   }
 
   column = doubt[0]
@@ -96,7 +102,7 @@ pub fn Filter.learn(edit self, gap: Int, error: F64) -> F64 {
 
   @nudge = Nudge {
     phase: expected + column[0] * weight * surprise,
-    period: @nudge.period + @trend * beats + column[1] * weight * surprise,
+    period: expected_period + column[1] * weight * surprise,
   }
 
   @trend += column[2] * weight * surprise
@@ -135,12 +141,13 @@ fn Filter.aged(self, beats: F64) -> Doubt {
   for edit row in rows { row = advanced(row, beats) }
 
   // How far a change of trend at the start would have moved each of the three.
-  reach = [beats * beats / 2.0, beats, 1.0]
+  span = trend_span(beats)
+  reach = [span * span / 2.0, span * span / beats, 1.0]
   var later = [[0.0; 3]; 3]
   for i in 0..3 {
     column = advanced([rows[0][i], rows[1][i], rows[2][i]], beats)
     for j in 0..=i {
-      later[i][j] = column[j] + @pace.wander * beats * reach[i] * reach[j] / F64(5 - i - j)
+      later[i][j] = column[j] + @pace.wander * span * reach[i] * reach[j] / F64(5 - i - j)
       later[j][i] = later[i][j]
     }
   }
@@ -151,8 +158,13 @@ fn Filter.aged(self, beats: F64) -> Doubt {
 // What a phase, a period and a trend come to after this many beats.
 fn advanced(state: [F64; 3], beats: F64) -> [F64; 3] {
   [phase, period, trend] = state
-  [phase + period * beats + trend * beats * (beats - 1.0) / 2.0, period + trend * beats, trend]
+  span = trend_span(beats)
+  later_phase = phase + period * beats + trend * span * (span - 1.0) / 2.0
+  [later_phase, period + trend * span * span / beats, trend]
 }
+
+// How many of a gap's beats the trend counts for.
+fn trend_span(beats: F64) -> F64 { min(beats, longest_trend) }
 
 fn add_outer(edit doubt: Doubt, scale: F64, direction: [F64; 3]) {
   for i in 0..3 {

@@ -245,6 +245,13 @@ pub fn Tracker.next_beat(self, now: Time, lead: Ticks = 0) -> Beat? {
         <= @settings.longest * @settings.window_percent / 100
   }
 
+  // It's the first such beat, so none that could still be acted on is passed over.
+  claim if result is some(beat) and @lock is some(held) {
+    beat.number > held.grid.number
+      and beat.time == held.grid.due(beat.number)
+      and (beat.number == held.grid.number + 1 or held.grid.due(beat.number - 1) <= now + lead)
+  }
+
   // With no lead, it's at most one past the first beat whose window is still open.
   claim if lead == 0 and result is some(beat) and @lock is some(held) {
     held.grid.number < beat.number <= held.grid.first_open(now) + 1

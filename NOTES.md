@@ -1,7 +1,12 @@
 # Notes
 
 ## Open questions
-- Should rule 11 cover a pace that's nearly doubled? After a period of 500, a pace of 270 pulls the lock to 540, where every beat is matched and every other event is a stray for good. I've left that, since it can't be told from a rhythm with offbeats, and README.md says so.
+- Should rule 11 cover a pace that's nearly doubled? After a period of 500, a pace of 270 pulls the lock to 540, where every beat is matched and every other event is a stray for good. I've left that, since it can't be told from a rhythm with offbeats, and README.md says so. The same goes for three or more times the pace, if the range allows it.
+- Should rule 11 cover a new pace or phase that never lands in a window? Such a lock only ends by its misses, so with `max_misses` at 5,000 every event is a stray for 5,000 beats. Ending it sooner would let strays change a prediction, against rule 4.
+- Should rule 1 cover `next_beat` with a lead? Its number can fall by a nudge or a new lock, so a caller may be told of a beat twice. To prevent that, `next_beat` would have to change the tracker, and remember what it had said.
+- How far should rule 10 go? The first gap of hundreds of beats can lose a jittery lock, as README.md shows, and at 5% jitter an event on every fourth beat usually loses it within 150 events. A window that widens while coasting would help with the first, and let in more strays.
+- Should rule 7 hold for any `max_misses`? With 100 allowed, there's a false lock for up to 4% of the time on noise, or 25% with a window of 1%. With 6 it's under 0.3%. The search could ask for more evidence as the limit grows, and take longer to lock.
+- Should a pulse with a steady echo be taken for a faster rhythm? With a range of 100 to 1,500, pulses 500 apart that echo 200 later lock at 100, with three beats in five missed. That fits every event, so I've left it, and a narrower range avoids it.
 
 ## Rules that must always hold
 1. Beat numbers only go up, even from one lock to the next.
@@ -21,6 +26,7 @@
 - Between locks, the silence is counted at the old pace and the new lock's own events at the new pace. The count never goes back on a number that was matched, or predicted while coasting. A lock that's restarted is taken to have coasted until the next event.
 - A second event in a beat's window is a stray, even if it's nearer than the first.
 - Two events may have the same time.
+- An event is taken to be in the middle of its tick.
 - A question about a time before the latest match is answered from the present lock.
 - While coasting, the period and the window stay as they were at the latest match.
 - A match ends its lock if errors have lately averaged over 45% of the window, as random events would.

@@ -33,7 +33,7 @@ Times are whole ticks of any clock that doesn't go backward, such as `(Clock.mon
 | `observe(time)` | Takes an event, and returns `:searching`, `:acquired(match)`, `:matched(match)` or `:stray`. A match has the beat's `number`, the timing `error`, and how many beats were `missed` before it. It fails, and changes nothing, if the event is earlier than the one before. |
 | `next_beat(now, lead: 0)` | Returns the `number`, `time` and `window` of the first beat that has no event yet and is more than `lead` away, or none while searching. |
 | `status(now)` | Returns `:searching`, `:locked`, or `:coasting` if a beat has been missed since the latest match. |
-| `rhythm(now)` | Returns the measured `period` and `jitter`, and a `confidence` from 0 to 1, or none while searching. |
+| `rhythm(now)` | Returns the measured `period` and `jitter`, which includes the rounding to ticks, and a `confidence` from 0 to 1, or none while searching. |
 | `restart()` | Ends the lock and searches again. The numbering carries on. |
 
 `Tracker.new` has two options.
@@ -41,16 +41,16 @@ Times are whole ticks of any clock that doesn't go backward, such as `(Clock.mon
 | Option | Default | Meaning |
 |-|-|-|
 | `window_percent` | 15 | How early or late an event may be, from 1 to 25% of the period. Make it at least three times the jitter. The first event in a window takes the beat, so narrow it if strays are common. |
-| `max_misses` | 6 | How many beats in a row may be missed without ending the lock. |
+| `max_misses` | 6 | How many beats in a row may be missed without ending the lock. A large number also slows the recovery from a jump of phase, and lets a false lock on noise last longer. |
 
-A lock takes about six clean events, and more if they're noisy. Give the narrowest range that you can, since one whose longest period is under twice its shortest can't lock on to every other beat.
+A lock takes about six clean events, and more if they're noisy. Give the narrowest range that you can, so that it can't lock on to every other beat. That takes a longest period of at most about 1.9 times the shortest, since a pace that's just out of range is followed too.
 
-Memory is constant. An event takes about 0.15 µs while locked, and about 20 µs while searching, or for a match that follows a stray while beats keep being missed.
+Memory is constant. An event takes about 0.2 µs while locked, and about 20 µs while searching, or for a match that follows a stray while beats keep being missed.
 
 ## Skipped beats and sudden changes of pace
 While the events fit the lock, with no more than `max_misses` misses in a row, the gaps are missed beats. That's so however long it lasts, and whatever other period in your range would also fit. An odd stray among them doesn't change that.
 
-Timing alone can't tell skipped beats from a pace that falls to a half or a third. So **a pace that suddenly halves is taken for misses, just as one that doubles is taken for strays.** If you know better, call `restart()`. A lock does give way when repeated strays show a new pace, such as 3/4 or 3/2 of its period, or when its rhythm turns to noise. A pace that's near a half or a multiple can pass for one too: after a period of 500, some paces up to 283 are taken for doubled, 972 to 1,029 for halved, and 1,467 to 1,500 for a third.
+Timing alone can't tell skipped beats from a pace that falls to a half or a third. So **a pace that suddenly halves is taken for misses, just as one that doubles is taken for strays.** If you know better, call `restart()`. A lock does give way when repeated strays show a new pace, such as 3/4 or 3/2 of its period, or when its rhythm turns to noise. A pace that's near a half or a multiple can pass for one too: after a period of 500, some paces up to 283 are taken for doubled, or up to 300 with jitter, 972 to 1,029 for halved, and 1,467 to 1,500 for a third. If your range goes lower, most paces under half the old one are taken for strays too.
 
 **Giving way can take a few hundred events,** and until then the predictions are at the old pace and many events are strays. It's quick if the new pace misses too many beats in a row, and slow if its events keep falling in the old windows. This is how many exact events it takes, with a range of 250 to 1,500, after events 500 apart from 0 to 30,000.
 
@@ -58,7 +58,15 @@ Timing alone can't tell skipped beats from a pace that falls to a half or a thir
 |-|-|-|-|-|-|-|
 | Events until it's followed | 9 | 81 | 160 | Up to 10 | Up to 170 | Up to 350 |
 
-Skipping leaves less room for error. An event that falls outside its window is a stray, so its beat is missed too: with an event on every fourth beat, one such event makes seven misses in a row, which ends the lock by default. Raise `max_misses` to allow for that. Long gaps also make predictions less exact, most of all if the tempo sways.
+Skipping leaves less room for error. An event that falls outside its window is a stray, so its beat is missed too: with an event on every fourth beat, one such event makes seven misses in a row, which ends the lock by default. Raise `max_misses` to allow for that. Long gaps also make predictions less exact: from about 20 beats on they're as far from the true beats as the events are, and further if the tempo sways.
+
+**The first long gap is the risky one,** since the period may not be known well enough to cross it, and a stray in one of its windows can pass for a change of pace. This is how many steady runs in 1,000 went wrong over 100 equal gaps.
+
+| Beats in a gap | 20 | 50 | 100 | 200 | 600 |
+|-|-|-|-|-|-|
+| After 300 beats in a row, at 1% jitter | 0 | 0 | 3 | 9 | 77 |
+| After 300, at 2% jitter | 0 | 3 | 13 | 46 | 364 |
+| After 30, at 1% jitter | 0 | 0 | 91 | 390 | 766 |
 
 ## A tempo that sways
 With the default settings, a sway is followed if the period changes by up to **0.6% a beat at 2% jitter**, or **1% a beat at 1% jitter**. It may be there from the start, or begin after a steady stretch. Jitter here is a standard deviation, as a share of the period, so 2% is 10 ms at 120 a minute.
@@ -87,12 +95,13 @@ Misses and strays cost more in a sway than in a steady rhythm. At 3% over 32 bea
 ## What's proved
 These hold for any events and settings, in calls that return (proved.stet, and the claims in phaselock.stet).
 - Each match has a higher number than the one before, even across locks, so no beat is matched twice. Two matched events are at least a third of the shortest period apart.
-- The number from `next_beat(now)` doesn't go down as time passes, even across locks, so long as events aren't dated before an earlier call's `now`.
+- The number from `next_beat(now)` doesn't go down as time passes, even across locks, so long as events aren't dated before an earlier call's `now`. **With a `lead` it can,** after a nudge or a new lock, so remember the highest number that you've acted on.
+- `next_beat` gives the first beat that has no event yet and is more than `lead` away.
 - Predicted beats are numbered one by one, and each is a period in your range after the one before. While there's a lock, an event in a predicted beat's window gets that beat's number, however many were missed.
 - While there's a lock, any other event that's in order is a stray, and leaves every prediction, status and `rhythm` exactly as it was.
 - A match's `error` is its event's distance from its beat, and is inside the window. A lock's predictions go on from the beat that its first match gives. A later match never moves its beat away from the event or past it.
 - `rhythm` is none just when the status is `:searching`. Its period is in your range, and is within a tick of the time between any two neighboring predictions. Coasting doesn't change the period, the jitter or the window.
-- Skipping beats doesn't end a lock, however long it goes on, unless too many are missed in a row. That's proved for a run that starts at any match that leaves the lock standing, has no strays after that, and has every error within 40% of the window.
+- Skipping beats doesn't end a lock, however long it goes on, unless too many are missed in a row. That's proved for a run that starts at any match that leaves the lock standing, has no strays after that, and has every event within 40% of the window of its prediction. That predictions stay so close is only tested.
 - A lock is over once `max_misses + 1` windows in a row have closed without an event, even if no event comes again.
 
 The proofs take whatever the search and the filters propose, so they say nothing of whether a lock is found or how good it is. Of the window, they say only that it's `window_percent` of some period in your range.
@@ -100,6 +109,7 @@ The proofs take whatever the search and the filters propose, so they say nothing
 ## What's only tested
 - That the search finds the right period, and seldom finds one in noise.
 - How close the predictions are, that nudges get gentler, that `rhythm` gives the true period and jitter, and that an ordinary error moves the phase by 1 - `confidence` of itself.
+- That predictions are nearer the true beats than the events are, from 10 ticks of jitter up, for periods of up to 10^13 ticks. And that rounding to ticks costs an exact rhythm no match, even if the window is one tick.
 - That it keeps its lock and count, with the default settings. Each of these is played 1,000 times. The rates were measured over 30,000.
 
   | Rhythm | Runs in 1,000 that go wrong | The test allows |
@@ -114,9 +124,9 @@ The proofs take whatever the search and the filters propose, so they say nothing
 
   A run also goes wrong if its predictions are poor, and the tests limit the median error too. Exact events lose nothing to misses alone, and are followed at 1% a beat.
 - That a sway of 3% over 32 beats is followed, with a fixed pattern of taps up to 21 ms off a 500 ms beat. The figures for sways past the two limits were measured, and no test keeps them.
-- That skipping beats keeps the lock and the count with larger errors, or among strays. The tests have an event on every 2nd to 7th beat at 2% jitter, alone or with random strays or echoes, where 1 run in 40 may lose count. They also skip up to 4,000 beats at a time, with events a few ticks off.
+- That skipping beats keeps the lock and the count with larger errors, or among strays. The tests have an event on every 2nd to 7th beat at 2% jitter, alone or with random strays or echoes, where 1 run in 40 may lose count. They also skip up to 4,000 beats at a time, with events a few ticks off, and up to 600 with one stray after the first gap. With mixed gaps of up to 100 beats at 2% jitter, 14 runs in 1,000 go wrong and the test allows 30. The table of long gaps was measured, and no test keeps it.
 - That a pace that has been just out of range is followed closely when it comes back.
 - That the window is `window_percent` of the present period.
-- How many beats are counted between two locks, which is an estimate.
+- How many beats are counted between two locks, which is an estimate. The proofs only keep the count from falling.
 - That a lock is given up when its rhythm turns to noise, or when repeated strays show a new pace, and how long that takes. The tests try every whole pace in the range above, and draw other windows and phases. With jitter, they try six paces.
 - That no call panics. Overflow is checked at run time, and is tested at the ends of every range.

@@ -134,6 +134,13 @@ test "a new lock never goes back on a number that was predicted" {
   expect tracker.next_beat(30_500)?.number == 31
 }
 
+test "with a lead, a new lock can give a lower number than the one before it did" {
+  var tracker = steady(max_misses: 20)
+  expect tracker.next_beat(30_100, lead: 950)?.number == 32
+  expect relock(edit tracker, 10_500, 2000) == (30_500, 30)
+  expect tracker.next_beat(30_500, lead: 950)?.number == 31
+}
+
 test "a doubled pace is taken for strays until a restart" {
   var tracker = steady()
   expect relock(edit tracker, 9500, 500) is none

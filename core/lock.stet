@@ -18,6 +18,13 @@ const gaps_before_doubt = 16
 // many, since a wrong period can match a few beats running each time that the events drift past.
 const run_among_strays = 6
 
+// A beat whose event is on time earns credit, and any other beat costs some. Credit builds up if
+// two beats in three are on time, with some to spare for bad luck. If only every other one is, as
+// with a new pace at 2/3 of the period, it has run out by the time that the period is in doubt.
+const credit_earned = 3
+const credit_cost = 4
+const full_credit = run_among_strays * credit_earned
+
 // A lock is kept after it's lost, so that the next one can carry on its numbering.
 pub type Lock {
   pub readonly grid: Grid,
@@ -27,6 +34,7 @@ pub type Lock {
   strain: F64 = 0.0,  // The average size of the latest errors, as a fraction of the window.
   gaps: Int = 0,      // How many matches have followed a miss, up to gaps_before_doubt.
   run: Int = 1,       // How many beats running have been matched, up to run_among_strays.
+  credit: Int = full_credit,
 }
   // The grid stays within a third of a period of the latest match.
   claim 3 * (@latest_match - @grid.due(@grid.number)).abs() * fine_per_tick <= @grid.period
@@ -106,6 +114,7 @@ pub fn Lock.accept(edit self, beat: Int, time: Time, settings: Settings) {
   @strain = strain_after(@strain, Int(time - @grid.time_of(beat)), window, fraction)
   @run = if beats == 1 { min(@run + 1, run_among_strays) } else { 1 }
   if beats > 1 { @gaps = min(@gaps + 1, gaps_before_doubt) }
+  @credit = credit_after(@credit, beats - 1, is_on_time(fine_error, @grid.period))
 
   // Whatever the filter proposes, the beat ends up between its prediction and its event.
   shift = max(min(fine_error, 0), min(part_of(window, nudge.phase), max(fine_error, 0)))
@@ -118,7 +127,9 @@ pub fn Lock.accept(edit self, beat: Int, time: Time, settings: Settings) {
 
 // Whether the latest matches show that the period is right.
 pub fn Lock.runs_smoothly(self, search: Search) -> Bool {
-  @run == run_among_strays or (@run >= 2 and not search.is_mostly_strays())
+  @credit == full_credit
+    or @run == run_among_strays
+    or (@run >= 2 and not search.is_mostly_strays())
 }
 
 pub fn Lock.forget_gaps(edit self) { @gaps = 0 }
@@ -130,6 +141,9 @@ pub fn Lock.is_mistaken(self, search: Search, settings: Settings) -> Bool {
 
   // Gaps are missed beats, whatever other period would fit them. Only strays can show a new pace.
   if @gaps < gaps_before_doubt or not search.has_new_stray { return false }
+
+  // Strays are offbeats if there's more credit than the latest match alone could have earned.
+  if @credit > credit_earned { return false }
   search.best_fit(settings) is some(fit)
     and @drifts_from(fit, settings)
     and search.strays_show(fit, settings)
@@ -153,6 +167,16 @@ fn strain_after(strain: F64, error: Int, window: Int, fraction: F64) -> F64 {
   rounded = (F64(error) / F64(window)).abs()
   size = if fraction.abs() < rounded { fraction.abs() } else { rounded }
   strain + strain_rate * (size - strain)
+}
+
+// Whether a match is less than a tenth of the period from its beat. Being in the window isn't
+// enough, since another pace can put an event in three wide windows out of four.
+fn is_on_time(fine_error: i128, period: FinePeriod) -> Bool { 10 * fine_error.abs() < period }
+
+// The credit after some misses and then a match.
+fn credit_after(credit: Int, missed: Int, was_on_time: Bool) -> Int {
+  left = Int(max(credit - credit_cost * i128(missed), 0))
+  if was_on_time { min(left + credit_earned, full_credit) } else { max(left - credit_cost, 0) }
 }
 
 // An event may have come at any time in its tick, so it's taken to be in the middle.

@@ -46,6 +46,13 @@ test "a smooth run starts the count again" {
   expect run.ending_match([pace]) is some(ending) and (ending == 16) == is_smooth
 }
 
+// There's an offbeat after every beat. The first rests on one beat in three, and the second on two.
+test "offbeats only become the pace if too many beats are rests" {
+  var two_in_three = Run.new(), one_in_three = Run.new()
+  expect two_in_three.ending_match([500, 500, 500, 1000, 500]) is none
+  expect one_in_three.ending_match([500, 1000, 1000, 500]) == 16
+}
+
 // The new pace is 1,500, but it leaves out some of the events that would be strays.
 test "a new pace has to explain half as many events again as the lock matched" {
   var two_in_three = Run.new(), one_in_three = Run.new()

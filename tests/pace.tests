@@ -64,6 +64,21 @@ test "only a pace near a half or a multiple of the old one passes for that" {
   }
 }
 
+test "allowing for offbeats doesn't slow the change to a pace that shares some beats" {
+  (pace, events) = each((292, 97), (375, 65), (409, 89), (446, 147), (750, 33))
+  expect events_after_jump(pace) <= events
+}
+
+// Each can put an event in two wide windows out of three, but too few of those are on time.
+test "a pace that fills most windows isn't taken for offbeats, whatever its phase" {
+  pace = each(286, 300, 312, 375)
+  for pause in 0..pace by 5 {
+    var tracker = Tracker.new(250, 1500, window_percent: 25)
+    for k in 0..=60 { _ = tracker.observe(500 * k) }
+    expect events_to_follow(edit tracker, 30_000 + pause, pace, 500) <= 350
+  }
+}
+
 // These once kept the old lock for ever, though most of their events were strays.
 test "a lock gives way to a pace that matches a few beats running each time it drifts past" {
   (pace, window_percent) = each((292, 15), (446, 15), (285, 25), (357, 25), (429, 25), (643, 25))

@@ -145,6 +145,15 @@ pub fn Tracker.observe(edit self, time: Time) -> Outcome fails OutOfOrder {
     }
   }
 
+  // Whatever strays there have been, a close match only ends a lock that's in too much doubt.
+  claim if succeeds and result is :acquired(_) { @is_doubted_at_most(0) }
+  claim if succeeds and result is :matched(found) and old @lock is some(before) {
+    most = max(before.doubt() + 6 * found.missed - 3, 0)
+    if before.is_calm() and before.grid.is_close(found.error.abs() + 1) and most <= 45 {
+      @is_doubted_at_most(most) and @status(time) == :locked
+    }
+  }
+
   if @latest_event is some(latest) and time < latest { fail OutOfOrder { time, latest } }
   is_new_pulse = not (@latest_event is some(latest) and is_bounce(time - latest, @settings))
   @latest_event = time
@@ -313,4 +322,9 @@ pub spec fn Tracker.was_lost_before(self, now: Time) -> Bool {
 // Whether there's a lock, and nothing has been seen that could count against it.
 pub spec fn Tracker.is_untroubled(self) -> Bool {
   @lock is some(held) and held.is_calm() and not @search.has_new_stray
+}
+
+// Whether there's a calm lock, whose misses have left it in no more doubt than this.
+pub spec fn Tracker.is_doubted_at_most(self, doubt: Int) -> Bool {
+  @lock is some(held) and held.is_calm() and held.doubt() <= doubt
 }

@@ -143,6 +143,37 @@ pub fn skipping_keeps_the_lock(edit tracker: Tracker, first: Time, times: [Time]
   true
 }
 
+// No strays end a lock while two beats in three get an event that's within 40% of the window, with
+// a tick to spare. The rests needn't be even, so long as no stretch since the lock began is more
+// than five events short of that. Only too many misses in a row can end it.
+pub fn offbeats_keep_the_lock(edit tracker: Tracker, first: Time, times: [Time]) -> Bool {
+  claim result
+
+  start = tracker.observe(first) catch _ { return true }
+  if start is not :acquired(_) { return true }
+
+  // How far short the worst stretch that ends at the latest match is, in thirds of an event.
+  var shortfall = 0
+  for time in times {
+    invariant tracker.is_doubted_at_most(3 * shortfall)
+
+    beat = tracker.next_beat(time) else return true
+    match tracker.observe(time) catch _ { return true } {
+      :matched(found) => {
+        if 5 * (i128(found.error).abs() + 1) > 2 * i128(beat.window) { return true }
+        shortfall = max(shortfall + 2 * found.missed - 1, 0)
+        if shortfall > 3 * 5 { return true }
+      }
+      :stray => {}
+      :searching | :acquired(_) => return false
+    }
+
+    if tracker.status(time) == :searching { return false }
+  }
+
+  true
+}
+
 // However the lock was steered, it's over once a silence is long enough to hold too many beats of
 // the longest period. With no match at all, there's no lock.
 pub proof fn silence_ends_the_lock(tracker: Tracker, now: Time, lead: Ticks) {

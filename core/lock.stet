@@ -39,6 +39,7 @@ pub type Lock {
   // The grid stays within a third of a period of the latest match.
   claim 3 * (@latest_match - @grid.due(@grid.number)).abs() * fine_per_tick <= @grid.period
   claim @strain.abs() <= 2.0  // It's really from 0 to 1, and this leaves room for rounding.
+  claim 0 <= @credit <= full_credit and @gaps >= 0
 
 // Whether the period is in the caller's range, and the window is as they asked.
 pub spec fn Lock.obeys(self, settings: Settings) -> Bool {
@@ -49,10 +50,14 @@ pub spec fn Lock.obeys(self, settings: Settings) -> Bool {
 // Whether it hasn't been given up, and its errors have lately been smaller than noise's.
 pub spec fn Lock.is_calm(self) -> Bool { not @is_given_up and @strain <= strain_limit }
 
+// How near strays are to ending the lock. A missed beat adds at most 6 to this, and one that's on
+// time takes 3 off, so it doesn't build up at two beats in three.
+pub spec fn Lock.doubt(self) -> Int { full_credit - @credit + 2 * @gaps }
+
 // Starts from a fit whose newest event was at this time, and gives that event's beat this number.
 pub fn Lock.new(fit: Fit, time: Time, number: Int, settings: Settings) -> Lock {
   claim result.grid.number == number and result.latest_match == time
-  claim result.obeys(settings) and result.is_calm()
+  claim result.obeys(settings) and result.is_calm() and result.doubt() == 0
   claim (time - result.grid.due(number)).abs() <= result.grid.window()
 
   period = plausible(to_fine(fit.period), settings)
@@ -102,6 +107,12 @@ pub fn Lock.accept(edit self, beat: Int, time: Time, settings: Settings) {
   claim min(time, (old @grid).due(beat)) <= @grid.due(beat) <= max(time, (old @grid).due(beat))
   claim if (old self).is_calm() and (old @grid).is_close(time - (old @grid).due(beat)) {
     @is_calm()
+  }
+
+  // Full credit is a smooth run, after which the gaps are forgotten and no doubt is left.
+  claim if (old @grid).is_close((time - (old @grid).due(beat)).abs() + 1) {
+    @doubt() <= max((old self).doubt() + 6 * (beat - (old @grid).number - 1) - 3, 0)
+      or @credit == full_credit
   }
 
   // The steering needs the error before it's rounded, since a tick may be the whole window.

@@ -47,6 +47,11 @@ A lock takes about six clean events, and more if they're noisy. Give the narrowe
 
 Memory is constant. An event takes about 0.2 µs while locked, and about 20 µs while searching, or for a match that follows a stray while beats keep being missed.
 
+## Offbeats and rests
+Once there's a lock, and **while at least two beats in three still get an event that's on time, events between the beats are strays,** however many and however regular they are. The lock keeps its period and its count. With more rests than that, it may give way. Too many misses in a row always end it, however many strays come meanwhile.
+
+An event is on time if it's in its window, and is less than a tenth of a period from its beat. It's between the beats if it's outside every window: an offbeat that falls inside one can take that beat, so narrow the window if you divide a beat into more than six. The rests needn't be evenly spread, but a stretch that's more than five events short of two in three may count as too many rests.
+
 ## Skipped beats and sudden changes of pace
 While the events fit the lock, with no more than `max_misses` misses in a row, the gaps are missed beats. That's so however long it lasts, and whatever other period in your range would also fit. An odd stray among them doesn't change that.
 
@@ -102,6 +107,7 @@ These hold for any events and settings, in calls that return (proved.stet, and t
 - A match's `error` is its event's distance from its beat, and is inside the window. A lock's predictions go on from the beat that its first match gives. A later match never moves its beat away from the event or past it.
 - `rhythm` is none just when the status is `:searching`. Its period is in your range, and is within a tick of the time between any two neighboring predictions. Coasting doesn't change the period, the jitter or the window.
 - Skipping beats doesn't end a lock, however long it goes on, unless too many are missed in a row. That's proved for a run that starts at any match that leaves the lock standing, has no strays after that, and has every event within 40% of the window of its prediction. That predictions stay so close is only tested.
+- No strays end a lock while two beats in three get their event. That's proved for a run that starts with the lock, has no stretch that's more than five events short of two in three, and has every match within 40% of the window of its prediction, with a tick to spare.
 - A lock is over once `max_misses + 1` windows in a row have closed without an event, even if no event comes again.
 
 The proofs take whatever the search and the filters propose, so they say nothing of whether a lock is found or how good it is. Of the window, they say only that it's `window_percent` of some period in your range.
@@ -125,6 +131,7 @@ The proofs take whatever the search and the filters propose, so they say nothing
   A run also goes wrong if its predictions are poor, and the tests limit the median error too. Exact events lose nothing to misses alone, and are followed at 1% a beat.
 - That a sway of 3% over 32 beats is followed, with a fixed pattern of taps up to 21 ms off a 500 ms beat. The figures for sways past the two limits were measured, and no test keeps them.
 - That skipping beats keeps the lock and the count with larger errors, or among strays. The tests have an event on every 2nd to 7th beat at 2% jitter, alone or with random strays or echoes, where 1 run in 40 may lose count. They also skip up to 4,000 beats at a time, with events a few ticks off, and up to 600 with one stray after the first gap. With mixed gaps of up to 100 beats at 2% jitter, 14 runs in 1,000 go wrong and the test allows 30. The table of long gaps was measured, and no test keeps it.
+- That offbeats keep the lock and the count with larger errors, with coarse ticks, or after a stretch of skipped beats. The tests draw the settings, the rests and up to 40 offbeats a beat for exact events, and try up to 3% jitter with the default settings. With triplets at 1% jitter, and a rest on one beat in four by chance, 15 runs in 1,000 lose the lock, as they do without the triplets, and the test allows 20 in 400.
 - That a pace that has been just out of range is followed closely when it comes back.
 - That the window is `window_percent` of the present period.
 - How many beats are counted between two locks, which is an estimate. The proofs only keep the count from falling.

@@ -45,6 +45,15 @@ Times are whole ticks of any clock that doesn't go backward, such as `(Clock.mon
 
 A lock takes about six clean events, and more if they're noisy. Give the narrowest range that you can, so that it can't lock on to every other beat. That takes a longest period of at most about 1.9 times the shortest, since a pace that's just out of range is followed too.
 
+**A pulse that has a steady echo from the start may be taken for a faster rhythm,** if the range allows one. With a range of 100 to 1,500, pulses 500 apart that each echo 200 later lock at 100, with three beats in five missed. A narrow range avoids that: with 360 to 700, they lock at 500.
+
+Noise is seldom taken for a rhythm with the default settings, but **allowing many misses lets false locks last.** This is the share of the time that there was one over 100,000 random events, at the worst of the ranges and rates tried. It varies widely, and other runs with 100 misses allowed have reached 4%, or 25% with a window of 1%.
+
+| `max_misses` | 6 | 20 | 100 |
+|-|-|-|-|
+| With the default window | 1% | 3% | 3% |
+| With a window of 1% | 0.05% | 0.5% | 7% |
+
 Memory is constant. An event takes about 0.2 µs while locked, and about 20 µs while searching, or for a match that follows a stray while beats keep being missed.
 
 ## Offbeats and rests
@@ -55,7 +64,9 @@ An event is on time if it's in its window, and is less than a tenth of a period 
 ## Skipped beats and sudden changes of pace
 While the events fit the lock, with no more than `max_misses` misses in a row, the gaps are missed beats. That's so however long it lasts, and whatever other period in your range would also fit. An odd stray among them doesn't change that.
 
-Timing alone can't tell skipped beats from a pace that falls to a half or a third. So **a pace that suddenly halves is taken for misses, just as one that doubles is taken for strays.** If you know better, call `restart()`. A lock does give way when repeated strays show a new pace, such as 3/4 or 3/2 of its period, or when its rhythm turns to noise. A pace that's near a half or a multiple can pass for one too: after a period of 500, some paces up to 283 are taken for doubled, or up to 300 with jitter, 972 to 1,029 for halved, and 1,467 to 1,500 for a third. If your range goes lower, most paces under half the old one are taken for strays too.
+Timing alone can't tell skipped beats from a pace that falls to a half or a third. So **a pace that suddenly halves is taken for misses, just as one that doubles is taken for strays.** If you know better, call `restart()`. A lock does give way when repeated strays show a new pace, such as 3/4 or 3/2 of its period, or when its rhythm turns to noise. A pace that's near a half or a multiple can pass for one too: after a period of 500, some paces up to 283 are taken for doubled, or up to 300 with jitter, 972 to 1,029 for halved, and 1,467 to 1,500 for a third. If your range goes lower, most paces under half the old one are taken for strays too. Such a pace may pass for offbeats for good.
+
+Since a stray never changes a prediction, **a new pace or phase that never lands in a window ends a lock only by its misses.** With `max_misses` at 5,000, every event is then a stray for 5,000 beats.
 
 **Giving way can take a few hundred events,** and until then the predictions are at the old pace and many events are strays. It's quick if the new pace misses too many beats in a row, and slow if its events keep falling in the old windows. This is how many exact events it takes, with a range of 250 to 1,500, after events 500 apart from 0 to 30,000.
 
@@ -63,15 +74,23 @@ Timing alone can't tell skipped beats from a pace that falls to a half or a thir
 |-|-|-|-|-|-|-|
 | Events until it's followed | 9 | 81 | 160 | Up to 10 | Up to 170 | Up to 350 |
 
-Skipping leaves less room for error. An event that falls outside its window is a stray, so its beat is missed too: with an event on every fourth beat, one such event makes seven misses in a row, which ends the lock by default. Raise `max_misses` to allow for that. Long gaps also make predictions less exact: from about 20 beats on they're as far from the true beats as the events are, and further if the tempo sways.
+Skipping leaves less room for error. An event that falls outside its window is a stray, so its beat is missed too: with an event on every fourth beat, one such event makes seven misses in a row, which ends the lock by default. So **at 5% jitter, an event on every fourth beat usually loses the lock:** within 150 events, 717 runs in 1,000 did, against 4 at 3% jitter. Raise `max_misses` to allow for that. Long gaps also make predictions less exact: from about 20 beats on they're as far from the true beats as the events are, and further if the tempo sways.
 
-**The first long gap is the risky one,** since the period may not be known well enough to cross it, and a stray in one of its windows can pass for a change of pace. This is how many steady runs in 1,000 went wrong over 100 equal gaps.
+**The first long gap is the risky one,** since the period may not be known well enough to cross it, the window doesn't widen while coasting, and a stray in one of its windows can pass for a change of pace. This is how many steady runs in 1,000 went wrong over 100 equal gaps.
 
 | Beats in a gap | 20 | 50 | 100 | 200 | 600 |
 |-|-|-|-|-|-|
 | After 300 beats in a row, at 1% jitter | 0 | 0 | 3 | 9 | 77 |
 | After 300, at 2% jitter | 0 | 3 | 13 | 46 | 364 |
 | After 30, at 1% jitter | 0 | 0 | 91 | 390 | 766 |
+
+**Among long gaps, even a slight, slow sway can cost the lock.** This is how many runs in 1,000 went wrong over 100 uneven gaps, after 300 beats in a row, at 1% jitter and with a sway that comes back every 2,000 beats.
+
+| How far the period goes either way | Steady | 0.05% | 0.1% | 0.5% | 1% |
+|-|-|-|-|-|-|
+| Gaps of up to 16 beats | 0 | 0 | 0 | 0 | 0 |
+| Up to 40 | 0 | 0 | 0 | 4 | 112 |
+| Up to 100 | 1 | 39 | 325 | 998 | all |
 
 ## A tempo that sways
 With the default settings, a sway is followed if the period changes by up to **0.6% a beat at 2% jitter**, or **1% a beat at 1% jitter**. It may be there from the start, or begin after a steady stretch. Jitter here is a standard deviation, as a share of the period, so 2% is 10 ms at 120 a minute.
@@ -100,7 +119,7 @@ Misses and strays cost more in a sway than in a steady rhythm. At 3% over 32 bea
 ## What's proved
 These hold for any events and settings, in calls that return (proved.stet, and the claims in phaselock.stet).
 - Each match has a higher number than the one before, even across locks, so no beat is matched twice. Two matched events are at least a third of the shortest period apart.
-- The number from `next_beat(now)` doesn't go down as time passes, even across locks, so long as events aren't dated before an earlier call's `now`. **With a `lead` it can,** after a nudge or a new lock, so remember the highest number that you've acted on.
+- The number from `next_beat(now)` doesn't go down as time passes, even across locks, so long as events aren't dated before an earlier call's `now`. **With a `lead` it can,** after a nudge or a new lock, and asking never changes the tracker, so remember the highest number that you've acted on.
 - `next_beat` gives the first beat that has no event yet and is more than `lead` away.
 - Predicted beats are numbered one by one, and each is a period in your range after the one before. While there's a lock, an event in a predicted beat's window gets that beat's number, however many were missed.
 - While there's a lock, any other event that's in order is a stray, and leaves every prediction, status and `rhythm` exactly as it was.
@@ -113,7 +132,7 @@ These hold for any events and settings, in calls that return (proved.stet, and t
 The proofs take whatever the search and the filters propose, so they say nothing of whether a lock is found or how good it is. Of the window, they say only that it's `window_percent` of some period in your range.
 
 ## What's only tested
-- That the search finds the right period, and seldom finds one in noise.
+- That the search finds the right period, and with the default settings seldom finds one in noise. The table of false locks was measured, and no test keeps it.
 - How close the predictions are, that nudges get gentler, that `rhythm` gives the true period and jitter, and that an ordinary error moves the phase by 1 - `confidence` of itself.
 - That predictions are nearer the true beats than the events are, from 10 ticks of jitter up, for periods of up to 10^13 ticks. And that rounding to ticks costs an exact rhythm no match, even if the window is one tick.
 - That it keeps its lock and count, with the default settings. Each of these is played 1,000 times. The rates were measured over 30,000.
@@ -130,7 +149,7 @@ The proofs take whatever the search and the filters propose, so they say nothing
 
   A run also goes wrong if its predictions are poor, and the tests limit the median error too. Exact events lose nothing to misses alone, and are followed at 1% a beat.
 - That a sway of 3% over 32 beats is followed, with a fixed pattern of taps up to 21 ms off a 500 ms beat. The figures for sways past the two limits were measured, and no test keeps them.
-- That skipping beats keeps the lock and the count with larger errors, or among strays. The tests have an event on every 2nd to 7th beat at 2% jitter, alone or with random strays or echoes, where 1 run in 40 may lose count. They also skip up to 4,000 beats at a time, with events a few ticks off, and up to 600 with one stray after the first gap. With mixed gaps of up to 100 beats at 2% jitter, 14 runs in 1,000 go wrong and the test allows 30. The table of long gaps was measured, and no test keeps it.
+- That skipping beats keeps the lock and the count with larger errors, or among strays. The tests have an event on every 2nd to 7th beat at 2% jitter, alone or with random strays or echoes, where 1 run in 40 may lose count. They also skip up to 4,000 beats at a time, with events a few ticks off, and up to 600 with one stray after the first gap. With mixed gaps of up to 100 beats at 2% jitter, 14 runs in 1,000 go wrong and the test allows 30. The tables of long gaps and the figures for every fourth beat were measured, and no test keeps them.
 - That offbeats keep the lock and the count with larger errors, with coarse ticks, or after a stretch of skipped beats. The tests draw the settings, the rests and up to 40 offbeats a beat for exact events, and try up to 3% jitter with the default settings. With triplets at 1% jitter, and a rest on one beat in four by chance, 15 runs in 1,000 lose the lock, as they do without the triplets, and the test allows 20 in 400.
 - That a pace that has been just out of range is followed closely when it comes back.
 - That the window is `window_percent` of the present period.

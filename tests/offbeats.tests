@@ -175,3 +175,16 @@ test "offbeats cost no lock that would hold without them, with jitter or coarse 
 
   expect counted >= 190
 }
+
+// README.md gives these.
+test "a steady echo from the start passes for a faster rhythm, unless the range is narrow" {
+  (shortest, longest, period) = each((360, 700, 500.0), (100, 1500, 100.0))
+  var tracker = Tracker.new(shortest, longest), locks = 0
+  for pulse in 0..100 {
+    for time in [500 * pulse, 500 * pulse + 200] {
+      if tracker.observe(time) is :acquired(_) { locks += 1 }
+    }
+  }
+
+  expect locks == 1 and tracker.rhythm(49_700)?.period == period
+}

@@ -4,22 +4,23 @@
 None.
 
 ## Rules that must always hold
-1. The numbers of matches only go up, even from one lock to the next, and the number of the next beat with no lead never falls. With a lead it may, and asking never changes the tracker.
+1. The numbers of matches only go up, even from one lock to the next and whatever I tell it to expect or withdraw, and the number of the next beat with no lead never falls. With a lead it may, and asking never changes the tracker.
 2. A beat that I missed still uses up its number.
 3. No beat gets two events.
 4. While there's a lock, an event outside the window never moves a prediction.
 5. Too many misses in a row always end the lock, even if no event ever comes again, and however many strays come meanwhile.
-6. The period is always in the range that I gave.
-7. A real rhythm is found and followed, and with the default settings noise isn't taken for one. A pulse that has a steady echo from the start may be taken for a faster rhythm, if my range allows one.
+6. The period is always in the range that I gave. While I expect a period, it's also in the band: that period plus or minus my tolerance, ends included.
+7. A real rhythm is found and followed, and with the default settings noise isn't taken for one. A pulse that has a steady echo from the start may be taken for a faster rhythm, if my range allows one. While I expect a period, noise passes for a rhythm more often, and a wrong expectation may lock on to some of the beats.
 8. A tempo that sways gently keeps its lock and its count with the default settings, whether it sways from the start or after a long steady stretch. Gently includes 3% either way over 32 beats, with each tap within about 4% of a period of its beat.
 9. On a steady rhythm, nudges get gentler, and predictions are nearer the true beats than the events are.
 10. Skipping beats never costs me the lock or the count, unless I miss too many in a row. While the events fit the lock, the gaps are missed beats, however long that lasts and whatever other period in my range would fit. An odd stray among them doesn't change that. This stops at the first very long gap, and at heavy jitter, since the window doesn't widen while coasting.
 11. A lock still gives way when repeated strays show a new pace, or when its rhythm turns to noise. A pace that's nearly doubled, or faster, may pass for offbeats for good. A new pace or phase that never lands in a window ends a lock only by its misses, since rule 4 comes first.
 12. Offbeats never cost me a lock or its count while two beats in three still get their event on time. They're strays, however many and however regular they are. With more rests than that, the lock may give way.
+13. Telling it a period ends the latest lock at once if that lock's period is outside the band. Otherwise it changes no prediction, status or measurement, and withdrawing never does. Neither forgets an event. A period outside my range is refused, and changes nothing.
 
 ## Other rules
 - The first lock numbers its beats from 0, at the oldest event that fits it.
-- Between locks, the silence is counted at the old pace and the new lock's own events at the new pace. The count never goes back on a number that was matched, or predicted while coasting. A lock that's restarted is taken to have coasted until the next event.
+- Between locks, the silence is counted at the old pace and the new lock's own events at the new pace. The count never goes back on a number that was matched, or predicted while coasting. A lock that's restarted, or ended by a band, is taken to have coasted until the next event.
 - A second event in a beat's window is a stray, even if it's nearer than the first.
 - Two events may have the same time.
 - An event is taken to be in the middle of its tick.
@@ -31,4 +32,9 @@ None.
 - A lock's credit is from 0 to 18, and starts full. A beat whose event is on time earns 3, and any other beat costs 4. It has run out if a match leaves 3 or less.
 - A new lock can't start within half the old period of the old lock's last match.
 - The search looks at the latest 32 events, including a lost lock's strays. It needs two of them to be at most 8 beats apart, no more than `max_misses` misses in a row, and jitter of at most half the window.
-- The search ignores an event that follows another by less than half the shortest period's window, so a bouncing switch counts once.
+- The search ignores an event that follows another by less than half the shortest period's window, so a bouncing switch counts once. That goes by my range, whatever I expect. Such a bounce never starts a lock, even by waking.
+- An expectation stands until I replace or withdraw it, and meanwhile its band stands in for my range in searching, following and giving way.
+- While I expect a period, three unmatched events in a row start a lock, if each gap is a whole number of those periods, give or take half a window, and skips at most `max_misses` beats. A restart or any match breaks the row, even a match of a bounce. The ordinary search wins a tie.
+- A lock on three events starts on the line that fits them best, with its period kept in the band.
+- While I expect a period, a lock that ended only by its misses is woken by the first event since its last match, bounces aside, if that's in one of its windows. A restart, or a band that leaves out its period, rules that out for good. Waking wins a tie with the ordinary search.
+- A woken lock keeps the measured period and jitter. Its confidence starts low, since its phase rests on one event, and nothing that counted against the old lock counts against it.

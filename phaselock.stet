@@ -14,6 +14,7 @@ pub type Time = settings.Time
 pub type Ticks = settings.Ticks
 pub type WindowPercent = settings.WindowPercent
 pub type BadSettings = settings.BadSettings
+pub type OutOfRange = settings.OutOfRange
 
 // A lock is coasting from when a beat's window closes without an event until the next match.
 pub type Status = searching | locked | coasting
@@ -223,6 +224,17 @@ pub fn Tracker.restart(edit self) {
   if edit @lock is some(current) { current.give_up() }
   @search.clear()
 }
+
+// Expects a period, give or take a tolerance, until that's replaced or withdrawn. Meanwhile that
+// band stands in for the range. A lock whose period is outside it ends, and the numbering carries
+// on. No event is forgotten, so it's safe to repeat.
+pub fn Tracker.expect_period(edit self, period: Ticks, tolerance: Ticks) fails OutOfRange {
+  @settings = @settings.expecting(period, tolerance)
+  if edit @lock is some(latest) and not latest.is_in_band(@settings) { latest.give_up() }
+}
+
+// Goes back to the whole range, with no period expected.
+pub fn Tracker.withdraw_expectation(edit self) { @settings.expected = none }
 
 pub fn Tracker.status(self, now: Time) -> Status {
   // It coasts from when the first window after the latest match closes, until one too many have.

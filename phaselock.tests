@@ -199,4 +199,6 @@ test "failures say what's wrong" {
     == "the event at 5 is earlier than the one before it, at 9"
   expect "{BadSettings.empty_range}" == "the shortest period is longer than the longest"
   expect "{BadSettings.ticks_too_coarse}".contains("use finer ticks")
+  expect "{OutOfRange { period: 249, shortest: 250, longest: 1500 }}"
+    == "the expected period, 249, is outside the range of 250 to 1500"
 }

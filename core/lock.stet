@@ -77,6 +77,10 @@ pub fn Lock.is_live(self, now: Time, settings: Settings) -> Bool {
   not @is_given_up and @grid.misses(now) <= settings.max_misses
 }
 
+pub fn Lock.is_in_band(self, settings: Settings) -> Bool {
+  plausible(@grid.period, settings) == @grid.period
+}
+
 pub fn Lock.give_up(edit self) { @is_given_up = true }
 
 // Whether an event is so soon after the latest match that it may belong to the same beat.
@@ -202,7 +206,8 @@ fn part_of(window: Int, fraction: F64) -> i128 {
 }
 
 fn plausible(period: i128, settings: Settings) -> FinePeriod {
-  max(i128(settings.shortest) * fine_per_tick, min(period, i128(settings.longest) * fine_per_tick))
+  band = settings.band()
+  max(i128(band.shortest) * fine_per_tick, min(period, i128(band.longest) * fine_per_tick))
 }
 
 // The whole ticks are converted separately, since a long period in fine units isn't within an Int.

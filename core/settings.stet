@@ -11,12 +11,21 @@ pub type Ticks = Int where 0 <= it <= 1_000_000_000_000_000_000
 // limit, half of all random events would already fall in a window.
 pub type WindowPercent = Int where 1 <= it <= 25
 
+pub data Expectation { period: Ticks, tolerance: Ticks }
+
+// The periods that a lock may have, ends included.
+pub data Band { shortest: Ticks, longest: Ticks }
+
 pub data Settings {
   shortest: Ticks,
   longest: Ticks,
   window_percent: WindowPercent,
   max_misses: Size,
-} where 4 <= shortest <= longest and shortest * i128(window_percent) >= 100
+  expected: Expectation? = none,
+}
+  where 4 <= shortest <= longest
+    and shortest * i128(window_percent) >= 100
+    and (expected is none or expected is some(told) and shortest <= told.period <= longest)
 
 pub type BadSettings = empty_range | ticks_too_coarse
 
@@ -26,6 +35,14 @@ BadSettings is Shown {
       :empty_range => "the shortest period is longer than the longest"
       :ticks_too_coarse => "the window is under one tick at the shortest period, so use finer ticks"
     }
+  }
+}
+
+pub data OutOfRange { period: Ticks, shortest: Ticks, longest: Ticks }
+
+OutOfRange is Shown {
+  fn text(self) -> Text {
+    "the expected period, {@period}, is outside the range of {@shortest} to {@longest}"
   }
 }
 
@@ -44,8 +61,27 @@ pub fn Settings.new(
   Settings { shortest, longest, window_percent, max_misses }
 }
 
+// These settings with an expectation, in place of any earlier one.
+pub fn Settings.expecting(self, period: Ticks, tolerance: Ticks) -> Settings fails OutOfRange {
+  if not (@shortest <= period <= @longest) {
+    fail OutOfRange { period, shortest: @shortest, longest: @longest }
+  }
+
+  Settings { ..self, expected: Expectation { period, tolerance } }
+}
+
+// The part of the range that's within the tolerance of the expected period, or else all of it.
+pub fn Settings.band(self) -> Band {
+  told = @expected else return Band { shortest: @shortest, longest: @longest }
+  Band {
+    shortest: max(told.period - told.tolerance, @shortest),
+    longest: min(told.period + told.tolerance, @longest),
+  }
+}
+
 pub fn Settings.nearest_plausible(self, period: F64) -> F64 {
-  period.clamp(F64(@shortest), F64(@longest))
+  band = @band()
+  period.clamp(F64(band.shortest), F64(band.longest))
 }
 
 pub fn Settings.window_for(self, period: F64) -> F64 { period * F64(@window_percent) / 100.0 }

@@ -14,3 +14,16 @@ test "two periods differ if one is outside the other's window after a beat" {
   expect not settings.differ(1000.0, each(850.0, 1000.0, 1150.0))
   expect settings.differ(1000.0, each(849.0, 1151.0))
 }
+
+fn band_for(period: Ticks, tolerance: Ticks) -> (Int, Int) {
+  band = Settings.new(250, 1500, 15, 6).expecting(period, tolerance).band()
+  (band.shortest, band.longest)
+}
+
+test band_for {
+  500, 10   => (490, 510)
+  500, 0    => (500, 500)
+  250, 100  => (250, 350)
+  1500, 100 => (1400, 1500)
+  500, 9000 => (250, 1500)
+}

@@ -199,7 +199,7 @@ fn Tracker.acquire(edit self, time: Time, lost_by: Time) -> Match? {
   proved require @latest_event == time
 
   if @lock is some(lost) and lost.is_echo(time) { return none }
-  fit = try @search.best_fit(@settings)
+  fit = try (@search.best_fit(@settings) else @search.expected_fit(@settings))
   (number, missed) = if @lock is some(lost) {
     next = lost.number_for(fit, time, lost_by, @settings)
     (next, next - lost.grid.number - 1)

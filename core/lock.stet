@@ -60,7 +60,9 @@ pub fn Lock.new(fit: Fit, time: Time, number: Int, settings: Settings) -> Lock {
   claim result.obeys(settings) and result.is_calm() and result.doubt() == 0
   claim (time - result.grid.due(number)).abs() <= result.grid.window()
 
-  period = plausible(to_fine(fit.period), settings)
+  // A float can't hold every long period, so this is measured from any expected one.
+  base = settings.expected?.period else 0
+  period = plausible(i128(base) * fine_per_tick + to_fine(fit.period - F64(base)), settings)
   on_event = Grid {
     number,
     phase: middle_of(time),

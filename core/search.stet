@@ -4,10 +4,12 @@
 // number of beats. It's followed back through the events, and is weighed by how much better it
 // explains them than chance does. Missed beats count against a period that's too short, and strays
 // against one that's too long.
+//
+// If a period is expected, three events that keep to it are enough, without being weighed.
 
 import math { tau }
 import ./line { Line }
-import ./settings { Settings, Time }
+import ./settings { Settings, Ticks, Time }
 
 const events_kept = 32
 
@@ -33,7 +35,7 @@ pub data Fit {
   jitter: F64,
   start: Time,  // The oldest event that's on a beat.
   beats: Int,   // How many beats that was before the newest.
-  line: Line,   // The age of each event that's on a beat, against how many beats ago it was.
+  line: Line,   // It has a point for each event that's on a beat, at how many beats ago that was.
   weight: F64,
 }
 
@@ -41,6 +43,7 @@ pub data Fit {
 pub type Search {
   events: List<Time> = [],
   strays: List<Time> = [],
+  pub readonly unmatched: Size = 0,          // How many of the events came after the latest match.
   pub readonly has_new_stray: Bool = false,  // Whether there's been one since the latest match.
 }
 
@@ -52,7 +55,10 @@ pub fn is_bounce(gap: Int, settings: Settings) -> Bool {
   F64(gap) < settings.window_for(F64(settings.shortest)) / 2.0
 }
 
-pub fn Search.add(edit self, time: Time) { keep(edit @events, time) }
+pub fn Search.add(edit self, time: Time) {
+  keep(edit @events, time)
+  @unmatched = min(@unmatched + 1, events_kept)
+}
 
 // Notes that the event that was just added is a stray.
 pub fn Search.note_stray(edit self, time: Time) {
@@ -60,7 +66,10 @@ pub fn Search.note_stray(edit self, time: Time) {
   @has_new_stray = true
 }
 
-pub fn Search.note_match(edit self) { @has_new_stray = false }
+pub fn Search.note_match(edit self) {
+  @unmatched = 0
+  @has_new_stray = false
+}
 
 fn keep(edit latest: List<Time>, time: Time) {
   if latest.size == events_kept { latest.remove(0) }
@@ -70,6 +79,7 @@ fn keep(edit latest: List<Time>, time: Time) {
 pub fn Search.clear(edit self) {
   @events.clear()
   @strays.clear()
+  @unmatched = 0
   @has_new_stray = false
 }
 
@@ -91,6 +101,32 @@ pub fn Search.best_fit(self, settings: Settings) -> Fit? {
   })
 
   if has_rival { none } else { best }
+}
+
+// The rhythm of the latest three events, if none was matched and they keep to the expected period.
+pub fn Search.expected_fit(self, settings: Settings) -> Fit? {
+  expected = (try settings.expected).period
+  [.., first, second, third] = @events.last_items(@unmatched) else return none
+  later = try whole_beats(third - second, expected, settings)
+  beats = later + try whole_beats(second - first, expected, settings)
+
+  // The line only fits what the expected period leaves over, so exact gaps aren't rounded.
+  var line = Line.new()
+  for (beats_ago, time) in [(0, third), (later, second), (beats, first)] {
+    line.add(F64(beats_ago), F64(third - time - beats_ago * expected))
+  }
+
+  period = settings.nearest_plausible(F64(expected) + line.slope())
+  slope = period - F64(expected)
+  jitter = max(line.variance(slope), 0.0).sqrt()
+  Fit { period, error: line.intercept(slope), jitter, start: first, beats, line, weight: 0.0 }
+}
+
+// How many periods a gap is, give or take half a window, unless that's none or too many.
+fn whole_beats(gap: Int, period: Ticks, settings: Settings) -> Int? {
+  beats = (gap + period / 2) / period
+  is_whole = 200 * i128(gap - beats * period).abs() <= i128(period) * settings.window_percent
+  if is_whole and 1 <= beats <= settings.max_misses + 1 { beats } else { none }
 }
 
 // Whether repeated strays show this rhythm. It has to explain many more events than were matched,

@@ -1,6 +1,6 @@
 // The ends of every range, and input with no pattern at all.
 
-import phaselock { Ticks, Time, Tracker, WindowPercent }
+import phaselock { Match, Ticks, Time, Tracker, WindowPercent }
 
 const earliest = -4_000_000_000_000_000_000
 const latest = 4_000_000_000_000_000_000
@@ -77,4 +77,25 @@ test "any events and settings leave the measurements sane" (
       expect is_sane(tracker, now)
     }
   }
+}
+
+test "three exact events give exactly the expected period, however long it is" {
+  period = each(1_000_000_000_007, (1 << 53) + 1, longest - 1, longest)
+  var tracker = Tracker.new(7, longest)
+  tracker.expect_period(period, each(0, 1000, longest))
+  for beat in [0, 3] { _ = tracker.observe(earliest + beat * period) }
+  third = earliest + 7 * period
+  expect tracker.observe(third) == :acquired(Match { number: 7, error: 0, missed: 0 })
+  expect tracker.next_beat(third)?.time == third + period
+}
+
+test "three events of the shortest period may be as far apart as the most misses allow" {
+  var tracker = Tracker.new(4, 4, window_percent: 25, max_misses: 1 << 56)
+  tracker.expect_period(4, 0)
+  for time in [earliest, latest - (1 << 59), latest - (1 << 58)] {
+    expect tracker.observe(time) == :searching
+  }
+
+  expect tracker.observe(latest) == :acquired(Match { number: 1 << 57, error: 0, missed: 0 })
+  expect is_sane(tracker, latest)
 }

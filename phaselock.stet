@@ -31,7 +31,7 @@ pub data Match {
 // What became of an event.
 pub type Outcome =
   | searching        // There's no lock yet.
-  | acquired(Match)  // It completed the search, and is the first match of a new lock.
+  | acquired(Match)  // It ended the search, and is the first match of a new lock.
   | matched(Match)
   | stray  // It's outside the window, or its beat has an event already.
 
@@ -194,24 +194,30 @@ pub fn Tracker.observe(edit self, time: Time) -> Outcome fails OutOfOrder {
   }
 }
 
-// Starts a new lock, if the event at this time completes a rhythm.
+// Starts a new lock, if the event at this time wakes the old one or completes a rhythm.
 fn Tracker.acquire(edit self, time: Time, lost_by: Time) -> Match? {
   proved require @latest_event == time
 
   if @lock is some(lost) and lost.is_echo(time) { return none }
-  fit = try (@search.best_fit(@settings) else @search.expected_fit(@settings))
-  (number, missed) = if @lock is some(lost) {
-    next = lost.number_for(fit, time, lost_by, @settings)
-    (next, next - lost.grid.number - 1)
-  } else {
-    (fit.beats, 0)
-  }
-
-  acquired = Lock.new(fit, time, number, @settings)
+  acquired = try (@woken_lock(time) else @fitted_lock(time, lost_by))
+  number = acquired.grid.number
+  missed = if @lock is some(lost) { number - lost.grid.number - 1 } else { 0 }
   @lost_by = none
   @lock = acquired
   @search.clear()
   Match { number, error: Int(time - acquired.grid.time_of(number)), missed }
+}
+
+// While a period is expected, the first event after a lost lock's last match may wake it.
+fn Tracker.woken_lock(self, time: Time) -> Lock? {
+  if @settings.expected is none or @search.unmatched > 1 { return none }
+  (try @lock).woken_by(time)
+}
+
+fn Tracker.fitted_lock(self, time: Time, lost_by: Time) -> Lock? {
+  fit = try (@search.best_fit(@settings) else @search.expected_fit(@settings))
+  number = @lock.map(lost => lost.number_for(fit, time, lost_by, @settings)) else fit.beats
+  Lock.new(fit, time, number, @settings)
 }
 
 // Ends the lock and starts the search afresh, for when you know that the pace has jumped. The

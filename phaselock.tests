@@ -1,3 +1,5 @@
+import random
+
 // A tracker that has had an event every 1,000 ticks from 0, by default up to beat 9.
 fn steady(max_misses: Size = 6, beats: Int = 10) -> Tracker {
   var tracker = Tracker.new(400, 2500, max_misses: max_misses)
@@ -201,4 +203,105 @@ test "failures say what's wrong" {
   expect "{BadSettings.ticks_too_coarse}".contains("use finer ticks")
   expect "{OutOfRange { period: 249, shortest: 250, longest: 1500 }}"
     == "the expected period, 249, is outside the range of 250 to 1500"
+}
+
+// A slow model of what an expectation does, in a range of 250 to 1,500 with the default window.
+type Model {
+  max_misses: Int,
+  told: (Int, Int)? = none,  // The period and the tolerance.
+  row: List<Int> = [],       // The events since the latest match or restart, bounces aside.
+  sleeper: Lock? = none,     // The latest lock, unless anything but misses has ended it.
+}
+
+fn Model.allows(self, period: F64) -> Bool {
+  (expected, tolerance) = @told else return true
+  (period - F64(expected)).abs() <= F64(tolerance)
+}
+
+// The number with which the newest event wakes the lock.
+fn Model.waking_number(self) -> Int? {
+  [time] = @row else return none
+  if @told is none { return none }
+  grid = (try @sleeper).grid
+  var beat = grid.number + 1
+  while grid.time_of(beat) + grid.window() < time { beat += 1 }
+  if grid.time_of(beat) - grid.window() <= time { beat } else { none }
+}
+
+// How many beats the latest three events span, if they're enough.
+fn Model.span_of_three(self) -> Int? {
+  [.., first, second, third] = @row else return none
+  (try @periods_in(second - first)) + try @periods_in(third - second)
+}
+
+fn Model.periods_in(self, gap: Int) -> Int? {
+  (period, _) = try @told
+  for beats in 1..=@max_misses + 1 {
+    if F64(gap - beats * period).abs() <= F64(period * 15) / 100.0 / 2.0 { return beats }
+  }
+
+  none
+}
+
+// Hands over an event, and checks its outcome. The ordinary search is asked, and not modeled.
+fn Model.observe(edit self, edit tracker: Tracker, time: Int) {
+  is_pulse = not (tracker.latest_event is some(before) and time - before <= 18)
+  may_lock = is_pulse and tracker.status(time) == :searching
+  is_first = tracker.lock is none
+  var search = copy tracker.search
+  search.add(time)
+  is_early = tracker.lock is some(lost) and F64(time - lost.latest_match) < lost.period() / 2.0
+  if is_pulse { @row.push(time) }
+
+  outcome = tracker.observe(time)
+  span = search.best_fit(tracker.settings)?.beats else @span_of_three()
+  if may_lock and @waking_number() is some(number) and @sleeper is some(lost) {
+    expect outcome == :acquired(Match { number, error: 0, missed: number - lost.grid.number - 1 })
+    expect tracker.rhythm(time)?.period == lost.period()
+  } else if may_lock and not is_early and span is some(beats) {
+    expect outcome is :acquired(found) and (found.number == beats or not is_first)
+  } else {
+    expect outcome is not :acquired(_)
+  }
+
+  if outcome is :acquired(_) | :matched(_) {
+    @row.clear()
+    @sleeper = if tracker.status(time) == :searching { none } else { tracker.lock }
+  }
+}
+
+test "any mix of events, tellings and restarts agrees with the model" (seed: u64) {
+  var rng = random.new(seed), now = 0, pace = 500
+  var model = Model { max_misses: rng.below(8) }
+  var tracker = Tracker.new(250, 1500, max_misses: model.max_misses)
+  for _ in 0..400 {
+    match rng.below(30) {
+      0 => {
+        tracker.restart()
+        model = Model { ..model, row: [], sleeper: none }
+      }
+      1 => {
+        tracker.withdraw_expectation()
+        model.told = none
+      }
+      2..=4 => {
+        (period, tolerance) = (pace + rng.between(-5, 5), [0, 10, 25, 2000][rng.below(4)])
+        tracker.expect_period(period, tolerance) catch _ { continue }
+        model.told = (period, tolerance)
+        if model.sleeper is some(lost) and not model.allows(lost.period()) { model.sleeper = none }
+      }
+      5 => pace = 250 * rng.between(1, 6)
+      6..=7 => {
+        now += rng.below(if rng.chance(0.7) { 25 } else { pace })
+        model.observe(edit tracker, now)
+      }
+      else => {
+        beats = if rng.chance(0.7) { 1 } else { rng.between(2, 12) }
+        now += beats * pace + if rng.chance(0.7) { 0 } else { rng.between(-pace, pace) / 10 }
+        model.observe(edit tracker, now)
+      }
+    }
+
+    if tracker.rhythm(now) is some(rhythm) { expect model.allows(rhythm.period) }
+  }
 }

@@ -66,6 +66,14 @@ pub fn Filter.new(pace: Pace, fit: Fit, window: F64) -> Filter {
   Filter { pace, doubt, jitter: fit.jitter / window }
 }
 
+// Starts again after a silence, with the phase resting on one event. The pace held through the
+// silence, so there's no trend, and the period is as sure as it was. Doubting it more would let the
+// jitter of each short burst spoil it for the next silence.
+pub fn Filter.woken(self) -> Filter {
+  doubt = [[1.0, 0.0, 0.0], [0.0, @doubt[1][1], 0.0], [0.0, 0.0, 0.0]]
+  Filter { pace: @pace, doubt, jitter: @jitter }
+}
+
 // From 0 to 1, how far the prediction this many beats after the latest match would be trusted over
 // an event.
 pub fn Filter.confidence(self, gap: Int) -> F64 {

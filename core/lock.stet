@@ -75,6 +75,18 @@ pub fn Lock.new(fit: Fit, time: Time, number: Int, settings: Settings) -> Lock {
   Lock { grid, steering: Steering.new(fit, settings.window_for(fit.period)), latest_match: time }
 }
 
+// A new lock with this one's period and numbers, if an event is in one of its windows and it wasn't
+// given up. The beat moves to the event.
+pub fn Lock.woken_by(self, time: Time) -> Lock? {
+  if @is_given_up { return none }
+  number = try @grid.beat_for(time)
+  Lock {
+    grid: Grid { ..@grid, number, phase: middle_of(time) },
+    steering: @steering.woken(),
+    latest_match: time,
+  }
+}
+
 pub fn Lock.is_live(self, now: Time, settings: Settings) -> Bool {
   not @is_given_up and @grid.misses(now) <= settings.max_misses
 }

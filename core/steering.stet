@@ -33,6 +33,11 @@ pub fn Steering.new(fit: Fit, window: F64) -> Steering {
   Steering { steady: Filter.new(:steady, fit, window), swaying: Filter.new(:swaying, fit, window) }
 }
 
+// Starts again after a silence, with the phase resting on one event.
+pub fn Steering.woken(self) -> Steering {
+  Steering { ..self, steady: @steady.woken(), swaying: @swaying.woken() }
+}
+
 // From 0 to 1, how far the prediction this many beats after the latest match would be trusted over
 // an event.
 pub fn Steering.confidence(self, gap: Int) -> F64 {

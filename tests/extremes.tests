@@ -41,8 +41,9 @@ test "a lock that may coast for ever is still steered after a long silence" {
 }
 
 // A train is evenly spaced, to start a lock. An aimed event is so many hundredths of the window
-// from a predicted beat, to pull it about.
-type Step = train(Ticks) | aimed(u8, i8) | after(Ticks) | restart
+// from a predicted beat, to pull it about. A period that's told is brought into the range, and is
+// followed by a train.
+type Step = train(Ticks) | aimed(u8, i8) | after(Ticks) | restart | tell(Ticks, Ticks) | withdraw
 
 test "any events and settings leave the measurements sane" (
   start: Time,
@@ -53,7 +54,8 @@ test "any events and settings leave the measurements sane" (
   steps: List<Step>,
 ) {
   shortest = max(min(one, other), 100)
-  var tracker = Tracker.new(shortest, max(max(one, other), 100), window_percent, max_misses)
+  slowest = max(max(one, other), 100)
+  var tracker = Tracker.new(shortest, slowest, window_percent, max_misses)
   var now = start
   for step in [Step.train(shortest)] + steps {
     times: List<i128> = match step {
@@ -66,6 +68,15 @@ test "any events and settings leave the measurements sane" (
       }
       :restart => {
         tracker.restart()
+        continue
+      }
+      :tell(wanted, tolerance) => {
+        period = wanted.clamp(shortest, slowest)
+        tracker.expect_period(period, tolerance)
+        List.filled_by(4, beat => now + i128(beat) * period)
+      }
+      :withdraw => {
+        tracker.withdraw_expectation()
         continue
       }
     }

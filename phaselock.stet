@@ -78,6 +78,7 @@ pub fn Tracker.new(
   claim if succeeds {
     result.limits() == Limits { shortest, longest, window_percent, max_misses }
       and result.latest_match() is none
+      and result.expectation() is none
   }
 
   Tracker {
@@ -94,7 +95,7 @@ pub fn Tracker.observe(edit self, time: Time) -> Outcome fails OutOfOrder {
   claim if fails { identical(self, old self) }
   claim if succeeds { @latest_event == time }
   claim if succeeds and result is :acquired(_) { @status(time) == :locked }
-  claim @limits() == (old self).limits()
+  claim @limits() == (old self).limits() and @expectation() == (old self).expectation()
 
   // A match has a higher number than the one before, and says how many numbers it skipped.
   claim if succeeds {
@@ -226,6 +227,7 @@ pub fn Tracker.restart(edit self) {
   claim every now: Time { @status(now) == :searching }
   claim @has_same_beats(old self) and @lost_by == old @lost_by
   claim @latest_match() == (old self).latest_match() and @limits() == (old self).limits()
+  claim @expectation() == (old self).expectation()
 
   if edit @lock is some(current) { current.give_up() }
   @search.clear()
@@ -235,12 +237,28 @@ pub fn Tracker.restart(edit self) {
 // band stands in for the range. A lock whose period is outside it ends, and the numbering carries
 // on. No event is forgotten, so it's safe to repeat.
 pub fn Tracker.expect_period(edit self, period: Ticks, tolerance: Ticks) fails OutOfRange {
+  claim fails == (period < old @settings.shortest or period > old @settings.longest)
+  claim if fails { identical(self, old self) } else { @expectation() == (period, tolerance) }
+  claim @has_same_beats(old self) and @latest_match() == (old self).latest_match()
+  claim @limits() == (old self).limits()
+  claim identical((@search, @latest_event, @lost_by), old (@search, @latest_event, @lost_by))
+  claim if succeeds and old @lock is some(held) and not held.is_near(period, tolerance) {
+    every now: Time { @status(now) == :searching }
+  } else {
+    identical(@lock, old @lock)
+  }
+
   @settings = @settings.expecting(period, tolerance)
   if edit @lock is some(latest) and not latest.is_in_band(@settings) { latest.give_up() }
 }
 
 // Goes back to the whole range, with no period expected.
-pub fn Tracker.withdraw_expectation(edit self) { @settings.expected = none }
+pub fn Tracker.withdraw_expectation(edit self) {
+  claim @expectation() is none and @limits() == (old self).limits()
+  claim identical(self, Tracker { ..old self, settings: @settings })
+
+  @settings.expected = none
+}
 
 pub fn Tracker.status(self, now: Time) -> Status {
   // It coasts from when the first window after the latest match closes, until one too many have.
@@ -296,6 +314,10 @@ pub fn Tracker.rhythm(self, now: Time) -> Rhythm? {
     F64(@settings.shortest) <= measured.period <= F64(@settings.longest)
   }
 
+  claim if result is some(measured) and @expectation() is some((period, tolerance)) {
+    F64(period - tolerance) <= measured.period <= F64(period + tolerance)
+  }
+
   current = try @live_lock(now)
   Rhythm {
     period: current.period(),
@@ -321,6 +343,12 @@ pub spec fn Tracker.limits(self) -> Limits {
     window_percent: @settings.window_percent,
     max_misses: @settings.max_misses,
   }
+}
+
+// The period that's expected, and its tolerance.
+pub spec fn Tracker.expectation(self) -> (Int, Int)? {
+  told = try @settings.expected
+  (told.period, told.tolerance)
 }
 
 // The number and the time of the latest event that was matched, by this lock or an earlier one.

@@ -1,9 +1,9 @@
 // The package's rules, stated in terms of the calls that a user makes. This file is only here for
 // its proofs. It has no "pub module" line, so users can't import it.
 
-import ./phaselock { Ticks, Time, Tracker }
+import ./phaselock { Beat, Rhythm, Status, Ticks, Time, Tracker }
 
-pub type Call = observe(Time) | restart
+pub type Call = observe(Time) | restart | expect_period(Ticks, Ticks) | withdraw_expectation
 
 // Whatever is called, the matches' numbers only go up, so no beat is matched twice.
 pub fn matched_numbers(edit tracker: Tracker, calls: [Call]) -> List<Int> {
@@ -17,6 +17,8 @@ pub fn matched_numbers(edit tracker: Tracker, calls: [Call]) -> List<Int> {
 
     match call {
       :restart => tracker.restart()
+      :expect_period(period, tolerance) => tracker.expect_period(period, tolerance) catch _ {}
+      :withdraw_expectation => tracker.withdraw_expectation()
       :observe(time) => {
         outcome = tracker.observe(time) catch _ { continue }
         if outcome is :acquired(found) | :matched(found) { numbers.push(found.number) }
@@ -48,6 +50,8 @@ pub fn next_number_never_falls(
 
     match call {
       :restart => tracker.restart()
+      :expect_period(period, tolerance) => tracker.expect_period(period, tolerance) catch _ {}
+      :withdraw_expectation => tracker.withdraw_expectation()
       :observe(time) => if time >= before {
         _ = tracker.observe(time) catch _ { continue }
       }
@@ -69,6 +73,9 @@ pub fn beats_are_consecutive(tracker: Tracker, now: Time, lead: Ticks) -> ProofO
   proof_only(
     following.number == beat.number + 1
       and tracker.limits().shortest <= following.time - beat.time <= tracker.limits().longest
+      and if tracker.expectation() is some((period, tolerance)) {
+        (following.time - beat.time - period).abs() <= tolerance
+      }
   )
 }
 
@@ -215,4 +222,35 @@ pub proof fn coasting_keeps_the_pace(tracker: Tracker, now: Time, later: Time) {
   claim if tracker.next_beat(now) is some(first) and tracker.next_beat(later) is some(second) {
     first.window == second.window
   }
+}
+
+// Unless telling it a period ends the lock, that changes no prediction, status or measurement.
+pub fn telling_changes_nothing(
+  edit tracker: Tracker,
+  period: Ticks,
+  tolerance: Ticks,
+  now: Time,
+  lead: Ticks,
+) -> ProofOnly<Bool> {
+  claim result
+
+  before = answers(tracker, now, lead)
+  tracker.expect_period(period, tolerance) catch _ {}
+  proof_only(tracker.status(now) == :searching or identical(answers(tracker, now, lead), before))
+}
+
+pub fn withdrawing_changes_nothing(
+  edit tracker: Tracker,
+  now: Time,
+  lead: Ticks,
+) -> ProofOnly<Bool> {
+  claim result
+
+  before = answers(tracker, now, lead)
+  tracker.withdraw_expectation()
+  proof_only(identical(answers(tracker, now, lead), before))
+}
+
+fn answers(tracker: Tracker, now: Time, lead: Ticks) -> (Beat?, Status, Rhythm?) {
+  (tracker.next_beat(now, lead), tracker.status(now), tracker.rhythm(now))
 }

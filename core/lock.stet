@@ -41,10 +41,17 @@ pub type Lock {
   claim @strain.abs() <= 2.0  // It's really from 0 to 1, and this leaves room for rounding.
   claim 0 <= @credit <= full_credit and @gaps >= 0
 
-// Whether the period is in the caller's range, and the window is as they asked.
+// Whether the period is in the caller's range, and the window is as they asked. Only a lock that's
+// been given up may be outside their band.
 pub spec fn Lock.obeys(self, settings: Settings) -> Bool {
   settings.shortest * fine_per_tick <= @grid.period <= settings.longest * fine_per_tick
     and @grid.window_percent == settings.window_percent
+    and if settings.expected is some(told) { @is_given_up or @is_near(told.period, told.tolerance) }
+}
+
+// Whether its period is within a tolerance of this one.
+pub spec fn Lock.is_near(self, period: Int, tolerance: Int) -> Bool {
+  (period - tolerance) * fine_per_tick <= @grid.period <= (period + tolerance) * fine_per_tick
 }
 
 // Whether it hasn't been given up, and its errors have lately been smaller than noise's.
@@ -119,7 +126,7 @@ pub fn Lock.number_for(self, fit: Fit, time: Time, lost_by: Time, settings: Sett
 
 // Gives a beat its event, and nudges the grid toward that.
 pub fn Lock.accept(edit self, beat: Int, time: Time, settings: Settings) {
-  proved require @obeys(settings) and @grid.accepts(beat, time)
+  proved require @obeys(settings) and not @is_given_up and @grid.accepts(beat, time)
   claim @grid.number == beat and @latest_match == time and @obeys(settings)
   claim 3 * (time - old @latest_match) >= settings.shortest
   claim min(time, (old @grid).due(beat)) <= @grid.due(beat) <= max(time, (old @grid).due(beat))

@@ -156,6 +156,35 @@ pub fn Tracker.observe(edit self, time: Time) -> Outcome fails OutOfOrder {
     }
   }
 
+  // The search passes over a bounce, and otherwise knows the latest events since a match.
+  spec is_pulse = not (old self).would_bounce(time)
+  claim if succeeds {
+    if result is :acquired(_) | :matched(_) {
+      @search.unmatched_event(0) is none
+    } else if is_pulse {
+      @search.unmatched_event(0) == time
+        and @search.unmatched_event(1) == (old @search).unmatched_event(0)
+    } else {
+      identical(@search, old @search)
+    }
+  }
+
+  // While a period is expected, three such events that keep to it start a lock.
+  spec may_lock = is_pulse and (old self).status(time) == :searching
+  claim if succeeds and may_lock and (old self).would_be_third(time) { result is :acquired(_) }
+
+  // And the first wakes a lock that ended by its misses, if it's in one of that lock's windows.
+  claim if succeeds and may_lock and (old self).is_wakeful() and old @lock is some(lost) {
+    every beat: Int {
+      if lost.grid.accepts(beat, time) {
+        result is :acquired(found)
+          and found.number == beat
+          and found.error == 0
+          and @lock?.grid.period == lost.grid.period
+      }
+    }
+  }
+
   if @latest_event is some(latest) and time < latest { fail OutOfOrder { time, latest } }
   is_new_pulse = not (@latest_event is some(latest) and is_bounce(time - latest, @settings))
   @latest_event = time
@@ -373,4 +402,28 @@ pub spec fn Tracker.is_untroubled(self) -> Bool {
 // Whether there's a calm lock, whose misses have left it in no more doubt than this.
 pub spec fn Tracker.is_doubted_at_most(self, doubt: Int) -> Bool {
   @lock is some(held) and held.is_calm() and held.doubt() <= doubt
+}
+
+// Whether an event at this time would be a bounce.
+pub spec fn Tracker.would_bounce(self, time: Time) -> Bool {
+  @latest_event is some(latest) and is_bounce(time - latest, @settings)
+}
+
+// Whether an event at this time would be the third since any match to keep to the expected period,
+// and would be at least half the old period after that match.
+pub spec fn Tracker.would_be_third(self, time: Time) -> Bool {
+  @expectation() is some((period, _))
+    and @search.unmatched_event(1) is some(first)
+    and @search.unmatched_event(0) is some(second)
+    and any beats: Int { @settings.spans(second - first, beats, period) }
+    and any beats: Int { @settings.spans(time - second, beats, period) }
+    and not (@lock is some(lost) and lost.is_echo(time))
+}
+
+// Whether a period is expected, and nothing but misses and bounces has followed the latest match.
+pub spec fn Tracker.is_wakeful(self) -> Bool {
+  @expectation() is not none
+    and @lock is some(held)
+    and not held.is_given_up
+    and @search.unmatched_event(0) is none
 }

@@ -46,8 +46,14 @@ pub type Search {
   pub readonly unmatched: Size = 0,          // How many of the events came after the latest match.
   pub readonly has_new_stray: Bool = false,  // Whether there's been one since the latest match.
 }
+  claim @unmatched <= @events.size
 
 pub fn Search.new() -> Search { Search {} }
+
+// The event that's this many before the newest, if it came after the latest match.
+pub spec fn Search.unmatched_event(self, back: Int) -> Time? {
+  if 0 <= back < @unmatched { @events[@events.size - 1 - back] } else { none }
+}
 
 // Whether an event is so soon after the one before it that the two are one pulse, as from a switch
 // that bounces. Only the first is worth keeping, or a few bursts would crowd out all the rest.
@@ -56,6 +62,11 @@ pub fn is_bounce(gap: Int, settings: Settings) -> Bool {
 }
 
 pub fn Search.add(edit self, time: Time) {
+  claim @unmatched_event(0) == time
+  claim every back in 0..2 {
+    @unmatched_event(back + 1) == (old self).unmatched_event(back)
+  }
+
   keep(edit @events, time)
   @unmatched = min(@unmatched + 1, events_kept)
 }
@@ -124,6 +135,10 @@ pub fn Search.expected_fit(self, settings: Settings) -> Fit? {
 
 // How many periods a gap is, give or take half a window, unless that's none or too many.
 fn whole_beats(gap: Int, period: Ticks, settings: Settings) -> Int? {
+  claim every count: Int {
+    (result is some(found) and found == count) == settings.spans(gap, count, period)
+  }
+
   beats = (gap + period / 2) / period
   is_whole = 200 * i128(gap - beats * period).abs() <= i128(period) * settings.window_percent
   if is_whole and 1 <= beats <= settings.max_misses + 1 { beats } else { none }

@@ -90,3 +90,9 @@ pub fn Settings.window_for(self, period: F64) -> F64 { period * F64(@window_perc
 pub fn Settings.differ(self, period: F64, other: F64) -> Bool {
   (other - period).abs() > @window_for(period)
 }
+
+// Whether a gap is this many periods, give or take half a window, and doesn't skip too many beats.
+pub spec fn Settings.spans(self, gap: Int, beats: Int, period: Int) -> Bool {
+  0 <= beats - 1 <= @max_misses
+    and 2 * (gap - beats * period).abs() <= period * @window_percent / 100
+}

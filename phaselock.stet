@@ -95,6 +95,10 @@ pub fn Tracker.observe(edit self, time: Time) -> Outcome fails OutOfOrder {
   claim if fails { identical(self, old self) }
   claim if succeeds { @latest_event == time }
   claim if succeeds and result is :acquired(_) { @status(time) == :locked }
+  claim if succeeds {
+    (result is :matched(_) | :stray) == ((old self).status(time) != :searching)
+  }
+
   claim @limits() == (old self).limits() and @expectation() == (old self).expectation()
 
   // A match has a higher number than the one before, and says how many numbers it skipped.
@@ -323,6 +327,7 @@ pub fn Tracker.next_beat(self, now: Time, lead: Ticks = 0) -> Beat? {
   claim if result is some(beat) and @lock is some(held) {
     beat.number > held.grid.number
       and beat.time == held.grid.due(beat.number)
+      and beat.window == held.grid.window()
       and (beat.number == held.grid.number + 1 or held.grid.due(beat.number - 1) <= now + lead)
   }
 

@@ -1,7 +1,7 @@
 # Notes
 
 ## Open questions
-None.
+- Does rule 10 stop at a gap straight after a lock on three events? They give only a rough period, so at 2% jitter, skipping six beats at once leaves an event unmatched in about 18 runs in 100. It locks as the ticket says, and README.md gives the limit.
 
 ## Rules that must always hold
 1. The numbers of matches only go up, even from one lock to the next and whatever I tell it to expect or withdraw, and the number of the next beat with no lead never falls. With a lead it may, and asking never changes the tracker.

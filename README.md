@@ -35,6 +35,8 @@ Times are whole ticks of any clock that doesn't go backward, such as `(Clock.mon
 | `status(now)` | Returns `:searching`, `:locked`, or `:coasting` if a beat has been missed since the latest match. |
 | `rhythm(now)` | Returns the measured `period` and `jitter`, which includes the rounding to ticks, and a `confidence` from 0 to 1, or none while searching. |
 | `restart()` | Ends the lock and searches again. The numbering carries on. |
+| `expect_period(period, tolerance)` | Says what period to expect, as described below. It fails, and changes nothing, if the period is outside the range. |
+| `withdraw_expectation()` | Goes back to the whole range, with no period expected. |
 
 `Tracker.new` has two options.
 
@@ -43,11 +45,11 @@ Times are whole ticks of any clock that doesn't go backward, such as `(Clock.mon
 | `window_percent` | 15 | How early or late an event may be, from 1 to 25% of the period. Make it at least three times the jitter. The first event in a window takes the beat, so narrow it if strays are common. |
 | `max_misses` | 6 | How many beats in a row may be missed without ending the lock. A large number also slows the recovery from a jump of phase, and lets a false lock on noise last longer. |
 
-A lock takes about six clean events, and more if they're noisy. Give the narrowest range that you can, so that it can't lock on to every other beat. That takes a longest period of at most about 1.9 times the shortest, since a pace that's just out of range is followed too.
+A lock takes about six clean events, and more if they're noisy, or three if you say what period to expect. Give the narrowest range that you can, so that it can't lock on to every other beat. That takes a longest period of at most about 1.9 times the shortest, since a pace that's just out of range is followed too.
 
-**A pulse that has a steady echo from the start may be taken for a faster rhythm,** if the range allows one. With a range of 100 to 1,500, pulses 500 apart that each echo 200 later lock at 100, with three beats in five missed. A narrow range avoids that: with 360 to 700, they lock at 500.
+**A pulse that has a steady echo from the start may be taken for a faster rhythm,** if the range allows one. With a range of 100 to 1,500, pulses 500 apart that each echo 200 later lock at 100, with three beats in five missed. A narrow range avoids that: with 360 to 700, they lock at 500. So does expecting 500.
 
-Noise is seldom taken for a rhythm with the default settings, but **allowing many misses lets false locks last.** This is the share of the time that there was one over 100,000 random events, at the worst of the ranges and rates tried. It varies widely, and other runs with 100 misses allowed have reached 4%, or 25% with a window of 1%.
+Noise is seldom taken for a rhythm with the default settings and no period expected, but **allowing many misses lets false locks last.** This is the share of the time that there was one over 100,000 random events, at the worst of the ranges and rates tried. It varies widely, and other runs with 100 misses allowed have reached 4%, or 25% with a window of 1%.
 
 | `max_misses` | 6 | 20 | 100 |
 |-|-|-|-|
@@ -55,6 +57,68 @@ Noise is seldom taken for a rhythm with the default settings, but **allowing man
 | With a window of 1% | 0.05% | 0.5% | 7% |
 
 Memory is constant. An event takes about 0.2 µs while locked, and about 20 µs while searching, or for a match that follows a stray while beats keep being missed.
+
+## Expecting a period
+If you know the period roughly, from a display's mode or a song's tempo, you can say so at any time.
+
+```stet
+import me/phaselock { Tracker }
+
+fn draw(edit tracker: Tracker, times: [Int]) {
+  for time in times {
+    if tracker.observe(time) is :acquired(found) | :matched(found) {
+      Console.print("refresh {found.number}")
+    }
+  }
+}
+
+fn main() {
+  // A display with modes from 24 to 240 Hz, timed in microseconds. It starts at 60 Hz.
+  var tracker = Tracker.new(4000, 42_000)
+  tracker.expect_period(16_667, 100)
+  draw(edit tracker, [0, 16_690, 33_360, 50_050])  // 2 and 3
+
+  // It idles until a second has passed. The lock ends, and the first frame wakes it.
+  draw(edit tracker, [1_001_000, 1_017_680])  // 60 and 61
+
+  // It changes to 120 Hz. That ends the lock, and the third frame starts another.
+  tracker.expect_period(8333, 100)
+  draw(edit tracker, [1_026_030, 1_034_370, 1_042_710, 1_051_050])  // 64 and 65
+}
+```
+
+The *band* is the period plus or minus the tolerance, ends included, cut off at your range. It stands in for the range, through lost locks and restarts, until you replace or withdraw it. If the latest lock's measured period is outside the band, that lock ends at once, and the numbering carries on as after a restart. Otherwise telling it changes no answer, and withdrawing never does. Neither forgets an event, so you can repeat yourself on every frame.
+
+There are then two quicker ways to lock. Both pass over a *bounce*, which is an event that follows another by less than half the window of your range's shortest period.
+- **Three events in a row,** if none was matched and you haven't restarted since the first. Strays count, and so do events from before you told it. Each gap has to be a whole number of expected periods, give or take half that period's window, and may skip up to `max_misses` beats. As with any lock, the third has to be at least half the old period after the old lock's last match. The ordinary search still runs, and wins if both would lock on the same event.
+- **One event after a silence,** if it's the first since the lock's last match, and is in the window of one of that lock's beats. The lock has to have ended only by its misses, with no restart since, and no band that left out its period. The event gets that beat's number, the beat moves to the event, and the period carries over. During the silence the status is `:searching`, and there are no predictions.
+
+**Noise passes for a rhythm far more often while a period is expected.** This is the share of the time that there was a lock over 100,000 random events, at the worst of the rates tried, with a tolerance of 2% or 20%. With the default misses, the worst rate is about two events a period, and a window of 5% brings the share down to about 1%.
+
+| `max_misses` | 6 | 20 | 100 |
+|-|-|-|-|
+| With the default window | 27% | 67% | 79% |
+| With a window of 1% | 0.1% | 0.5% | 7% |
+
+**A wrong expectation may lock on to some of the beats.** Expecting 500 with a tolerance of 10, events 250 apart lock with every other one a stray, and events 1,000 apart with every other beat missed. Events 530 apart are all matched, though the period is given as 510. Of the 1,230 whole paces from 250 to 1,500 that are outside that band, 178 get a lock within 1,000 exact events, and the rest get none.
+
+**The count over a long silence is an estimate,** and is only as good as the measured period. An event can land in the wrong beat's window, and then wakes the lock with the wrong number. This is how many runs in 1,000 came back with a wrong count, for a 60 Hz display with 50 µs of jitter. In brackets is how many weren't woken by their first event.
+
+| Refreshes of silence | 30 | 120 | 600 | 3,600 | 36,000 |
+|-|-|-|-|-|-|
+| After 3 frames | 0 (29) | 56 (554) | 695 (696) | 962 (715) | 997 (702) |
+| After 60 | 0 (0) | 0 (0) | 0 (5) | 103 (619) | 867 (704) |
+| After 600 | 0 (0) | 0 (0) | 0 (0) | 1 (273) | 711 (692) |
+
+Waking teaches it nothing about the period, so lone events between silences never improve it. A woken lock takes the pace to have held: at 1% jitter it follows one that comes back 4% slower, but at 8% events fall outside its windows.
+
+**A lock on three events knows its period only roughly,** so a gap straight after them is risky. This is how many runs in 1,000 then had an event go unmatched, with a tolerance of 5%.
+
+| Beats skipped after the third event | 0 | 1 | 3 | 6 |
+|-|-|-|-|-|
+| At 1% jitter | 0 | 0 | 0 | 8 |
+| At 2% jitter | 0 | 2 | 37 | 179 |
+| At 3% jitter | 10 | 25 | 119 | 294 |
 
 ## Offbeats and rests
 Once there's a lock, and **while at least two beats in three still get an event that's on time, events between the beats are strays,** however many and however regular they are. The lock keeps its period and its count. With more rests than that, it may give way. Too many misses in a row always end it, however many strays come meanwhile.
@@ -64,7 +128,7 @@ An event is on time if it's in its window, and is less than a tenth of a period 
 ## Skipped beats and sudden changes of pace
 While the events fit the lock, with no more than `max_misses` misses in a row, the gaps are missed beats. That's so however long it lasts, and whatever other period in your range would also fit. An odd stray among them doesn't change that.
 
-Timing alone can't tell skipped beats from a pace that falls to a half or a third. So **a pace that suddenly halves is taken for misses, just as one that doubles is taken for strays.** If you know better, call `restart()`. A lock does give way when repeated strays show a new pace, such as 3/4 or 3/2 of its period, or when its rhythm turns to noise. A pace that's near a half or a multiple can pass for one too: after a period of 500, some paces up to 283 are taken for doubled, or up to 300 with jitter, 972 to 1,029 for halved, and 1,467 to 1,500 for a third. If your range goes lower, most paces under half the old one are taken for strays too. Such a pace may pass for offbeats for good.
+Timing alone can't tell skipped beats from a pace that falls to a half or a third. So **a pace that suddenly halves is taken for misses, just as one that doubles is taken for strays.** If you know better, call `restart()` or `expect_period`. A lock does give way when repeated strays show a new pace, such as 3/4 or 3/2 of its period, or when its rhythm turns to noise. A pace that's near a half or a multiple can pass for one too: after a period of 500, some paces up to 283 are taken for doubled, or up to 300 with jitter, 972 to 1,029 for halved, and 1,467 to 1,500 for a third. If your range goes lower, most paces under half the old one are taken for strays too. Such a pace may pass for offbeats for good.
 
 Since a stray never changes a prediction, **a new pace or phase that never lands in a window ends a lock only by its misses.** With `max_misses` at 5,000, every event is then a stray for 5,000 beats.
 
@@ -117,8 +181,8 @@ Past that, timing alone can't always tell a sway from jitter or strays. Good eve
 Misses and strays cost more in a sway than in a steady rhythm. At 3% over 32 beats and 1% jitter, about 3 runs in 100 are lost with 5% of each, and about a third with 15% of each.
 
 ## What's proved
-These hold for any events and settings, in calls that return (proved.stet, and the claims in phaselock.stet).
-- Each match has a higher number than the one before, even across locks, so no beat is matched twice. Two matched events are at least a third of the shortest period apart.
+These hold for any events, settings and expectation, in calls that return (proved.stet, and the claims in phaselock.stet).
+- Each match has a higher number than the one before, even across locks and whatever you tell it or withdraw, so no beat is matched twice. Two matched events are at least a third of the shortest period apart.
 - The number from `next_beat(now)` doesn't go down as time passes, even across locks, so long as events aren't dated before an earlier call's `now`. **With a `lead` it can,** after a nudge or a new lock, and asking never changes the tracker, so remember the highest number that you've acted on.
 - `next_beat` gives the first beat that has no event yet and is more than `lead` away.
 - Predicted beats are numbered one by one, and each is a period in your range after the one before. While there's a lock, an event in a predicted beat's window gets that beat's number, however many were missed.
@@ -128,8 +192,11 @@ These hold for any events and settings, in calls that return (proved.stet, and t
 - Skipping beats doesn't end a lock, however long it goes on, unless too many are missed in a row. That's proved for a run that starts at any match that leaves the lock standing, has no strays after that, and has every event within 40% of the window of its prediction. That predictions stay so close is only tested.
 - No strays end a lock while two beats in three get their event. That's proved for a run that starts with the lock, has no stretch that's more than five events short of two in three, and has every match within 40% of the window of its prediction, with a tick to spare.
 - A lock is over once `max_misses + 1` windows in a row have closed without an event, even if no event comes again.
+- While a period is expected, `rhythm`'s period and the time between neighboring predictions are in the band. Only telling it or withdrawing changes the expectation.
+- `expect_period` fails just when the period is outside your range, and then changes nothing. It ends a lock whose period is outside the band. Otherwise it changes no prediction, status or `rhythm`, and withdrawing never does. Neither forgets an event.
+- Three events that meet the rule above start a lock. One that meets the rule for waking does too, with its beat's number, an error of 0 and the old period. Both proofs take the code's word for what's a bounce, and the first also for what's too soon after a match.
 
-The proofs take whatever the search and the filters propose, so they say nothing of whether a lock is found or how good it is. Of the window, they say only that it's `window_percent` of some period in your range.
+Otherwise the proofs take whatever the search and the filters propose, so they say nothing of whether a lock is found or how good it is. Of the window, they say only that it's `window_percent` of some period in your range.
 
 ## What's only tested
 - That the search finds the right period, and with the default settings seldom finds one in noise. The table of false locks was measured, and no test keeps it.
@@ -151,6 +218,9 @@ The proofs take whatever the search and the filters propose, so they say nothing
 - That a sway of 3% over 32 beats is followed, with a fixed pattern of taps up to 21 ms off a 500 ms beat. The figures for sways past the two limits were measured, and no test keeps them.
 - That skipping beats keeps the lock and the count with larger errors, or among strays. The tests have an event on every 2nd to 7th beat at 2% jitter, alone or with random strays or echoes, where 1 run in 40 may lose count. They also skip up to 4,000 beats at a time, with events a few ticks off, and up to 600 with one stray after the first gap. With mixed gaps of up to 100 beats at 2% jitter, 14 runs in 1,000 go wrong and the test allows 30. The tables of long gaps and the figures for every fourth beat were measured, and no test keeps them.
 - That offbeats keep the lock and the count with larger errors, with coarse ticks, or after a stretch of skipped beats. The tests draw the settings, the rests and up to 40 offbeats a beat for exact events, and try up to 3% jitter with the default settings. With triplets at 1% jitter, and a rest on one beat in four by chance, 15 runs in 1,000 lose the lock, as they do without the triplets, and the test allows 20 in 400.
+- That no other event starts a lock, unless the ordinary search finds one, and which way of locking wins a tie. A slow model checks that, along with bounces, how soon a lock may start and a first lock's number, over drawn mixes of events, tellings and restarts.
+- That three exact events give the expected period and an error of 0, and that a lock follows and gives way as if the band were its range.
+- That locks on three events, and woken ones, go on to follow jittery taps, a gentle sway and a display that draws in bursts. The tables and figures under "Expecting a period" were measured, and tests keep only the example and the three wrong paces.
 - That a pace that has been just out of range is followed closely when it comes back.
 - That the window is `window_percent` of the present period.
 - How many beats are counted between two locks, which is an estimate. The proofs only keep the count from falling.

@@ -101,3 +101,27 @@ test "a steady echo isn't taken for a faster rhythm outside the band, even after
   expect locks(edit tracker, (train(0, 500, 100) + train(200, 500, 100)).sorted()).size == 1
   expect tracker.rhythm(49_700)?.period == 500.0
 }
+
+// README.md gives these.
+test "a display that idles and changes mode keeps its count" {
+  var tracker = Tracker.new(4000, 42_000)
+  tracker.expect_period(16_667, 100)
+  expect locks(edit tracker, [0, 16_690, 33_360, 50_050]) == [(33_360, 2)]
+  expect locks(edit tracker, [1_001_000, 1_017_680]) == [(1_001_000, 60)]
+  tracker.expect_period(8333, 100)
+  expect locks(edit tracker, [1_026_030, 1_034_370, 1_042_710]) == [(1_042_710, 64)]
+  expect tracker.observe(1_051_050) is :matched(Match { number: 65, .. })
+}
+
+// README.md gives these.
+test "a wrong expectation may lock on to some of the beats" {
+  (pace, period, strays, missed) =
+    each((250, 500.0, 50, 0), (1000, 500.0, 0, 1), (530, 510.0, 0, 0))
+  var tracker = expecting()
+  expect locks(edit tracker, train(0, pace, 100)).size == 1
+  outcomes = train(100 * pace, pace, 100).map(time => tracker.observe(time))
+  expect outcomes.count(outcome => outcome == :stray) == strays
+  expect outcomes.count(outcome => outcome is :matched(found) and found.missed == missed)
+    == 100 - strays
+  expect tracker.rhythm(199 * pace)?.period == period
+}

@@ -110,3 +110,13 @@ test "three events of the shortest period may be as far apart as the most misses
   expect tracker.observe(latest) == :acquired(Match { number: 1 << 57, error: 0, missed: 0 })
   expect is_sane(tracker, latest)
 }
+
+test "a lock wakes after a silence as long as the clock" {
+  period = each(4, longest)
+  var tracker = Tracker.new(4, longest, window_percent: 25, max_misses: 0)
+  tracker.expect_period(period, each(0, longest))
+  for beat in 0..3 { _ = tracker.observe(earliest + beat * period) }
+  number = (latest - earliest) / period
+  expect tracker.observe(latest) == :acquired(Match { number, error: 0, missed: number - 3 })
+  expect tracker.next_beat(latest)?.time == latest + period and is_sane(tracker, latest)
+}

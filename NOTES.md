@@ -1,10 +1,10 @@
 # Notes
 
 ## Open questions
-- Does rule 10 stop at a gap straight after a lock on three events? They give only a rough period, so at 2% jitter, skipping six beats at once leaves an event unmatched in about 18 runs in 100. It locks as the ticket says, and README.md gives the limit.
+- What should a reading that's too low do, as from a counter that was reset? The ticket has an acquiring event always take its reading, but one that goes back on a number would break rules 1 to 3, so those come first and it's ignored. The tracker then stays ahead of the counter, and only a new tracker follows it down.
 
 ## Rules that must always hold
-1. The numbers of matches only go up, even from one lock to the next and whatever I tell it to expect or withdraw, and the number of the next beat with no lead never falls. With a lead it may, and asking never changes the tracker.
+1. The numbers of matches only go up, even from one lock to the next and whatever I tell it to expect, withdraw or give as a reading, and the number of the next beat with no lead never falls. With a lead it may, and asking never changes the tracker.
 2. A beat that I missed still uses up its number.
 3. No beat gets two events.
 4. While there's a lock, an event outside the window never moves a prediction.
@@ -13,14 +13,17 @@
 7. A real rhythm is found and followed, and with the default settings noise isn't taken for one. A pulse that has a steady echo from the start may be taken for a faster rhythm, if my range allows one. While I expect a period, noise passes for a rhythm more often, and a wrong expectation may lock on to some of the beats.
 8. A tempo that sways gently keeps its lock and its count with the default settings, whether it sways from the start or after a long steady stretch. Gently includes 3% either way over 32 beats, with each tap within about 4% of a period of its beat.
 9. On a steady rhythm, nudges get gentler, and predictions are nearer the true beats than the events are.
-10. Skipping beats never costs me the lock or the count, unless I miss too many in a row. While the events fit the lock, the gaps are missed beats, however long that lasts and whatever other period in my range would fit. An odd stray among them doesn't change that. This stops at the first very long gap, and at heavy jitter, since the window doesn't widen while coasting.
+10. Skipping beats never costs me the lock or the count, unless I miss too many in a row. While the events fit the lock, the gaps are missed beats, however long that lasts and whatever other period in my range would fit. An odd stray among them doesn't change that. This stops at the first very long gap, at a gap straight after a lock on three events, and at heavy jitter, since the window doesn't widen while coasting.
 11. A lock still gives way when repeated strays show a new pace, or when its rhythm turns to noise. A pace that's nearly doubled, or faster, may pass for offbeats for good. A new pace or phase that never lands in a window ends a lock only by its misses, since rule 4 comes first.
 12. Offbeats never cost me a lock or its count while two beats in three still get their event on time. They're strays, however many and however regular they are. With more rests than that, the lock may give way.
 13. Telling it a period ends the latest lock at once if that lock's period is outside the band. Otherwise it changes no prediction, status or measurement, and withdrawing never does. Neither forgets an event. A period outside my range is refused, and changes nothing.
+14. A reading of my counter changes only numbers and counts of missed beats. It never changes whether an event fails, acquires or is matched, or any error, predicted time, window, status or measurement. Wherever it isn't used, the event is answered just as if it had none.
 
 ## Other rules
-- The first lock numbers its beats from 0, at the oldest event that fits it.
+- The first lock numbers its beats from 0, at the oldest event that fits it, unless it takes a reading.
 - Between locks, the silence is counted at the old pace and the new lock's own events at the new pace. The count never goes back on a number that was matched, or predicted while coasting. A lock that's restarted, or ended by a band, is taken to have coasted until the next event.
+- Any event may come with a reading, from 0 to 10^18. An event that acquires a lock, in any way, takes its reading as its number, and later matches, predictions and locks count on from that. The beats missed are the numbers skipped since the previous match, or none for a first lock. Any other event's reading is ignored, and isn't remembered.
+- A reading is also ignored if it's too low. It has to be above the previous match's number, and above each beat that the old lock missed while coasting, of which there are at most `max_misses`. It may be below the tracker's own count.
 - A second event in a beat's window is a stray, even if it's nearer than the first.
 - Two events may have the same time.
 - An event is taken to be in the middle of its tick.

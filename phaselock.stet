@@ -12,6 +12,7 @@ import ./core/settings { Settings }
 
 pub type Time = settings.Time
 pub type Ticks = settings.Ticks
+pub type Reading = settings.Reading
 pub type WindowPercent = settings.WindowPercent
 pub type BadSettings = settings.BadSettings
 pub type OutOfRange = settings.OutOfRange
@@ -90,7 +91,12 @@ pub fn Tracker.new(
 }
 
 // Takes in an event. Events have to come in order of time, and one that doesn't changes nothing.
-pub fn Tracker.observe(edit self, time: Time) -> Outcome fails OutOfOrder {
+//
+// It may come with a reading of your own counter of beats. If the event acquires a lock, its beat
+// takes that as its number, unless that would go back on a number that's been used. Any other
+// reading is ignored.
+pub fn Tracker.observe(edit self, time: Time, reading: Reading? = none) -> Outcome
+    fails OutOfOrder {
   claim fails == ((old @latest_event) is some(before) and time < before)
   claim if fails { identical(self, old self) }
   claim if succeeds { @latest_event == time }
@@ -221,7 +227,7 @@ pub fn Tracker.observe(edit self, time: Time) -> Outcome fails OutOfOrder {
 
   lost_by = @lost_by else time
   @lost_by = lost_by
-  if is_new_pulse and @acquire(time, lost_by) is some(first) {
+  if is_new_pulse and @acquire(time, lost_by, reading) is some(first) {
     :acquired(first)
   } else {
     :searching
@@ -229,17 +235,23 @@ pub fn Tracker.observe(edit self, time: Time) -> Outcome fails OutOfOrder {
 }
 
 // Starts a new lock, if the event at this time wakes the old one or completes a rhythm.
-fn Tracker.acquire(edit self, time: Time, lost_by: Time) -> Match? {
+fn Tracker.acquire(edit self, time: Time, lost_by: Time, reading: Reading?) -> Match? {
   proved require @latest_event == time
 
   if @lock is some(lost) and lost.is_echo(time) { return none }
-  acquired = try (@woken_lock(time) else @fitted_lock(time, lost_by))
+  var acquired = try (@woken_lock(time) else @fitted_lock(time, lost_by))
+  if reading is some(given) and not @has_used(given, lost_by) { acquired.renumber(given) }
   number = acquired.grid.number
   missed = if @lock is some(lost) { number - lost.grid.number - 1 } else { 0 }
   @lost_by = none
   @lock = acquired
   @search.clear()
   Match { number, error: Int(time - acquired.grid.time_of(number)), missed }
+}
+
+// Whether a new lock that started on this number would go back on the old one's.
+fn Tracker.has_used(self, number: Int, lost_by: Time) -> Bool {
+  @lock is some(lost) and number < lost.first_unused(lost_by, @settings)
 }
 
 // While a period is expected, the first event after a lost lock's last match may wake it.

@@ -104,15 +104,24 @@ pub fn Lock.is_in_band(self, settings: Settings) -> Bool {
 
 pub fn Lock.give_up(edit self) { @is_given_up = true }
 
+// Gives the latest match this number. Every beat stays where it is.
+pub fn Lock.renumber(edit self, number: Int) { @grid.number = number }
+
 // Whether an event is so soon after the latest match that it may belong to the same beat.
 pub fn Lock.is_echo(self, time: Time) -> Bool {
   i128(time - @latest_match) * fine_per_tick < @grid.period / 2
 }
 
+// The lowest number that the next lock may start on, if this one was over by `lost_by`. Those below
+// it were matched, or were missed while coasting.
+pub fn Lock.first_unused(self, lost_by: Time, settings: Settings) -> Int {
+  @grid.number + 1 + min(@grid.misses(lost_by), settings.max_misses)
+}
+
 // The number that the next lock gives to its first event, if this one was over by `lost_by`. It's
 // never less than the last that was predicted while coasting, even if the pace has slowed.
 pub fn Lock.number_for(self, fit: Fit, time: Time, lost_by: Time, settings: Settings) -> Int {
-  coasted = @grid.number + 1 + min(@grid.misses(lost_by), settings.max_misses)
+  coasted = @first_unused(lost_by, settings)
 
   // The gap before the fit began is counted at this lock's pace, and the rest at the fit's.
   counted = @grid.nearest(fit.start) + fit.beats

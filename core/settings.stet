@@ -7,6 +7,9 @@ pub type Time = Int where -4_000_000_000_000_000_000 <= it <= 4_000_000_000_000_
 // A length of time in ticks. The limit keeps a prediction this far past any Time within an Int.
 pub type Ticks = Int where 0 <= it <= 1_000_000_000_000_000_000
 
+// A value of the caller's own counter of beats. The limit leaves room in an Int to count on.
+pub type Reading = Int where 0 <= it <= 1_000_000_000_000_000_000
+
 // How far an event may be from its beat, on either side, as a percentage of the period. At the
 // limit, half of all random events would already fall in a window.
 pub type WindowPercent = Int where 1 <= it <= 25

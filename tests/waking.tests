@@ -6,7 +6,7 @@ import ./expecting { expecting, locked_at, locks, train }
 import ./signals { Signal, Sway, follow, ticks }
 
 // It has had an event every 504 ms up to beat 40 at 20,160, and was then told to expect 500.
-fn idle() -> Tracker {
+pub fn idle() -> Tracker {
   var tracker = locked_at(504)
   tracker.expect_period(500, 10)
   tracker

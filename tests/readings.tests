@@ -1,0 +1,134 @@
+// Numbering the beats by readings of the caller's own counter. Times are in milliseconds.
+
+import phaselock { Match, OutOfOrder, Outcome, Reading, Tracker }
+import random
+import ./expecting { expecting, locks, train }
+import ./signals { ticks }
+import ./waking { idle }
+
+const largest = 1_000_000_000_000_000_000
+
+// Hands over events whose readings count up from the first's. All but the last have to leave it
+// searching, and the last one's outcome is returned.
+fn count_up(edit tracker: Tracker, times: [Int], first: Reading) -> Outcome {
+  last = times.size - 1
+  for k in 0..last { expect tracker.observe(times[k], first + k) == :searching }
+  tracker.observe(times[last], first + last)
+}
+
+fn acquired(number: Int, missed: Int) -> Outcome { :acquired(Match { number, error: 0, missed }) }
+fn matched(number: Int, missed: Int) -> Outcome { :matched(Match { number, error: 0, missed }) }
+
+// The next beat's number and time.
+fn next(tracker: Tracker, now: Int) -> (Int, Int)? {
+  tracker.next_beat(now).map(beat => (beat.number, beat.time))
+}
+
+test "a lock on three events takes the third's reading, and counts on from it" {
+  var tracker = expecting()
+  expect count_up(edit tracker, [1000, 1500, 2000], 7000) == acquired(7002, missed: 0)
+  expect next(tracker, 2000) == (7003, 2500)
+  expect tracker.observe(2500) == matched(7003, missed: 0)
+}
+
+test "readings from the search aren't remembered" {
+  var tracker = expecting()
+  expect count_up(edit tracker, [1000, 1500], 7000) == :searching
+  expect tracker.observe(2000) == acquired(2, missed: 0)
+}
+
+test "the ordinary search takes a reading" {
+  var tracker = Tracker.new(250, 1500)
+  expect count_up(edit tracker, train(0, 500, 6), 900) == acquired(905, missed: 0)
+}
+
+test "a first lock takes the smallest reading, and the largest" {
+  reading = each(0, largest)
+  var tracker = expecting()
+  expect locks(edit tracker, [1000, 1500]) == []
+  expect tracker.observe(2000, reading) == acquired(reading, missed: 0)
+  expect next(tracker, 2000) == (reading + 1, 2500)
+  expect tracker.observe(3000) == matched(reading + 2, missed: 1)
+}
+
+expect Reading.of(-1) is none and Reading.of(largest + 1) is none
+
+test "a woken lock takes a reading on either side of its own count" {
+  (reading, missed) = each((103, 62), (97, 56))
+  var tracker = idle()
+  expect tracker.observe(50_400, reading) == acquired(reading, missed)
+  expect tracker.rhythm(50_400)?.period == 504.0
+  expect next(tracker, 50_400) == (reading + 1, 50_904)
+}
+
+test "a reading doesn't wake a lock from outside its windows" {
+  var tracker = idle()
+  expect count_up(edit tracker, [50_476, 50_980, 51_484], 110) == acquired(112, missed: 71)
+}
+
+test "readings are ignored while there's a lock" {
+  var tracker = idle()
+  expect tracker.observe(20_664, 500) == matched(41, missed: 0)
+  expect tracker.observe(20_900, 501) == :stray
+  expect tracker.observe(20_899, 502) fails OutOfOrder { time: 20_899, latest: 20_900 }
+  expect next(tracker, 20_900) == (42, 21_168)
+}
+
+// It has had an event every 500 ms up to beat 40 at 20,000, and was then restarted.
+fn restarted() -> Tracker {
+  var tracker = expecting()
+  _ = locks(edit tracker, train(0, 500, 41))
+  tracker.restart()
+  tracker
+}
+
+test "a lock after a restart takes a reading, and the next lock counts on from it" {
+  var tracker = restarted()
+  expect count_up(edit tracker, [20_500, 21_000, 21_500], 1041) == acquired(1043, missed: 1002)
+  expect next(tracker, 21_500) == (1044, 22_000)
+  expect tracker.observe(50_000) == acquired(1100, missed: 56)
+}
+
+test "a reading that would go back on a match or a prediction is ignored" {
+  var tracker = idle()
+  expect tracker.next_beat(23_763)?.number == 48
+  expect tracker.observe(50_400, each(0..=46)) == acquired(100, missed: 59)
+  expect next(tracker, 50_400) == (101, 50_904)
+}
+
+test "a reading may be as low as keeps the next beat's number from falling" {
+  var tracker = idle()
+  expect tracker.observe(50_400, 47) == acquired(47, missed: 6)
+  expect next(tracker, 50_400) == (48, 50_904)
+}
+
+test "a restarted lock has used the numbers that it would have missed by the next event" {
+  (start, lowest, own_count) =
+    each((20_500, 41, 43), (20_575, 41, 43), (20_576, 42, 43), (22_000, 44, 46), (60_000, 47, 122))
+  var taken = restarted()
+  expect locks(edit taken, [start, start + 500]) == []
+  var ignored = copy taken
+  expect taken.observe(start + 1000, lowest) == acquired(lowest, missed: lowest - 41)
+  expect ignored.observe(start + 1000, lowest - 1) == acquired(own_count, missed: own_count - 41)
+}
+
+// In microseconds. Without readings, the count is soon wrong.
+test "a display that draws for a second and idles for a minute is numbered by its counter" {
+  drawn = train(0, 1, 36_600).filter(k => k % 3660 < 60)
+  var good = 0
+  for seed in 0..200 {
+    var tracker = Tracker.new(4000, 42_000), rng = random.new(u64(seed)), right = 0, wrong = 0
+    tracker.expect_period(16_667, 100)
+    for k in drawn {
+      time = ticks(16_683.35 * F64(k) + 50.0 * rng.normal())
+      reading = 5_000_000 + k
+      if tracker.observe(time, reading) is :acquired(found) | :matched(found) {
+        if found.number == reading { right += 1 } else { wrong += 1 }
+      }
+    }
+
+    if right >= 580 and wrong == 0 { good += 1 }
+  }
+
+  expect good >= 198
+}

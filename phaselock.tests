@@ -205,12 +205,16 @@ test "failures say what's wrong" {
     == "the expected period, 249, is outside the range of 250 to 1500"
 }
 
-// A slow model of what an expectation does, in a range of 250 to 1,500 with the default window.
+// A slow model of what an expectation and a reading do, in a range of 250 to 1,500 with the default
+// window.
 type Model {
   max_misses: Int,
   told: (Int, Int)? = none,  // The period and the tolerance.
   row: List<Int> = [],       // The events since the latest match or restart, bounces aside.
   sleeper: Lock? = none,     // The latest lock, unless anything but misses has ended it.
+  matched: Int? = none,      // The number of the latest match.
+  used: Int? = none,         // The highest number that was matched, or missed while coasting.
+  coaster: Lock? = none,     // The latest lock, until an event finds it over or ends it.
 }
 
 fn Model.allows(self, period: F64) -> Bool {
@@ -243,8 +247,24 @@ fn Model.periods_in(self, gap: Int) -> Int? {
   none
 }
 
+// Uses up the number of each beat that the lock has coasted through by this time.
+fn Model.coast(edit self, time: Int) {
+  grid = (@coaster else return).grid
+  for beat in grid.number + 1..=grid.number + @max_misses {
+    if grid.time_of(beat) + grid.window() < time { @used = beat }
+  }
+}
+
+// What an event's outcome is with a reading, given what it would be without.
+fn Model.with_reading(self, outcome: Outcome, reading: Reading?) -> Outcome {
+  :acquired(found) = outcome else return outcome
+  number = reading else return outcome
+  if @used is some(used) and number <= used { return outcome }
+  :acquired(Match { ..found, number, missed: @matched.map(last => number - last - 1) else 0 })
+}
+
 // Hands over an event, and checks its outcome. The ordinary search is asked, and not modeled.
-fn Model.observe(edit self, edit tracker: Tracker, time: Int) {
+fn Model.observe(edit self, edit tracker: Tracker, time: Int, reading: Reading?) {
   is_pulse = not (tracker.latest_event is some(before) and time - before <= 18)
   may_lock = is_pulse and tracker.status(time) == :searching
   is_first = tracker.lock is none
@@ -253,7 +273,14 @@ fn Model.observe(edit self, edit tracker: Tracker, time: Int) {
   is_early = tracker.lock is some(lost) and F64(time - lost.latest_match) < lost.period() / 2.0
   if is_pulse { @row.push(time) }
 
-  outcome = tracker.observe(time)
+  @coast(time)
+  if tracker.status(time) == :searching { @coaster = none }
+
+  var unread = copy tracker
+  outcome = unread.observe(time)
+  answer = tracker.observe(time, reading)
+  expect answer == @with_reading(outcome, reading)
+
   span = search.best_fit(tracker.settings)?.beats else @span_of_three()
   if may_lock and @waking_number() is some(number) and @sleeper is some(lost) {
     expect outcome == :acquired(Match { number, error: 0, missed: number - lost.grid.number - 1 })
@@ -264,17 +291,22 @@ fn Model.observe(edit self, edit tracker: Tracker, time: Int) {
     expect outcome is not :acquired(_)
   }
 
-  if outcome is :acquired(_) | :matched(_) {
+  if answer is :acquired(found) | :matched(found) {
     @row.clear()
     @sleeper = if tracker.status(time) == :searching { none } else { tracker.lock }
+    @coaster = @sleeper
+    @matched = found.number
+    @used = found.number
   }
 }
 
-test "any mix of events, tellings and restarts agrees with the model" (seed: u64) {
+test "any mix of events, readings, tellings and restarts agrees with the model" (seed: u64) {
   var rng = random.new(seed), now = 0, pace = 500
   var model = Model { max_misses: rng.below(8) }
   var tracker = Tracker.new(250, 1500, max_misses: model.max_misses)
   for _ in 0..400 {
+    near_count = max((model.matched else 0) + rng.between(-3, 20), 0)
+    reading = if rng.chance(0.5) { Reading.of(near_count) } else { none }
     match rng.below(30) {
       0 => {
         tracker.restart()
@@ -293,12 +325,12 @@ test "any mix of events, tellings and restarts agrees with the model" (seed: u64
       5 => pace = 250 * rng.between(1, 6)
       6..=7 => {
         now += rng.below(if rng.chance(0.7) { 25 } else { pace })
-        model.observe(edit tracker, now)
+        model.observe(edit tracker, now, reading)
       }
       else => {
         beats = if rng.chance(0.7) { 1 } else { rng.between(2, 12) }
         now += beats * pace + if rng.chance(0.7) { 0 } else { rng.between(-pace, pace) / 10 }
-        model.observe(edit tracker, now)
+        model.observe(edit tracker, now, reading)
       }
     }
 

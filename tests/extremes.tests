@@ -1,6 +1,6 @@
 // The ends of every range, and input with no pattern at all.
 
-import phaselock { Match, Ticks, Time, Tracker, WindowPercent }
+import phaselock { Match, Reading, Ticks, Time, Tracker, WindowPercent }
 
 const earliest = -4_000_000_000_000_000_000
 const latest = 4_000_000_000_000_000_000
@@ -119,4 +119,14 @@ test "a lock wakes after a silence as long as the clock" {
   number = (latest - earliest) / period
   expect tracker.observe(latest) == :acquired(Match { number, error: 0, missed: number - 3 })
   expect tracker.next_beat(latest)?.time == latest + period and is_sane(tracker, latest)
+}
+
+test "the count goes on from the largest reading across the whole clock" {
+  reading: Reading = 1_000_000_000_000_000_000
+  var tracker = Tracker.new(4, 4, window_percent: 25)
+  tracker.expect_period(4, 0)
+  for beat in 0..3 { _ = tracker.observe(earliest + 4 * beat, reading) }
+  if each(false, true) { tracker.restart() }
+  for beat in reverse 0..3 { _ = tracker.observe(latest - 4 * beat, reading) }
+  expect tracker.next_beat(latest, lead: longest)?.number == reading + latest / 2 + longest / 4 - 1
 }

@@ -132,3 +132,50 @@ test "a display that draws for a second and idles for a minute is numbered by it
 
   expect good >= 198
 }
+
+// An outcome with its number and its count of missed beats left out.
+fn unnumbered(outcome: Outcome) -> Outcome {
+  match outcome {
+    :acquired(found) => :acquired(Match { ..found, number: 0, missed: 0 })
+    :matched(found) => :matched(Match { ..found, number: 0, missed: 0 })
+    :searching | :stray => outcome
+  }
+}
+
+fn timing(tracker: Tracker, now: Int, lead: Int) -> (Int, Int)? {
+  tracker.next_beat(now, lead).map(beat => (beat.time, beat.window))
+}
+
+test "however long a run is, readings change nothing but its numbers" (seed: u64) {
+  var rng = random.new(seed), now = 0, pace = 500
+  var read = expecting(max_misses: rng.below(10))
+  var unread = copy read
+  for _ in 0..600 {
+    match rng.below(100) {
+      0 => {
+        read.restart()
+        unread.restart()
+      }
+      1 => {
+        read.withdraw_expectation()
+        unread.withdraw_expectation()
+      }
+      2..=3 => {
+        tolerance = rng.below(300)
+        read.expect_period(pace, tolerance)
+        unread.expect_period(pace, tolerance)
+      }
+      4 => pace = 125 * rng.between(2, 12)
+      5..=8 => now += pace * rng.below(100)
+      else => {
+        now += if rng.chance(0.9) { pace + rng.between(-8, 8) } else { rng.below(pace) }
+        reading = rng.below(Int(10).pow(rng.between(0, 18)) + 1)
+        expect unnumbered(read.observe(now, reading)) == unnumbered(unread.observe(now))
+      }
+    }
+
+    (later, lead) = (now + rng.below(5000), rng.below(2000))
+    expect read.status(later) == unread.status(later) and read.rhythm(later) == unread.rhythm(later)
+    expect timing(read, later, lead) == timing(unread, later, lead)
+  }
+}

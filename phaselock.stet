@@ -145,6 +145,13 @@ pub fn Tracker.observe(edit self, time: Time, reading: Reading? = none) -> Outco
     found.number >= min(open, held.grid.number + @settings.max_misses + 1)
   }
 
+  // Short of that, an event that acquires takes its reading. A first lock has missed nothing.
+  spec takes_reading = reading is some(given) and (old self).is_unused(given, time)
+  claim if succeeds and result is :acquired(found) {
+    (if takes_reading { reading is some(given) and found.number == given })
+      and (if (old self).latest_match() is none { found.missed == 0 })
+  }
+
   // A lock that has just survived a match has nothing against it. A close match keeps it that way,
   // however many beats it skips.
   claim if succeeds and result is :acquired(_) | :matched(_) {
@@ -188,7 +195,7 @@ pub fn Tracker.observe(edit self, time: Time, reading: Reading? = none) -> Outco
     every beat: Int {
       if lost.grid.accepts(beat, time) {
         result is :acquired(found)
-          and found.number == beat
+          and (found.number == beat or takes_reading)
           and found.error == 0
           and @lock?.grid.period == lost.grid.period
       }
@@ -409,6 +416,15 @@ pub spec fn Tracker.has_same_beats(self, other: Tracker) -> Bool { @lock?.grid =
 // Whether an event from before this time has found the lock over, or ended it.
 pub spec fn Tracker.was_lost_before(self, now: Time) -> Bool {
   @lost_by is some(time) and time < now
+}
+
+// Whether a number is above the latest match's, and above each beat that its lock has coasted
+// through, if the next event is at this time.
+pub spec fn Tracker.is_unused(self, number: Int, time: Time) -> Bool {
+  held = @lock else return true
+  number > held.grid.number
+    and (number > held.grid.number + @settings.max_misses
+      or not held.grid.has_closed(number, @lost_by else time))
 }
 
 // Whether there's a lock, and nothing has been seen that could count against it.

@@ -1,9 +1,15 @@
 // The package's rules, stated in terms of the calls that a user makes. This file is only here for
 // its proofs. It has no "pub module" line, so users can't import it.
 
-import ./phaselock { Beat, Rhythm, Status, Ticks, Time, Tracker }
+import ./phaselock { Beat, Reading, Rhythm, Status, Ticks, Time, Tracker }
 
-pub type Call = observe(Time) | restart | expect_period(Ticks, Ticks) | withdraw_expectation
+pub data Event { time: Time, reading: Reading? }
+
+pub type Call =
+  | observe(Time, Reading?)
+  | restart
+  | expect_period(Ticks, Ticks)
+  | withdraw_expectation
 
 // Whatever is called, the matches' numbers only go up, so no beat is matched twice.
 pub fn matched_numbers(edit tracker: Tracker, calls: [Call]) -> List<Int> {
@@ -19,8 +25,8 @@ pub fn matched_numbers(edit tracker: Tracker, calls: [Call]) -> List<Int> {
       :restart => tracker.restart()
       :expect_period(period, tolerance) => tracker.expect_period(period, tolerance) catch _ {}
       :withdraw_expectation => tracker.withdraw_expectation()
-      :observe(time) => {
-        outcome = tracker.observe(time) catch _ { continue }
+      :observe(time, reading) => {
+        outcome = tracker.observe(time, reading) catch _ { continue }
         if outcome is :acquired(found) | :matched(found) { numbers.push(found.number) }
       }
     }
@@ -52,8 +58,8 @@ pub fn next_number_never_falls(
       :restart => tracker.restart()
       :expect_period(period, tolerance) => tracker.expect_period(period, tolerance) catch _ {}
       :withdraw_expectation => tracker.withdraw_expectation()
-      :observe(time) => if time >= before {
-        _ = tracker.observe(time) catch _ { continue }
+      :observe(time, reading) => if time >= before {
+        _ = tracker.observe(time, reading) catch _ { continue }
       }
     }
   }
@@ -80,10 +86,14 @@ pub fn beats_are_consecutive(tracker: Tracker, now: Time, lead: Ticks) -> ProofO
 }
 
 // A new lock's error says where its first beat was, and its predictions go on from there.
-pub fn first_error_places_the_beat(edit tracker: Tracker, time: Time) -> ProofOnly<Bool> {
+pub fn first_error_places_the_beat(
+  edit tracker: Tracker,
+  time: Time,
+  reading: Reading?,
+) -> ProofOnly<Bool> {
   claim result
 
-  outcome = tracker.observe(time) catch _ { return proof_only(true) }
+  outcome = tracker.observe(time, reading) catch _ { return proof_only(true) }
   :acquired(first) = outcome else return proof_only(true)
   next = tracker.next_beat(time) else return proof_only(false)
   rhythm = tracker.rhythm(time) else return proof_only(false)
@@ -96,24 +106,36 @@ pub fn first_error_places_the_beat(edit tracker: Tracker, time: Time) -> ProofOn
 }
 
 // While there's a lock, an event in a predicted beat's window is matched to that beat.
-pub fn inside_is_matched(edit tracker: Tracker, now: Time, lead: Ticks, time: Time) -> Bool {
+pub fn inside_is_matched(
+  edit tracker: Tracker,
+  now: Time,
+  lead: Ticks,
+  time: Time,
+  reading: Reading?,
+) -> Bool {
   claim result
 
   beat = tracker.next_beat(now, lead) else return true
   error = i128(time) - beat.time
   if error.abs() > beat.window or tracker.status(time) == :searching { return true }
-  outcome = tracker.observe(time) catch _ { return true }
+  outcome = tracker.observe(time, reading) catch _ { return true }
   outcome is :matched(found) and found.number == beat.number and found.error == error
 }
 
 // While there's a lock, any other event is a stray, and changes no prediction or status, for any
 // time that's asked about.
-pub fn outside_changes_nothing(edit tracker: Tracker, time: Time, now: Time, lead: Ticks) -> Bool {
+pub fn outside_changes_nothing(
+  edit tracker: Tracker,
+  time: Time,
+  reading: Reading?,
+  now: Time,
+  lead: Ticks,
+) -> Bool {
   claim result
 
   if tracker.status(time) == :searching { return true }
   before = copy tracker
-  match tracker.observe(time) catch _ { return true } {
+  match tracker.observe(time, reading) catch _ { return true } {
     :matched(found) => {
       just_before = Time.of(time - found.error - 1) else return true
       before.next_beat(just_before) is some(beat)
@@ -130,18 +152,18 @@ pub fn outside_changes_nothing(edit tracker: Tracker, time: Time, now: Time, lea
 // After any match that leaves a lock standing, events that are within 40% of the window of their
 // beats never end it. That holds however many there are, whichever beats they skip and whatever
 // strays came before that match, so only too many misses in a row can.
-pub fn skipping_keeps_the_lock(edit tracker: Tracker, first: Time, times: [Time]) -> Bool {
+pub fn skipping_keeps_the_lock(edit tracker: Tracker, first: Event, events: [Event]) -> Bool {
   claim result
 
-  start = tracker.observe(first) catch _ { return true }
+  start = tracker.observe(first.time, first.reading) catch _ { return true }
   if start is not (:acquired(_) | :matched(_)) { return true }
-  if tracker.status(first) == :searching { return true }
+  if tracker.status(first.time) == :searching { return true }
 
-  for time in times {
+  for Event { time, reading } in events {
     invariant tracker.is_untroubled()
 
     beat = tracker.next_beat(time) else return true
-    outcome = tracker.observe(time) catch _ { return true }
+    outcome = tracker.observe(time, reading) catch _ { return true }
     :matched(found) = outcome else return true
     if 5 * i128(found.error).abs() > 2 * i128(beat.window) { return true }
     if tracker.status(time) != :locked { return false }
@@ -153,19 +175,19 @@ pub fn skipping_keeps_the_lock(edit tracker: Tracker, first: Time, times: [Time]
 // No strays end a lock while two beats in three get an event that's within 40% of the window, with
 // a tick to spare. The rests needn't be even, so long as no stretch since the lock began is more
 // than five events short of that. Only too many misses in a row can end it.
-pub fn offbeats_keep_the_lock(edit tracker: Tracker, first: Time, times: [Time]) -> Bool {
+pub fn offbeats_keep_the_lock(edit tracker: Tracker, first: Event, events: [Event]) -> Bool {
   claim result
 
-  start = tracker.observe(first) catch _ { return true }
+  start = tracker.observe(first.time, first.reading) catch _ { return true }
   if start is not :acquired(_) { return true }
 
   // How far short the worst stretch that ends at the latest match is, in thirds of an event.
   var shortfall = 0
-  for time in times {
+  for Event { time, reading } in events {
     invariant tracker.is_doubted_at_most(3 * shortfall)
 
     beat = tracker.next_beat(time) else return true
-    match tracker.observe(time) catch _ { return true } {
+    match tracker.observe(time, reading) catch _ { return true } {
       :matched(found) => {
         if 5 * (i128(found.error).abs() + 1) > 2 * i128(beat.window) { return true }
         shortfall = max(shortfall + 2 * found.missed - 1, 0)
@@ -192,11 +214,16 @@ pub proof fn silence_ends_the_lock(tracker: Tracker, now: Time, lead: Ticks) {
 }
 
 // A stray leaves what has been measured exactly as it was, for any time that's asked about.
-pub fn stray_leaves_the_rhythm(edit tracker: Tracker, time: Time, now: Time) -> ProofOnly<Bool> {
+pub fn stray_leaves_the_rhythm(
+  edit tracker: Tracker,
+  time: Time,
+  reading: Reading?,
+  now: Time,
+) -> ProofOnly<Bool> {
   claim result
 
   before = tracker.rhythm(now)
-  outcome = tracker.observe(time) catch _ { return proof_only(true) }
+  outcome = tracker.observe(time, reading) catch _ { return proof_only(true) }
   proof_only(outcome != :stray or identical(tracker.rhythm(now), before))
 }
 

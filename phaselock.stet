@@ -6,6 +6,7 @@
 
 pub module
 
+import ./core/grid { same_first_after }
 import ./core/lock { Lock }
 import ./core/search { Search, is_bounce }
 import ./core/settings { Settings }
@@ -413,6 +414,19 @@ pub spec fn Tracker.latest_match(self) -> (Int, Int)? {
 // Whether two trackers have the same beats at the same times, whether or not their locks are live.
 pub spec fn Tracker.has_same_beats(self, other: Tracker) -> Bool { @lock?.grid == other.lock?.grid }
 
+// Whether two trackers differ at most in how they number their beats.
+pub spec fn Tracker.is_like(self, other: Tracker) -> Bool {
+  identical(
+    (@settings, @search, @latest_event, @lost_by),
+    (other.settings, other.search, other.latest_event, other.lost_by),
+  )
+    and match (@lock, other.lock) {
+      (some(mine), some(theirs)) => identical(mine.unnumbered(), theirs.unnumbered())
+      (none, none) => true
+      else => false
+    }
+}
+
 // Whether an event from before this time has found the lock over, or ended it.
 pub spec fn Tracker.was_lost_before(self, now: Time) -> Bool {
   @lost_by is some(time) and time < now
@@ -459,4 +473,17 @@ pub spec fn Tracker.is_wakeful(self) -> Bool {
     and @lock is some(held)
     and not held.is_given_up
     and @search.unmatched_event(0) is none
+}
+
+// The numbering changes no predicted time, window, status or measurement.
+pub proof fn like_trackers_answer_alike(one: Tracker, other: Tracker, now: Time, lead: Ticks) {
+  require one.is_like(other)
+  claim one.status(now) == other.status(now) and identical(one.rhythm(now), other.rhythm(now))
+  claim one.next_beat(now, lead)?.time == other.next_beat(now, lead)?.time
+  claim one.next_beat(now, lead)?.window == other.next_beat(now, lead)?.window
+
+  if one.lock is some(mine) and other.lock is some(theirs) {
+    same_first_after(mine.grid, theirs.grid, now + lead)
+    same_first_after(mine.grid, theirs.grid, now - mine.grid.window() - 1)
+  }
 }

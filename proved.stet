@@ -1,7 +1,7 @@
 // The package's rules, stated in terms of the calls that a user makes. This file is only here for
 // its proofs. It has no "pub module" line, so users can't import it.
 
-import ./phaselock { Beat, Reading, Rhythm, Status, Ticks, Time, Tracker }
+import ./phaselock { Beat, Outcome, Reading, Rhythm, Status, Ticks, Time, Tracker }
 
 pub data Event { time: Time, reading: Reading? }
 
@@ -280,4 +280,46 @@ pub fn withdrawing_changes_nothing(
 
 fn answers(tracker: Tracker, now: Time, lead: Ticks) -> (Beat?, Status, Rhythm?) {
   (tracker.next_beat(now, lead), tracker.status(now), tracker.rhythm(now))
+}
+
+// A reading that isn't taken leaves the answer and the tracker just as if there had been none.
+pub fn ignored_reading_changes_nothing(
+  edit tracker: Tracker,
+  time: Time,
+  reading: Reading,
+) -> ProofOnly<Bool> {
+  claim result
+
+  spec is_unused = tracker.is_unused(reading, time)
+  var unread = copy tracker
+  outcome = outcome_of(edit tracker, time, reading)
+  plain = outcome_of(edit unread, time, none)
+  proof_only(
+    (plain is some(:acquired(_)) and is_unused) or (outcome == plain and identical(tracker, unread))
+  )
+}
+
+// Taken or not, a reading changes at most the number and the missed beats in its event's answer,
+// and the tracker's numbering. See like_trackers_answer_alike for what the tracker then says.
+pub fn reading_changes_only_numbers(
+  edit tracker: Tracker,
+  time: Time,
+  reading: Reading,
+) -> ProofOnly<Bool> {
+  claim result
+
+  var unread = copy tracker
+  outcome = outcome_of(edit tracker, time, reading)
+  plain = outcome_of(edit unread, time, none)
+  is_alike = match (outcome, plain) {
+    (some(:acquired(one)), some(:acquired(other))) => one.error == other.error
+    else => outcome == plain
+  }
+
+  proof_only(is_alike and tracker.is_like(unread))
+}
+
+// It's none if the event fails.
+fn outcome_of(edit tracker: Tracker, time: Time, reading: Reading?) -> Outcome? {
+  tracker.observe(time, reading) catch _ { return none }
 }

@@ -82,3 +82,10 @@ pub spec fn Grid.is_close(self, error: Int) -> Bool { 5 * error.abs() <= 2 * @wi
 pub spec fn Grid.has_error(self, beat: Int, time: Int, error: Int) -> Bool {
   error == time - @due(beat) and error.abs() <= @window()
 }
+
+// How the beats are numbered doesn't change which of them is the first after a time.
+pub proof fn same_first_after(one: Grid, other: Grid, time: Int) {
+  require one.phase == other.phase and one.period == other.period
+  require Int.min_value() <= time <= Int.max_value()
+  claim one.first_after(time) - one.number == other.first_after(time) - other.number
+}

@@ -54,6 +54,9 @@ pub spec fn Lock.is_near(self, period: Int, tolerance: Int) -> Bool {
   (period - tolerance) * fine_per_tick <= @grid.period <= (period + tolerance) * fine_per_tick
 }
 
+// The same lock, with its latest match as beat 0.
+pub spec fn Lock.unnumbered(self) -> Lock { Lock { ..self, grid: Grid { ..@grid, number: 0 } } }
+
 // Whether it hasn't been given up, and its errors have lately been smaller than noise's.
 pub spec fn Lock.is_calm(self) -> Bool { not @is_given_up and @strain <= strain_limit }
 

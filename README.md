@@ -30,7 +30,7 @@ Times are whole ticks of any clock that doesn't go backward, such as `(Clock.mon
 | Call | What it does |
 |-|-|
 | `Tracker.new(shortest, longest)` | Starts a search for a period in that range. It fails if the range is empty, or if the window would be under one tick. |
-| `observe(time)` | Takes an event, and returns `:searching`, `:acquired(match)`, `:matched(match)` or `:stray`. A match has the beat's `number`, the timing `error`, and how many beats were `missed` before it. It fails, and changes nothing, if the event is earlier than the one before. |
+| `observe(time, reading: none)` | Takes an event, with any reading of your own counter as described below, and returns `:searching`, `:acquired(match)`, `:matched(match)` or `:stray`. A match has the beat's `number`, the timing `error`, and how many beats were `missed` before it. It fails, and changes nothing, if the event is earlier than the one before. |
 | `next_beat(now, lead: 0)` | Returns the `number`, `time` and `window` of the first beat that has no event yet and is more than `lead` away, or none while searching. |
 | `status(now)` | Returns `:searching`, `:locked`, or `:coasting` if a beat has been missed since the latest match. |
 | `rhythm(now)` | Returns the measured `period` and `jitter`, which includes the rounding to ticks, and a `confidence` from 0 to 1, or none while searching. |
@@ -91,7 +91,7 @@ The *band* is the period plus or minus the tolerance, ends included, cut off at 
 
 There are then two quicker ways to lock. Both pass over a *bounce*, which is an event that follows another by less than half the window of your range's shortest period.
 - **Three events in a row,** if none was matched and you haven't restarted since the first. Strays count, and so do events from before you told it. Each gap has to be a whole number of expected periods, give or take half that period's window, and may skip up to `max_misses` beats. As with any lock, the third has to be at least half the old period after the old lock's last match. The ordinary search still runs, and wins if both would lock on the same event.
-- **One event after a silence,** if it's the first since the lock's last match, and is in the window of one of that lock's beats. The lock has to have ended only by its misses, with no restart since, and no band that left out its period. The event gets that beat's number, the beat moves to the event, and the period carries over. During the silence the status is `:searching`, and there are no predictions.
+- **One event after a silence,** if it's the first since the lock's last match, and is in the window of one of that lock's beats. The lock has to have ended only by its misses, with no restart since, and no band that left out its period. The event gets that beat's number, or its reading, the beat moves to the event, and the period carries over. During the silence the status is `:searching`, and there are no predictions.
 
 **Noise passes for a rhythm far more often while a period is expected.** This is the share of the time that there was a lock over 100,000 random events, at the worst of the rates tried, with a tolerance of 2% or 20%. With the default misses, the worst rate is about two events a period, and a window of 5% brings the share down to about 1%.
 
@@ -102,7 +102,7 @@ There are then two quicker ways to lock. Both pass over a *bounce*, which is an 
 
 **A wrong expectation may lock on to some of the beats.** Expecting 500 with a tolerance of 10, events 250 apart lock with every other one a stray, and events 1,000 apart with every other beat missed. Events 530 apart are all matched, though the period is given as 510. Of the 1,230 whole paces from 250 to 1,500 that are outside that band, 178 get a lock within 1,000 exact events, and the rest get none.
 
-**The count over a long silence is an estimate,** and is only as good as the measured period. An event can land in the wrong beat's window, and then wakes the lock with the wrong number. This is how many runs in 1,000 came back with a wrong count, for a 60 Hz display with 50 µs of jitter. In brackets is how many weren't woken by their first event.
+**The count over a long silence is an estimate,** and is only as good as the measured period. An event can land in the wrong beat's window, and then wakes the lock with the wrong number, unless it has a reading. This is how many runs in 1,000 came back with a wrong count, for a 60 Hz display with 50 µs of jitter. In brackets is how many weren't woken by their first event.
 
 | Refreshes of silence | 30 | 120 | 600 | 3,600 | 36,000 |
 |-|-|-|-|-|-|
@@ -119,6 +119,37 @@ Waking teaches it nothing about the period, so lone events between silences neve
 | At 1% jitter | 0 | 0 | 0 | 8 |
 | At 2% jitter | 0 | 2 | 37 | 179 |
 | At 3% jitter | 10 | 25 | 119 | 294 |
+
+## Numbering by your own counter
+If your source counts its beats, as a display counts refreshes, any event may come with a *reading* of that counter, from 0 to 10^18. For a number from outside, `Reading.of(n)` checks that.
+
+```stet
+import me/phaselock { Reading, Tracker }
+
+fn draw(edit tracker: Tracker, frames: [(Int, Reading)]) {
+  for (time, counter) in frames {
+    if tracker.observe(time, reading: counter) is :acquired(found) | :matched(found) {
+      Console.print("refresh {found.number}")
+    }
+  }
+}
+
+fn main() {
+  // A 60 Hz display, timed in microseconds. The third frame starts a lock.
+  var tracker = Tracker.new(4000, 42_000)
+  tracker.expect_period(16_667, 100)
+  draw(edit tracker, [(0, 7000), (16_690, 7001), (33_360, 7002)])  // 7002
+
+  // It idles for a minute, and the tracker's own count would be 10,601.
+  draw(edit tracker, [(60_064_680, 10_600), (60_081_360, 10_601)])  // 10600 and 10601
+}
+```
+
+**A reading is used only by an event that acquires a lock,** whether by the ordinary search, three events or waking. Its beat takes the reading as its number, and later matches, predictions and locks count on from there. `missed` is still how many numbers were skipped since the previous match, or 0 for a first lock. On an event that's matched, is a stray or leaves the tracker searching, a reading is ignored and isn't remembered. A reading changes nothing but numbers and `missed`.
+
+**A reading that would go back on a number is ignored too,** since numbers only go up. It may be below the tracker's own count, but it has to be above the previous match's number, and above each beat that the old lock missed while coasting. A lock that was restarted, or ended by a band, is taken to have coasted until the next event. So a reading that's more than `max_misses` above the previous match is always high enough: by default, 47 is after beat 40.
+
+An event whose reading is ignored is answered just as if it had none, so compare the match's `number` with your reading. If the tracker is behind, `restart()` lets the next lock take a reading. If it's far ahead, because your counter was reset or wrapped around, or an earlier reading was too high, start a new `Tracker`.
 
 ## Offbeats and rests
 Once there's a lock, and **while at least two beats in three still get an event that's on time, events between the beats are strays,** however many and however regular they are. The lock keeps its period and its count. With more rests than that, it may give way. Too many misses in a row always end it, however many strays come meanwhile.
@@ -181,7 +212,7 @@ Past that, timing alone can't always tell a sway from jitter or strays. Good eve
 Misses and strays cost more in a sway than in a steady rhythm. At 3% over 32 beats and 1% jitter, about 3 runs in 100 are lost with 5% of each, and about a third with 15% of each.
 
 ## What's proved
-These hold for any events, settings and expectation, in calls that return (proved.stet, and the claims in phaselock.stet).
+These hold for any events, readings, settings and expectation, in calls that return (proved.stet, and the claims in phaselock.stet).
 - Each match has a higher number than the one before, even across locks and whatever you tell it or withdraw, so no beat is matched twice. Two matched events are at least a third of the shortest period apart.
 - The number from `next_beat(now)` doesn't go down as time passes, even across locks, so long as events aren't dated before an earlier call's `now`. **With a `lead` it can,** after a nudge or a new lock, and asking never changes the tracker, so remember the highest number that you've acted on.
 - `next_beat` gives the first beat that has no event yet and is more than `lead` away.
@@ -194,7 +225,9 @@ These hold for any events, settings and expectation, in calls that return (prove
 - A lock is over once `max_misses + 1` windows in a row have closed without an event, even if no event comes again.
 - While a period is expected, `rhythm`'s period and the time between neighboring predictions are in the band. Only telling it or withdrawing changes the expectation.
 - `expect_period` fails just when the period is outside your range, and then changes nothing. It ends a lock whose period is outside the band. Otherwise it changes no prediction, status or `rhythm`, and withdrawing never does. Neither forgets an event.
-- Three events that meet the rule above start a lock. One that meets the rule for waking does too, with its beat's number, an error of 0 and the old period. Both proofs take the code's word for what's a bounce, and the first also for what's too soon after a match.
+- Three events that meet the rule above start a lock. One that meets the rule for waking does too, with its beat's number unless it takes a reading, an error of 0 and the old period. Both proofs take the code's word for what's a bounce, and the first also for what's too soon after a match.
+- An event that acquires takes its reading, unless that would go back on a number as described above. `missed` is the numbers skipped since the previous match, or 0 for a first lock. Any other reading leaves the answer and the tracker exactly as if there had been none.
+- A reading doesn't change whether its own event fails, acquires or is matched, or its error. Until the next call that changes the tracker, it changes no predicted time, window, status or `rhythm`. That the same goes for later events is only tested.
 
 Otherwise the proofs take whatever the search and the filters propose, so they say nothing of whether a lock is found or how good it is. Of the window, they say only that it's `window_percent` of some period in your range.
 
@@ -221,6 +254,8 @@ Otherwise the proofs take whatever the search and the filters propose, so they s
 - That no other event starts a lock, unless the ordinary search finds one, and which way of locking wins a tie. A slow model checks that, along with bounces, how soon a lock may start and a first lock's number, over drawn mixes of events, tellings and restarts.
 - That three exact events give the expected period and an error of 0, and that a lock follows and gives way as if the band were its range.
 - That locks on three events, and woken ones, go on to follow jittery taps, a gentle sway and a display that draws in bursts. The tables and figures under "Expecting a period" were measured, and tests keep only the example and the three wrong paces.
+- That readings change nothing but numbers over a whole run. A tracker with drawn readings is compared with one that has none, through events, tellings and restarts.
+- That readings keep the count of a display that draws for a second and idles for a minute, in at least 198 runs of 200.
 - That a pace that has been just out of range is followed closely when it comes back.
 - That the window is `window_percent` of the present period.
 - How many beats are counted between two locks, which is an estimate. The proofs only keep the count from falling.

@@ -179,3 +179,14 @@ test "however long a run is, readings change nothing but its numbers" (seed: u64
     expect timing(read, later, lead) == timing(unread, later, lead)
   }
 }
+
+// README.md gives these.
+test "a reading puts right a count that a minute's idling made wrong" {
+  var tracker = Tracker.new(4000, 42_000)
+  tracker.expect_period(16_667, 100)
+  expect count_up(edit tracker, [0, 16_690, 33_360], 7000) is :acquired(Match { number: 7002, .. })
+  var unread = copy tracker
+  expect unread.observe(60_064_680) == acquired(10_601, missed: 3598)
+  expect tracker.observe(60_064_680, 10_600) == acquired(10_600, missed: 3597)
+  expect tracker.observe(60_081_360, 10_601) == matched(10_601, missed: 0)
+}

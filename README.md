@@ -212,24 +212,36 @@ Past that, timing alone can't always tell a sway from jitter or strays. Good eve
 Misses and strays cost more in a sway than in a steady rhythm. At 3% over 32 beats and 1% jitter, about 3 runs in 100 are lost with 5% of each, and about a third with 15% of each.
 
 ## What's proved
-These hold for any events, readings, settings and expectation, in calls that return (proved.stet, and the claims in phaselock.stet).
-- Each match has a higher number than the one before, even across locks and whatever you tell it or withdraw, so no beat is matched twice. Two matched events are at least a third of the shortest period apart.
-- The number from `next_beat(now)` doesn't go down as time passes, even across locks, so long as events aren't dated before an earlier call's `now`. **With a `lead` it can,** after a nudge or a new lock, and asking never changes the tracker, so remember the highest number that you've acted on.
-- `next_beat` gives the first beat that has no event yet and is more than `lead` away.
-- Predicted beats are numbered one by one, and each is a period in your range after the one before. While there's a lock, an event in a predicted beat's window gets that beat's number, however many were missed.
-- While there's a lock, any other event that's in order is a stray, and leaves every prediction, status and `rhythm` exactly as it was.
-- A match's `error` is its event's distance from its beat, and is inside the window. A lock's predictions go on from the beat that its first match gives. A later match never moves its beat away from the event or past it.
+These hold for any events, readings, settings and expectation, so long as no call panics. The claims are in proved.stet and phaselock.stet.
+
+**Numbers and predictions**
+- Each match has a higher number than the one before, even across locks, so no beat is matched twice. Its `missed` is how many numbers were skipped since the previous match, or 0 if there was none.
+- Two matched events are at least a third of the shortest period apart.
+- The number from `next_beat(now)` doesn't go down as time passes, even across locks, so long as events aren't dated before an earlier call's `now`. **With a `lead` it can,** after a nudge or a new lock, so remember the highest number that you've acted on. Asking never changes the tracker.
+- `next_beat` gives the first beat after the latest match that's more than `lead` away.
+- Predicted beats are numbered one by one, and the time from each to the next is in your range.
 - `rhythm` is none just when the status is `:searching`. Its period is in your range, and is within a tick of the time between any two neighboring predictions. Coasting doesn't change the period, the jitter or the window.
-- Skipping beats doesn't end a lock, however long it goes on, unless too many are missed in a row. That's proved for a run that starts at any match that leaves the lock standing, has no strays after that, and has every event within 40% of the window of its prediction. That predictions stay so close is only tested.
-- No strays end a lock while two beats in three get their event. That's proved for a run that starts with the lock, has no stretch that's more than five events short of two in three, and has every match within 40% of the window of its prediction, with a tick to spare.
+
+**Matches and strays**
+- While there's a lock, an event in a predicted beat's window gets that beat's number, however many were missed. Any other event that's in order is a stray, and leaves every prediction, status and `rhythm` exactly as it was.
+- A match's `error` is its event's distance from its beat, and is inside the window. A lock's predictions go on from the beat that its first match gives. A later match never moves its beat away from the event or past it.
+
+**Keeping and losing a lock**
 - A lock is over once `max_misses + 1` windows in a row have closed without an event, even if no event comes again.
-- While a period is expected, `rhythm`'s period and the time between neighboring predictions are in the band. Only telling it or withdrawing changes the expectation.
+- Short of that, skipping beats doesn't end a lock, however long it goes on. That's proved from any match on, so long as the lock survived that match, no strays follow, and each later error is at most 40% of the window.
+- Nor do strays end a lock while two beats in three get their event. That's proved so long as two things have held since the lock began: no stretch is more than five events short of two in three, and each error is at least a tick under 40% of the window.
+
+**Expecting a period**
+- While a period is expected, `rhythm`'s period and the time between neighboring predictions are in the band. Only `expect_period` and `withdraw_expectation` change what's expected.
 - `expect_period` fails just when the period is outside your range, and then changes nothing. It ends a lock whose period is outside the band. Otherwise it changes no prediction, status or `rhythm`, and withdrawing never does. Neither forgets an event.
-- Three events that meet the rule above start a lock. One that meets the rule for waking does too, with its beat's number unless it takes a reading, an error of 0 and the old period. Both proofs take the code's word for what's a bounce, and the first also for what's too soon after a match.
-- An event that acquires takes its reading, unless that would go back on a number as described above. `missed` is the numbers skipped since the previous match, or 0 for a first lock. Any other reading leaves the answer and the tracker exactly as if there had been none.
+- While there's no lock, the third of three events that meet the rule under "Expecting a period" starts one. So does an event that meets the rule for waking. That event has an error of 0, and gets its beat's number unless it takes a reading, and the old period carries over. Which events count as bounces, or as too soon after the old lock's last match, is only tested.
+
+**Readings**
+- An event that acquires takes its reading if it's the first match, or if the reading is more than `max_misses` above the previous match. It never takes one that's at or below the previous match. One in between is taken unless the old lock missed that beat while coasting, but when that lock is taken to have stopped coasting is only tested.
+- A reading that isn't taken leaves the answer and the tracker exactly as if there had been none.
 - A reading doesn't change whether its own event fails, acquires or is matched, or its error. Until the next call that changes the tracker, it changes no predicted time, window, status or `rhythm`. That the same goes for later events is only tested.
 
-Otherwise the proofs take whatever the search and the filters propose, so they say nothing of whether a lock is found or how good it is. Of the window, they say only that it's `window_percent` of some period in your range.
+**The proofs don't say that the tracker is right about your rhythm.** They leave out whether the ordinary search finds a lock, whether errors stay as small as the rules above need, and whether a beat's number agrees with the true count. Of the window, they say only that it's `window_percent` of some period in your range.
 
 ## What's only tested
 - That the search finds the right period, and with the default settings seldom finds one in noise. The table of false locks was measured, and no test keeps it.

@@ -15,7 +15,7 @@ Changes of mode and bouncing pulses showed the two bugs below. Every run has the
 - Input: the range is 4,000 to 42,000 µs, and it expects 4,167 with a tolerance of 100. For k from 0 to 40, there's an event at 4,167k with the reading 1,000 + k. Straight after the last, tell it 16,667 with a tolerance of 100. Then come 183,347 [1,041], 200,014 [1,042], 216,681 [1,043] and so on.
 - Right answer: 216,681 acquires number 1,043 with none missed, since the ticket has an event that acquires take its reading. The counter never went back, and every refresh had an event. The telling ended the old lock at once, so it never coasted, and the last number that it predicted was 1,041.
 - What it did: it acquired number 1,046 with 5 missed, and was still 3 ahead of the counter 10,000 frames later. `restart()` didn't put that right, though a second's idling did.
-- Of the 110 changes among 24, 30, 48, 50, 60, 75, 90, 120, 144, 165 and 240 Hz, the 15 to a period over three times as long went wrong, by 2 to 9. They include 120 to 24 and 120 to 30.
+- Of the 110 changes among 24, 30, 48, 50, 60, 75, 90, 120, 144, 165 and 240 Hz, the 15 to a period about 3.2 times as long or more went wrong, by 2 to 9. They include 120 to 24 and 120 to 30.
 - README.md and NOTES.md do say that such a lock "is taken to have coasted until the next event", and a test keeps that for a restart. But the ticket doesn't allow it, and the open question in NOTES.md only tells the owner of a counter that was reset. Rule 1 still has to hold for a caller who asks for the next beat late in the gap, and only then tells it.
 
 **2. A steady pulse with three or more echoes from the start may never get a lock.**

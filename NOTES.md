@@ -10,7 +10,7 @@
 4. While there's a lock, an event outside the window never moves a prediction.
 5. Too many misses in a row always end the lock, even if no event ever comes again, and however many strays come meanwhile.
 6. The period is always in the range that I gave. While I expect a period, it's also in the band: that period plus or minus my tolerance, ends included.
-7. A real rhythm is found and followed, and with the default settings noise isn't taken for one. A pulse that has a steady echo from the start may be taken for a faster rhythm, if my range allows one. While I expect a period, noise passes for a rhythm more often, and a wrong expectation may lock on to some of the beats.
+7. A real rhythm is found and followed, however often it bounces, if each burst is over within a third of my range's shortest period. With the default settings noise isn't taken for one. A pulse that has a steady echo from the start may be taken for a faster rhythm, if my range allows one. While I expect a period, noise passes for a rhythm more often, and a wrong expectation may lock on to some of the beats.
 8. A tempo that sways gently keeps its lock and its count with the default settings, whether it sways from the start or after a long steady stretch. Gently includes 3% either way over 32 beats, with each tap within about 4% of a period of its beat.
 9. On a steady rhythm, nudges get gentler, and predictions are nearer the true beats than the events are.
 10. Skipping beats never costs me the lock or the count, unless I miss too many in a row. While the events fit the lock, the gaps are missed beats, however long that lasts and whatever other period in my range would fit. An odd stray among them doesn't change that. This stops at the first very long gap, at a gap straight after a lock on three events, and at heavy jitter, since the window doesn't widen while coasting.
@@ -36,6 +36,8 @@
 - A new lock can't start within half the old period of the old lock's last match.
 - The search looks at the latest 32 events, including a lost lock's strays. It needs two of them to be at most 8 beats apart, no more than `max_misses` misses in a row, and jitter of at most half the window.
 - The search ignores an event that follows another by less than half the shortest period's window, so a bouncing switch counts once. That goes by my range, whatever I expect. Such a bounce never starts a lock, even by waking.
+- A burst starts at an event that's more than a third of my range's shortest period after the one before. If there's an extra event for every two bursts, the latest 32 bursts are also searched as if each were one event, both for a lock and for a new pace. A burst is a stray if none of it was matched.
+- A rhythm that only the bursts show needs twice the evidence to start a lock. If they show one better than the events do, the ordinary search only locks on a burst's first event.
 - An expectation stands until I replace or withdraw it, and meanwhile its band stands in for my range in searching, following and giving way.
 - While I expect a period, three unmatched events in a row start a lock, if each gap is a whole number of those periods, give or take half a window, and skips at most `max_misses` beats. A restart or any match breaks the row, even a match of a bounce. The ordinary search wins a tie.
 - A lock on three events starts on the line that fits them best, with its period kept in the band.

@@ -47,6 +47,8 @@ Times are whole ticks of any clock that doesn't go backward, such as `(Clock.mon
 
 A lock takes about six clean events, and more if they're noisy, or three if you say what period to expect. Give the narrowest range that you can, so that it can't lock on to every other beat. That takes a longest period of at most about 1.9 times the shortest, since a pace that's just out of range is followed too.
 
+A switch may bounce any number of times, **so long as each burst is over within a third of your range's shortest period.** A steady pulse then locks within 20 beats. The first event of each burst takes the beat, and the rest are strays. Longer bursts may never get a lock, so start the range as high as you can.
+
 **A pulse that has a steady echo from the start may be taken for a faster rhythm,** if the range allows one. With a range of 100 to 1,500, pulses 500 apart that each echo 200 later lock at 100, with three beats in five missed. A narrow range avoids that: with 360 to 700, they lock at 500. So does expecting 500.
 
 Noise is seldom taken for a rhythm with the default settings and no period expected, but **allowing many misses lets false locks last.** This is the share of the time that there was one over 100,000 random events, at the worst of the ranges and rates tried. It varies widely, and other runs with 100 misses allowed have reached 4%, or 25% with a window of 1%.
@@ -89,7 +91,7 @@ fn main() {
 
 The *band* is the period plus or minus the tolerance, ends included, cut off at your range. It stands in for the range, through lost locks and restarts, until you replace or withdraw it. If the latest lock's measured period is outside the band, that lock ends at once, and the numbering carries on as after a restart. Otherwise telling it changes no answer, and withdrawing never does. Neither forgets an event, so you can repeat yourself on every frame.
 
-There are then two quicker ways to lock. Both pass over a *bounce*, which is an event that follows another by less than half the window of your range's shortest period.
+There are then two quicker ways to lock. Both pass over a *bounce*, which here is an event that follows another by less than half the window of your range's shortest period. A switch whose bounces are further apart is left to the ordinary search.
 - **Three events in a row,** if none was matched and you haven't restarted since the first. Strays count, and so do events from before you told it. Each gap has to be a whole number of expected periods, give or take half that period's window, and may skip up to `max_misses` beats. As with any lock, the third has to be at least half the old period after the old lock's last match. The ordinary search still runs, and wins if both would lock on the same event.
 - **One event after a silence,** if it's the first since the lock's last match, and is in the window of one of that lock's beats. The lock has to have ended only by its misses, with no restart since, and no band that left out its period. The event gets that beat's number, or its reading, the beat moves to the event, and the period carries over. During the silence the status is `:searching`, and there are no predictions.
 
@@ -245,6 +247,7 @@ These hold for any events, readings, settings and expectation, so long as no cal
 
 ## What's only tested
 - That the search finds the right period, and with the default settings seldom finds one in noise. The table of false locks was measured, and no test keeps it.
+- That a bouncing switch locks within 20 beats, and gives way to a slower pace. The tests draw the settings, jitter of up to a tenth of the window, and up to 100 bounces a beat.
 - How close the predictions are, that nudges get gentler, that `rhythm` gives the true period and jitter, and that an ordinary error moves the phase by 1 - `confidence` of itself.
 - That predictions are nearer the true beats than the events are, from 10 ticks of jitter up, for periods of up to 10^13 ticks. And that rounding to ticks costs an exact rhythm no match, even if the window is one tick.
 - That it keeps its lock and count, with the default settings. Each of these is played 1,000 times. The rates were measured over 30,000.

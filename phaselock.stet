@@ -8,7 +8,7 @@ pub module
 
 import ./core/grid { same_first_after }
 import ./core/lock { Lock }
-import ./core/search { Search, is_bounce }
+import ./core/search { Search, is_bounce, is_in_burst }
 import ./core/settings { Settings }
 
 pub type Time = settings.Time
@@ -205,8 +205,9 @@ pub fn Tracker.observe(edit self, time: Time, reading: Reading? = none) -> Outco
 
   if @latest_event is some(latest) and time < latest { fail OutOfOrder { time, latest } }
   is_new_pulse = not (@latest_event is some(latest) and is_bounce(time - latest, @settings))
+  starts_burst = not (@latest_event is some(latest) and is_in_burst(time - latest, @settings))
   @latest_event = time
-  if is_new_pulse { @search.add(time) }
+  if is_new_pulse { @search.add(time, starts_burst) }
 
   if edit @lock is some(current) and current.is_live(time, @settings) {
     number = current.grid.beat_for(time) else {
@@ -217,6 +218,7 @@ pub fn Tracker.observe(edit self, time: Time, reading: Reading? = none) -> Outco
     error = Int(time - current.grid.time_of(number))
     missed = number - current.grid.number - 1
     current.accept(number, time, @settings)
+    @search.add_match(time)
 
     // If the lock is lost, the search only needs what has happened since it last ran smoothly.
     if current.runs_smoothly(@search) {
@@ -269,7 +271,7 @@ fn Tracker.woken_lock(self, time: Time) -> Lock? {
 }
 
 fn Tracker.fitted_lock(self, time: Time, lost_by: Time) -> Lock? {
-  fit = try (@search.best_fit(@settings) else @search.expected_fit(@settings))
+  fit = try (@search.starting_fit(@settings) else @search.expected_fit(@settings))
   number = @lock.map(lost => lost.number_for(fit, time, lost_by, @settings)) else fit.beats
   Lock.new(fit, time, number, @settings)
 }

@@ -269,7 +269,8 @@ fn Model.observe(edit self, edit tracker: Tracker, time: Int, reading: Reading?)
   may_lock = is_pulse and tracker.status(time) == :searching
   is_first = tracker.lock is none
   var search = copy tracker.search
-  search.add(time)
+  starts_burst = not (tracker.latest_event is some(before) and time - before <= 83)
+  search.add(time, starts_burst)
   is_early = tracker.lock is some(lost) and F64(time - lost.latest_match) < lost.period() / 2.0
   if is_pulse { @row.push(time) }
 
@@ -281,7 +282,7 @@ fn Model.observe(edit self, edit tracker: Tracker, time: Int, reading: Reading?)
   answer = tracker.observe(time, reading)
   expect answer == @with_reading(outcome, reading)
 
-  span = search.best_fit(tracker.settings)?.beats else @span_of_three()
+  span = search.starting_fit(tracker.settings)?.beats else @span_of_three()
   if may_lock and @waking_number() is some(number) and @sleeper is some(lost) {
     expect outcome == :acquired(Match { number, error: 0, missed: number - lost.grid.number - 1 })
     expect tracker.rhythm(time)?.period == lost.period()

@@ -192,7 +192,13 @@ pub fn Lock.is_mistaken(self, search: Search, settings: Settings) -> Bool {
 
   // Strays are offbeats if there's more credit than the latest match alone could have earned.
   if @credit > credit_earned { return false }
-  search.best_fit(settings) is some(fit)
+  @sees_new_pace(search, settings)
+    or (search.by_bursts(settings) is some(bursts) and @sees_new_pace(bursts, settings))
+}
+
+fn Lock.sees_new_pace(self, search: Search, settings: Settings) -> Bool {
+  search.has_new_stray
+    and search.best_fit(settings) is some(fit)
     and @drifts_from(fit, settings)
     and search.strays_show(fit, settings)
 }

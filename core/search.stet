@@ -5,6 +5,9 @@
 // explains them than chance does. Missed beats count against a period that's too short, and strays
 // against one that's too long.
 //
+// A switch that bounces gives a burst of events on each beat, whose strays would outweigh its
+// rhythm. So where bursts are common, their first events are also searched by themselves.
+//
 // If a period is expected, three events that keep to it are enough, without being weighed.
 
 import math { tau }
@@ -19,6 +22,10 @@ const seed_beats = 8
 
 // The natural log of the odds against chance that a rhythm needs. Six clean events are enough.
 const weight_needed = 14.0
+
+// What a rhythm needs if only the first events of bursts show it. Leaving out the events that come
+// soon after another makes noise look more regular than it is.
+const burst_weight_needed = 2.0 * weight_needed
 
 // How much more weight it needs than any other period. A few misses can make twice the true period
 // look as good, and a few strays half of it.
@@ -39,10 +46,14 @@ pub data Fit {
   weight: F64,
 }
 
-// The events are oldest first. Those that a live lock didn't match are also among the strays.
+// The events are oldest first. Those that a live lock didn't match are also among the strays. The
+// bursts are the events that started one, and the matches may include bounces. Each list keeps its
+// own latest, so some go further back than others.
 pub type Search {
   events: List<Time> = [],
   strays: List<Time> = [],
+  bursts: List<Time> = [],
+  matches: List<Time> = [],
   pub readonly unmatched: Size = 0,          // How many of the events came after the latest match.
   pub readonly has_new_stray: Bool = false,  // Whether there's been one since the latest match.
 }
@@ -61,13 +72,17 @@ pub fn is_bounce(gap: Int, settings: Settings) -> Bool {
   F64(gap) < settings.window_for(F64(settings.shortest)) / 2.0
 }
 
-pub fn Search.add(edit self, time: Time) {
+// Whether events this far apart may belong to one burst.
+pub fn is_in_burst(gap: Int, settings: Settings) -> Bool { gap <= settings.shortest / 3 }
+
+pub fn Search.add(edit self, time: Time, starts_burst: Bool = true) {
   claim @unmatched_event(0) == time
   claim every back in 0..2 {
     @unmatched_event(back + 1) == (old self).unmatched_event(back)
   }
 
   keep(edit @events, time)
+  if starts_burst { keep(edit @bursts, time) }
   @unmatched = min(@unmatched + 1, events_kept)
 }
 
@@ -76,6 +91,8 @@ pub fn Search.note_stray(edit self, time: Time) {
   keep(edit @strays, time)
   @has_new_stray = true
 }
+
+pub fn Search.add_match(edit self, time: Time) { keep(edit @matches, time) }
 
 pub fn Search.note_match(edit self) {
   @unmatched = 0
@@ -90,6 +107,8 @@ fn keep(edit latest: List<Time>, time: Time) {
 pub fn Search.clear(edit self) {
   @events.clear()
   @strays.clear()
+  @bursts.clear()
+  @matches.clear()
   @unmatched = 0
   @has_new_stray = false
 }
@@ -97,6 +116,32 @@ pub fn Search.clear(edit self) {
 pub fn Search.is_mostly_strays(self) -> Bool {
   oldest = @events.first() else return false
   2 * @strays.count(time => time >= oldest) > @events.size
+}
+
+// The same search with each burst as one event, which is a stray if none of it was matched. It's
+// none unless the newest event is in a burst, and there's an extra event for every two bursts.
+pub fn Search.by_bursts(self, settings: Settings) -> Search? {
+  oldest = try @events.first()
+  if not is_in_burst((try @events.last()) - (try @bursts.last()), settings) { return none }
+  if 2 * @events.size < 3 * @bursts.count(start => start >= oldest) { return none }
+  strays = @bursts.filter(start => {
+    not @matches.any(time => time >= start and is_in_burst(time - start, settings))
+  })
+
+  has_new_stray = strays.last() is some(stray) and @matches.count(time => time > stray) <= 1
+  Search { events: @bursts, strays, has_new_stray }
+}
+
+// The rhythm for a lock to start on. If the bursts show one best, only the first event of a burst
+// starts it, since a lock on a later one could leave the first outside its windows.
+pub fn Search.starting_fit(self, settings: Settings) -> Fit? {
+  fit = @best_fit(settings)
+  starts_burst = @bursts.last() == @events.last()
+  if fit is none and not starts_burst { return none }
+  bursts = @by_bursts(settings) else return fit
+  of_bursts = bursts.best_fit(settings) else return fit
+  if of_bursts.weight < (fit?.weight else burst_weight_needed) { return fit }
+  if starts_burst { of_bursts } else { none }
 }
 
 // The weightiest rhythm, if it has enough weight and no other period comes close.

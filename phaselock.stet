@@ -278,12 +278,13 @@ fn Tracker.fitted_lock(self, time: Time, lost_by: Time) -> Lock? {
 
 // Ends the lock and starts the search afresh, for when you know that the pace has jumped. The
 // numbering carries on.
-pub fn Tracker.restart(edit self) {
-  claim every now: Time { @status(now) == :searching }
+pub fn Tracker.restart(edit self, now: Time? = none) {
+  claim every time: Time { @status(time) == :searching }
   claim @has_same_beats(old self) and @lost_by == old @lost_by
   claim @latest_match() == (old self).latest_match() and @limits() == (old self).limits()
   claim @expectation() == (old self).expectation()
 
+  _ = now
   if edit @lock is some(current) { current.give_up() }
   @search.clear()
 }
@@ -291,18 +292,20 @@ pub fn Tracker.restart(edit self) {
 // Expects a period, give or take a tolerance, until that's replaced or withdrawn. Meanwhile that
 // band stands in for the range. A lock whose period is outside it ends, and the numbering carries
 // on. No event is forgotten, so it's safe to repeat.
-pub fn Tracker.expect_period(edit self, period: Ticks, tolerance: Ticks) fails OutOfRange {
+pub fn Tracker.expect_period(edit self, period: Ticks, tolerance: Ticks, now: Time? = none)
+    fails OutOfRange {
   claim fails == (period < old @settings.shortest or period > old @settings.longest)
   claim if fails { identical(self, old self) } else { @expectation() == (period, tolerance) }
   claim @has_same_beats(old self) and @latest_match() == (old self).latest_match()
   claim @limits() == (old self).limits()
   claim identical((@search, @latest_event, @lost_by), old (@search, @latest_event, @lost_by))
   claim if succeeds and old @lock is some(held) and not held.is_near(period, tolerance) {
-    every now: Time { @status(now) == :searching }
+    every time: Time { @status(time) == :searching }
   } else {
     identical(@lock, old @lock)
   }
 
+  _ = now
   @settings = @settings.expecting(period, tolerance)
   if edit @lock is some(latest) and not latest.is_in_band(@settings) { latest.give_up() }
 }

@@ -1,6 +1,6 @@
 // Numbering the beats by readings of the caller's own counter. Times are in milliseconds.
 
-import phaselock { Match, OutOfOrder, Outcome, Reading, Tracker }
+import phaselock { Match, OutOfOrder, Outcome, Reading, Time, Tracker }
 import random
 import ./expecting { expecting, locks, train }
 import ./signals { ticks }
@@ -110,6 +110,76 @@ test "a restarted lock has used the numbers that it would have missed by the nex
   var ignored = copy taken
   expect taken.observe(start + 1000, lowest) == acquired(lowest, missed: lowest - 41)
   expect ignored.observe(start + 1000, lowest - 1) == acquired(own_count, missed: own_count - 41)
+}
+
+test "a restart that gives its time frees the numbers after that, and counts as before" {
+  (now, has_readings, number): (Time?, Bool, Int) =
+    each((some(20_000), true, 43), (some(20_000), false, 62), (none, true, 62))
+  var tracker = expecting()
+  for k in 0..=40 { _ = tracker.observe(500 * k, k) }
+  tracker.restart(now)
+  outcomes = List.filled_by(3, k => {
+    tracker.observe(30_000 + 500 * k, if has_readings { Reading.of(41 + k) } else { none })
+  })
+
+  expect outcomes == [:searching, :searching, acquired(number, missed: number - 41)]
+}
+
+// A display, in microseconds, that has drawn refreshes 1,000 to 1,040 from time 0.
+fn display(period: Int) -> Tracker {
+  var tracker = Tracker.new(4000, 42_000)
+  tracker.expect_period(period, 100)
+  for k in 0..=40 { _ = tracker.observe(period * k, 1000 + k) }
+  tracker
+}
+
+// The old lock's window for 1,043 closes after 179,806.
+test "a slower mode takes its reading, unless the old lock had missed that beat when it was told" {
+  (now, number): (Time?, Int) = each(
+    (some(166_680), 1043),
+    (some(0), 1043),
+    (some(179_806), 1043),
+    (some(179_807), 1046),
+    (none, 1046),
+  )
+
+  var tracker = display(4167)
+  tracker.expect_period(16_667, 100, now)
+  expect count_up(edit tracker, train(183_347, 16_667, 3), 1041)
+    == acquired(number, missed: number - 1041)
+  expect next(tracker, 216_681) == (number + 1, 233_348)
+}
+
+test "only the call that ends a lock says when it ended" {
+  (first, second, number): (Time?, Time, Int) =
+    each((some(166_680), 183_000, 1043), (none, 166_680, 1046))
+  var tracker = display(4167)
+  tracker.expect_period(16_667, 100, first)
+  if each(true, false) {
+    tracker.expect_period(16_667, 100, second)
+  } else {
+    tracker.restart(second)
+  }
+
+  expect count_up(edit tracker, train(183_347, 16_667, 3), 1041)
+    == acquired(number, missed: number - 1041)
+}
+
+const hertz = [24, 30, 48, 50, 60, 75, 90, 120, 144, 165, 240]
+
+test "every change of mode is numbered by the counter, if it's told at the last old frame" {
+  before = ticks(1e6 / F64(each(hertz)))
+  after = ticks(1e6 / F64(each(hertz)))
+  var tracker = display(before), numbered = 0
+  tracker.expect_period(after, 100, now: 40 * before)
+  for k in 1..=300 {
+    if tracker.observe(40 * before + k * after, 1040 + k) is :acquired(found) | :matched(found) {
+      expect found.number == 1040 + k
+      numbered += 1
+    }
+  }
+
+  expect numbered >= 295
 }
 
 // In microseconds. Without readings, the count is soon wrong.

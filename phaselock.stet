@@ -437,6 +437,15 @@ pub spec fn Tracker.was_lost_before(self, now: Time) -> Bool {
   @lost_by is some(time) and time < now
 }
 
+pub spec fn Tracker.has_no_event_after(self, now: Time) -> Bool {
+  if @latest_event is some(latest) { latest <= now }
+}
+
+// Whether the lock has been given up, and is known to have coasted no later than this.
+pub spec fn Tracker.was_ended_by(self, now: Time) -> Bool {
+  @lock is some(held) and held.is_given_up and @lost_by is some(time) and time <= now
+}
+
 // Whether a number is above the latest match's, and above each beat that its lock has coasted
 // through, if the next event is at this time.
 pub spec fn Tracker.is_unused(self, number: Int, time: Time) -> Bool {

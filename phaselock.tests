@@ -215,6 +215,13 @@ type Model {
   matched: Int? = none,      // The number of the latest match.
   used: Int? = none,         // The highest number that was matched, or missed while coasting.
   coaster: Lock? = none,     // The latest lock, until an event finds it over or ends it.
+  ended_at: Int? = none,     // The time that was given by a call that ended it.
+}
+
+// A call ends the latest lock, unless something other than misses has already.
+fn Model.end_lock(edit self, now: Int?) {
+  if @sleeper is not none { @ended_at = now }
+  @sleeper = none
 }
 
 fn Model.allows(self, period: F64) -> Bool {
@@ -250,8 +257,9 @@ fn Model.periods_in(self, gap: Int) -> Int? {
 // Uses up the number of each beat that the lock has coasted through by this time.
 fn Model.coast(edit self, time: Int) {
   grid = (@coaster else return).grid
+  until = min(time, @ended_at else time)
   for beat in grid.number + 1..=grid.number + @max_misses {
-    if grid.time_of(beat) + grid.window() < time { @used = beat }
+    if grid.time_of(beat) + grid.window() < until { @used = max(@used else beat, beat) }
   }
 }
 
@@ -296,6 +304,7 @@ fn Model.observe(edit self, edit tracker: Tracker, time: Int, reading: Reading?)
     @row.clear()
     @sleeper = if tracker.status(time) == :searching { none } else { tracker.lock }
     @coaster = @sleeper
+    @ended_at = none
     @matched = found.number
     @used = found.number
   }
@@ -308,10 +317,12 @@ test "any mix of events, readings, tellings and restarts agrees with the model" 
   for _ in 0..400 {
     near_count = max((model.matched else 0) + rng.between(-3, 20), 0)
     reading = if rng.chance(0.5) { Reading.of(near_count) } else { none }
+    called_at = if rng.chance(0.7) { Time.of(now + rng.between(-2000, 4000)) } else { none }
     match rng.below(30) {
       0 => {
-        tracker.restart()
-        model = Model { ..model, row: [], sleeper: none }
+        tracker.restart(called_at)
+        model.end_lock(called_at)
+        model.row.clear()
       }
       1 => {
         tracker.withdraw_expectation()
@@ -319,9 +330,11 @@ test "any mix of events, readings, tellings and restarts agrees with the model" 
       }
       2..=4 => {
         (period, tolerance) = (pace + rng.between(-5, 5), [0, 10, 25, 2000][rng.below(4)])
-        tracker.expect_period(period, tolerance) catch _ { continue }
+        tracker.expect_period(period, tolerance, called_at) catch _ { continue }
         model.told = (period, tolerance)
-        if model.sleeper is some(lost) and not model.allows(lost.period()) { model.sleeper = none }
+        if model.sleeper is some(lost) and not model.allows(lost.period()) {
+          model.end_lock(called_at)
+        }
       }
       5 => pace = 250 * rng.between(1, 6)
       6..=7 => {

@@ -7,9 +7,18 @@ pub data Event { time: Time, reading: Reading? }
 
 pub type Call =
   | observe(Time, Reading?)
-  | restart
-  | expect_period(Ticks, Ticks)
+  | restart(Time?)
+  | expect_period(Ticks, Ticks, Time?)
   | withdraw_expectation
+
+// The time that a call gives, if any.
+fn Call.time(self) -> Time? {
+  match self {
+    :observe(time, _) => time
+    :restart(now) | :expect_period(_, _, now) => now
+    :withdraw_expectation => none
+  }
+}
 
 // Whatever is called, the matches' numbers only go up, so no beat is matched twice.
 pub fn matched_numbers(edit tracker: Tracker, calls: [Call]) -> List<Int> {
@@ -22,8 +31,10 @@ pub fn matched_numbers(edit tracker: Tracker, calls: [Call]) -> List<Int> {
     }
 
     match call {
-      :restart => tracker.restart()
-      :expect_period(period, tolerance) => tracker.expect_period(period, tolerance) catch _ {}
+      :restart(now) => tracker.restart(now)
+      :expect_period(period, tolerance, now) => {
+        tracker.expect_period(period, tolerance, now) catch _ {}
+      }
       :withdraw_expectation => tracker.withdraw_expectation()
       :observe(time, reading) => {
         outcome = tracker.observe(time, reading) catch _ { continue }
@@ -36,7 +47,7 @@ pub fn matched_numbers(edit tracker: Tracker, calls: [Call]) -> List<Int> {
 }
 
 // The next beat's number doesn't go down as time passes, whatever happens in between. That includes
-// losing the lock and finding another.
+// losing the lock and finding another, so long as no call gives a time before the first question's.
 pub fn next_number_never_falls(
   edit tracker: Tracker,
   before: Time,
@@ -54,18 +65,59 @@ pub fn next_number_never_falls(
     invariant (tracker.has_same_beats(start) and not tracker.was_lost_before(before))
       or (tracker.latest_match() is some((number, _)) and number + 1 >= earlier.number)
 
+    if call.time() is some(time) and time < before { continue }
     match call {
-      :restart => tracker.restart()
-      :expect_period(period, tolerance) => tracker.expect_period(period, tolerance) catch _ {}
-      :withdraw_expectation => tracker.withdraw_expectation()
-      :observe(time, reading) => if time >= before {
-        _ = tracker.observe(time, reading) catch _ { continue }
+      :restart(now) => tracker.restart(now)
+      :expect_period(period, tolerance, now) => {
+        tracker.expect_period(period, tolerance, now) catch _ {}
       }
+      :withdraw_expectation => tracker.withdraw_expectation()
+      :observe(time, reading) => _ = tracker.observe(time, reading) catch _ { continue }
     }
   }
 
   later = tracker.next_beat(after) else return true
   later.number >= earlier.number
+}
+
+// If a restart or a telling ends a lock and gives its time, the number that was next at that time
+// is still free, as is any higher one. The next lock takes it as a reading, whenever that starts.
+pub fn timed_end_frees_the_next_number(
+  edit tracker: Tracker,
+  now: Time,
+  told: (Ticks, Ticks)?,
+  calls: [Call],
+) -> Bool {
+  proved require tracker.has_no_event_after(now)
+  claim result
+
+  spec start = tracker
+  next = tracker.next_beat(now) else return true
+  match told {
+    some((period, tolerance)) => tracker.expect_period(period, tolerance, now) catch _ {}
+    none => tracker.restart(now)
+  }
+
+  if tracker.status(now) != :searching { return true }
+  for call in calls {
+    invariant tracker.has_same_beats(start) and tracker.was_ended_by(now)
+
+    match call {
+      :restart(later) => tracker.restart(later)
+      :expect_period(period, tolerance, later) => {
+        tracker.expect_period(period, tolerance, later) catch _ {}
+      }
+      :withdraw_expectation => tracker.withdraw_expectation()
+      :observe(time, reading) => {
+        outcome = tracker.observe(time, reading) catch _ { continue }
+        :acquired(found) = outcome else continue
+        given = reading else return true
+        return given < next.number or found.number == given
+      }
+    }
+  }
+
+  true
 }
 
 // Predicted beats are numbered one by one, whether or not they get events, and each is a plausible

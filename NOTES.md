@@ -1,10 +1,10 @@
 # Notes
 
 ## Open questions
-- What should a reading that's too low do, as from a counter that was reset? The ticket has an acquiring event always take its reading, but one that goes back on a number would break rules 1 to 3, so those come first and it's ignored. The tracker then stays ahead of the counter, and only a new tracker follows it down.
+None.
 
 ## Rules that must always hold
-1. The numbers of matches only go up, even from one lock to the next and whatever I tell it to expect, withdraw or give as a reading, and the number of the next beat with no lead never falls. With a lead it may, and asking never changes the tracker.
+1. The numbers of matches only go up, even from one lock to the next and whatever I tell it to expect, withdraw or give as a reading or a time, and the number of the next beat with no lead never falls. That takes me to give no time that's earlier than a question I've asked. With a lead it may fall, and asking never changes the tracker.
 2. A beat that I missed still uses up its number.
 3. No beat gets two events.
 4. While there's a lock, an event outside the window never moves a prediction.
@@ -21,7 +21,8 @@
 
 ## Other rules
 - The first lock numbers its beats from 0, at the oldest event that fits it, unless it takes a reading.
-- Between locks, the silence is counted at the old pace and the new lock's own events at the new pace. The count never goes back on a number that was matched, or predicted while coasting. A lock that's restarted, or ended by a band, is taken to have coasted until the next event.
+- Between locks, the silence is counted at the old pace and the new lock's own events at the new pace. The count never goes back on a number that was matched, or predicted while coasting.
+- A lock that's restarted, or ended by a band, has coasted until the next event, or until the time that the call gave if that's earlier. A time before the latest event counts as that event's. The time changes nothing else, and nothing at all if the lock had already been ended.
 - Any event may come with a reading, from 0 to 10^18. An event that acquires a lock, in any way, takes its reading as its number, and later matches, predictions and locks count on from that. The beats missed are the numbers skipped since the previous match, or none for a first lock. Any other event's reading is ignored, and isn't remembered.
 - A reading is also ignored if it's too low. It has to be above the previous match's number, and above each beat that the old lock missed while coasting, of which there are at most `max_misses`. It may be below the tracker's own count.
 - A second event in a beat's window is a stray, even if it's nearer than the first.

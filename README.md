@@ -34,8 +34,8 @@ Times are whole ticks of any clock that doesn't go backward, such as `(Clock.mon
 | `next_beat(now, lead: 0)` | Returns the `number`, `time` and `window` of the first beat that has no event yet and is more than `lead` away, or none while searching. |
 | `status(now)` | Returns `:searching`, `:locked`, or `:coasting` if a beat has been missed since the latest match. |
 | `rhythm(now)` | Returns the measured `period` and `jitter`, which includes the rounding to ticks, and a `confidence` from 0 to 1, or none while searching. |
-| `restart()` | Ends the lock and searches again. The numbering carries on. |
-| `expect_period(period, tolerance)` | Says what period to expect, as described below. It fails, and changes nothing, if the period is outside the range. |
+| `restart(now: none)` | Ends the lock and searches again. The numbering carries on. If you give readings, give the time too, as described below. |
+| `expect_period(period, tolerance, now: none)` | Says what period to expect, as described below. The time is as for `restart`. It fails, and changes nothing, if the period is outside the range. |
 | `withdraw_expectation()` | Goes back to the whole range, with no period expected. |
 
 `Tracker.new` has two options.
@@ -149,9 +149,11 @@ fn main() {
 
 **A reading is used only by an event that acquires a lock,** whether by the ordinary search, three events or waking. Its beat takes the reading as its number, and later matches, predictions and locks count on from there. `missed` is still how many numbers were skipped since the previous match, or 0 for a first lock. On an event that's matched, is a stray or leaves the tracker searching, a reading is ignored and isn't remembered. A reading changes nothing but numbers and `missed`.
 
-**A reading that would go back on a number is ignored too,** since numbers only go up. It may be below the tracker's own count, but it has to be above the previous match's number, and above each beat that the old lock missed while coasting. A lock that was restarted, or ended by a band, is taken to have coasted until the next event. So a reading that's more than `max_misses` above the previous match is always high enough: by default, 47 is after beat 40.
+**A reading that would go back on a number is ignored too,** since numbers only go up. It may be below the tracker's own count, but it has to be above the previous match's number, and above each beat that the old lock missed while coasting. So a reading that's more than `max_misses` above the previous match is always high enough: by default, 47 is after beat 40.
 
-An event whose reading is ignored is answered just as if it had none, so compare the match's `number` with your reading. If the tracker is behind, `restart()` lets the next lock take a reading. If it's far ahead, because your counter was reset or wrapped around, or an earlier reading was too high, start a new `Tracker`.
+**If you give readings, also give `restart` and `expect_period` the time of the call,** as in `expect_period(16_667, 100, now: time)`. A lock that the call ends has then coasted only until that time, or until the next event if that's earlier. With no time it's taken to have coasted until the next event, so after a change from 240 to 60 Hz a correct reading is too low, and the numbers stay 3 ahead. A time before the latest event counts as that event's, and otherwise the time changes nothing. Don't give one that's earlier than a question that you've already asked, or the next beat's number may fall.
+
+An event whose reading is ignored is answered just as if it had none, so compare the match's `number` with your reading. If the tracker is behind, `restart()` lets the next lock take a reading. If it's far ahead, because your counter was reset, wrapped around or stopped during a silence, or an earlier reading was too high, start a new `Tracker`.
 
 ## Offbeats and rests
 Once there's a lock, and **while at least two beats in three still get an event that's on time, events between the beats are strays,** however many and however regular they are. The lock keeps its period and its count. With more rests than that, it may give way. Too many misses in a row always end it, however many strays come meanwhile.
@@ -219,7 +221,7 @@ These hold for any events, readings, settings and expectation, so long as no cal
 **Numbers and predictions**
 - Each match has a higher number than the one before, even across locks, so no beat is matched twice. Its `missed` is how many numbers were skipped since the previous match, or 0 if there was none.
 - Two matched events are at least a third of the shortest period apart.
-- The number from `next_beat(now)` doesn't go down as time passes, even across locks, so long as events aren't dated before an earlier call's `now`. **With a `lead` it can,** after a nudge or a new lock, so remember the highest number that you've acted on. Asking never changes the tracker.
+- The number from `next_beat(now)` doesn't go down as time passes, even across locks, so long as no event, restart or telling is dated before an earlier call's `now`. **With a `lead` it can,** after a nudge or a new lock, so remember the highest number that you've acted on. Asking never changes the tracker.
 - `next_beat` gives the first beat after the latest match that's more than `lead` away.
 - Predicted beats are numbered one by one, and the time from each to the next is in your range.
 - `rhythm` is none just when the status is `:searching`. Its period is in your range, and is within a tick of the time between any two neighboring predictions. Coasting doesn't change the period, the jitter or the window.
@@ -239,7 +241,8 @@ These hold for any events, readings, settings and expectation, so long as no cal
 - While there's no lock, the third of three events that meet the rule under "Expecting a period" starts one. So does an event that meets the rule for waking. That event has an error of 0, and gets its beat's number unless it takes a reading, and the old period carries over. Which events count as bounces, or as too soon after the old lock's last match, is only tested.
 
 **Readings**
-- An event that acquires takes its reading if it's the first match, or if the reading is more than `max_misses` above the previous match. It never takes one that's at or below the previous match. One in between is taken unless the old lock missed that beat while coasting, but when that lock is taken to have stopped coasting is only tested.
+- An event that acquires takes its reading if it's the first match, or if the reading is more than `max_misses` above the previous match. It never takes one that's at or below the previous match. One in between is taken unless the old lock missed that beat while coasting, but when that lock is taken to have stopped coasting is only tested, apart from the next rule.
+- If a restart or a telling ends a lock, and gives a time that's no earlier than the latest event, the next lock takes any reading from the number that `next_beat` had for that time upward.
 - A reading that isn't taken leaves the answer and the tracker exactly as if there had been none.
 - A reading doesn't change whether its own event fails, acquires or is matched, or its error. Until the next call that changes the tracker, it changes no predicted time, window, status or `rhythm`. That the same goes for later events is only tested.
 
@@ -266,7 +269,7 @@ These hold for any events, readings, settings and expectation, so long as no cal
 - That a sway of 3% over 32 beats is followed, with a fixed pattern of taps up to 21 ms off a 500 ms beat. The figures for sways past the two limits were measured, and no test keeps them.
 - That skipping beats keeps the lock and the count with larger errors, or among strays. The tests have an event on every 2nd to 7th beat at 2% jitter, alone or with random strays or echoes, where 1 run in 40 may lose count. They also skip up to 4,000 beats at a time, with events a few ticks off, and up to 600 with one stray after the first gap. With mixed gaps of up to 100 beats at 2% jitter, 14 runs in 1,000 go wrong and the test allows 30. The tables of long gaps and the figures for every fourth beat were measured, and no test keeps them.
 - That offbeats keep the lock and the count with larger errors, with coarse ticks, or after a stretch of skipped beats. The tests draw the settings, the rests and up to 40 offbeats a beat for exact events, and try up to 3% jitter with the default settings. With triplets at 1% jitter, and a rest on one beat in four by chance, 15 runs in 1,000 lose the lock, as they do without the triplets, and the test allows 20 in 400.
-- That no other event starts a lock, unless the ordinary search finds one, and which way of locking wins a tie. A slow model checks that, along with bounces, how soon a lock may start and a first lock's number, over drawn mixes of events, tellings and restarts.
+- That no other event starts a lock, unless the ordinary search finds one, and which way of locking wins a tie. A slow model checks that, along with bounces, how soon a lock may start, a first lock's number and how long an ended lock coasted, over drawn mixes of events, tellings and restarts.
 - That three exact events give the expected period and an error of 0, and that a lock follows and gives way as if the band were its range.
 - That locks on three events, and woken ones, go on to follow jittery taps, a gentle sway and a display that draws in bursts. The tables and figures under "Expecting a period" were measured, and tests keep only the example and the three wrong paces.
 - That readings change nothing but numbers over a whole run. A tracker with drawn readings is compared with one that has none, through events, tellings and restarts.

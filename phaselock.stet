@@ -57,7 +57,10 @@ pub type Tracker {
   search: Search,
   lock: Lock?,
   latest_event: Time?,
-  lost_by: Time? = none,  // The first event that found the lock over, or that ended it.
+
+  // The first event that found the lock over or that ended it, or the time that was given by a call
+  // that ended it.
+  lost_by: Time? = none,
 }
   claim if @lock is some(current) {
     current.obeys(@settings) and @latest_event is some(latest) and current.latest_match <= latest
@@ -65,7 +68,7 @@ pub type Tracker {
 
   claim if @lost_by is some(time) {
     @latest_event is some(latest)
-      and time <= latest
+      and (time <= latest or @lock?.is_given_up == true)
       and if @lock is some(lost) { not lost.is_live(time, @settings) }
   }
 
@@ -140,9 +143,9 @@ pub fn Tracker.observe(edit self, time: Time, reading: Reading? = none) -> Outco
   }
 
   // It doesn't reuse the number of a beat that the lock coasted through before it was over.
-  claim if succeeds and @lost_by is some(lost_by) { lost_by == ((old @lost_by) else time) }
+  claim if succeeds and @lost_by is some(lost_by) { lost_by == (old self).coasted_until(time) }
   claim if succeeds and result is :acquired(found) | :matched(found) and old @lock is some(held) {
-    open = held.grid.first_open((old @lost_by) else time)
+    open = held.grid.first_open((old self).coasted_until(time))
     found.number >= min(open, held.grid.number + @settings.max_misses + 1)
   }
 
@@ -235,7 +238,7 @@ pub fn Tracker.observe(edit self, time: Time, reading: Reading? = none) -> Outco
     return :matched(Match { number, error, missed })
   }
 
-  lost_by = @lost_by else time
+  lost_by = min(@lost_by else time, time)
   @lost_by = lost_by
   if is_new_pulse and @acquire(time, lost_by, reading) is some(first) {
     :acquired(first)
@@ -277,37 +280,46 @@ fn Tracker.fitted_lock(self, time: Time, lost_by: Time) -> Lock? {
 }
 
 // Ends the lock and starts the search afresh, for when you know that the pace has jumped. The
-// numbering carries on.
+// numbering carries on. The lock has coasted until the next event, or until now if that's earlier.
 pub fn Tracker.restart(edit self, now: Time? = none) {
   claim every time: Time { @status(time) == :searching }
-  claim @has_same_beats(old self) and @lost_by == old @lost_by
+  claim @has_same_beats(old self) and @lost_by == (old self).lost_by_after_ending(now)
   claim @latest_match() == (old self).latest_match() and @limits() == (old self).limits()
   claim @expectation() == (old self).expectation()
 
-  _ = now
-  if edit @lock is some(current) { current.give_up() }
+  @end_lock(now)
   @search.clear()
 }
 
 // Expects a period, give or take a tolerance, until that's replaced or withdrawn. Meanwhile that
 // band stands in for the range. A lock whose period is outside it ends, and the numbering carries
-// on. No event is forgotten, so it's safe to repeat.
+// on as after a restart. No event is forgotten, so it's safe to repeat.
 pub fn Tracker.expect_period(edit self, period: Ticks, tolerance: Ticks, now: Time? = none)
     fails OutOfRange {
   claim fails == (period < old @settings.shortest or period > old @settings.longest)
   claim if fails { identical(self, old self) } else { @expectation() == (period, tolerance) }
   claim @has_same_beats(old self) and @latest_match() == (old self).latest_match()
   claim @limits() == (old self).limits()
-  claim identical((@search, @latest_event, @lost_by), old (@search, @latest_event, @lost_by))
+  claim identical((@search, @latest_event), old (@search, @latest_event))
   claim if succeeds and old @lock is some(held) and not held.is_near(period, tolerance) {
-    every time: Time { @status(time) == :searching }
+    @lost_by == (old self).lost_by_after_ending(now)
+      and every time: Time { @status(time) == :searching }
   } else {
-    identical(@lock, old @lock)
+    identical((@lock, @lost_by), old (@lock, @lost_by))
   }
 
-  _ = now
-  @settings = @settings.expecting(period, tolerance)
-  if edit @lock is some(latest) and not latest.is_in_band(@settings) { latest.give_up() }
+  told = @settings.expecting(period, tolerance)
+  if @lock is some(latest) and not latest.is_in_band(told) { @end_lock(now) }
+  @settings = told
+}
+
+// Only the call that ends a lock says when it stopped coasting, which wasn't before an event that
+// found it live.
+fn Tracker.end_lock(edit self, now: Time?) {
+  edit current = @lock else return
+  if current.is_given_up { return }
+  current.give_up()
+  if @lost_by is none and now is some(time) { @lost_by = max(time, @latest_event else time) }
 }
 
 // Goes back to the whole range, with no period expected.
@@ -432,7 +444,16 @@ pub spec fn Tracker.is_like(self, other: Tracker) -> Bool {
     }
 }
 
-// Whether an event from before this time has found the lock over, or ended it.
+// When a lock that's over stopped coasting, if the next event is at this time.
+pub spec fn Tracker.coasted_until(self, time: Time) -> Time { min(@lost_by else time, time) }
+
+// What a call that ends the lock leaves as lost_by.
+pub spec fn Tracker.lost_by_after_ending(self, now: Time?) -> Time? {
+  if @lost_by is not none or @lock?.is_given_up != false { return @lost_by }
+  max(try now, try @latest_event)
+}
+
+// Whether the lock is known to have been over before this time.
 pub spec fn Tracker.was_lost_before(self, now: Time) -> Bool {
   @lost_by is some(time) and time < now
 }
@@ -452,7 +473,7 @@ pub spec fn Tracker.is_unused(self, number: Int, time: Time) -> Bool {
   held = @lock else return true
   number > held.grid.number
     and (number > held.grid.number + @settings.max_misses
-      or not held.grid.has_closed(number, @lost_by else time))
+      or not held.grid.has_closed(number, @coasted_until(time)))
 }
 
 // Whether there's a lock, and nothing has been seen that could count against it.

@@ -30,6 +30,26 @@ test "a display that's timed in whole milliseconds keeps its lock" {
   expect score.locks == 1 and score.slips == 0
 }
 
+// Whether there's one lock, and each later event is matched with its beat's number.
+fn keeps_count(edit tracker: Tracker, beats: [Int], time_of: fn(Int) -> Int) -> Bool {
+  outcomes = beats.map(k => tracker.observe(time_of(k)))
+  first = outcomes.find_where(outcome => outcome is :acquired(_)) else return false
+  for i in first + 1..beats.size {
+    if not (outcomes[i] is :matched(found) and found.number == beats[i]) { return false }
+  }
+
+  true
+}
+
+// Each period is a fraction of milliseconds. The first is 119.88 Hz.
+test "a display that's timed in whole milliseconds keeps its count on every sixth refresh" {
+  (over, under, is_expected) = each((1001, 120, false), (1001, 120, true), (1001, 100, false))
+  var tracker = Tracker.new(7, 42)
+  if is_expected { tracker.expect_period(8, 1) }
+  beats = List.filled_by(300, k => k) + List.filled_by(300, k => 305 + 6 * k)
+  expect keeps_count(edit tracker, beats, k => k * over / under)
+}
+
 // The range starts at the shortest period that's allowed, whose window is one tick.
 fn coarse_tracker(window_percent: WindowPercent) -> (Tracker, Int) {
   shortest = Int(100).ceil_div(window_percent)

@@ -72,6 +72,29 @@ test "rounding to ticks never costs an exact rhythm a match, whatever its period
   }
 }
 
+// The rounding drifts most slowly, and so misleads most, if some number of beats is nearly a whole
+// number of ticks. Half of the runs skip as many beats every time.
+test "rounding costs an exact rhythm no match when it skips up to six beats, after 12 in a row" {
+  var rng = random.new(u64(each(0..2000)))
+  var (tracker, shortest) = coarse_tracker(if rng.chance(0.5) { 15 } else { rng.between(1, 25) })
+  step = rng.between(2, 7)
+  cycle = F64([1, step, 1000][rng.below(3)])
+  simple = (cycle * F64(shortest) * (1.0 + 2.0 * rng.float())).round() / cycle
+  drift = 0.2 * (rng.float() - 0.5) * rng.float().powi(2)
+  period = (simple + drift).clamp(F64(shortest), F64(3 * shortest))
+  if rng.chance(0.3) { tracker.expect_period(ticks(period), 1) }
+  phase = rng.float()
+  unevenness = if rng.chance(0.5) { 0.0 } else { rng.float() }
+  var beats = List.filled_by(if rng.chance(0.5) { 12 } else { rng.between(13, 300) }, k => k)
+  for _ in 0..300 {
+    beats.push(
+      beats[beats.size - 1] + if rng.chance(unevenness) { rng.between(1, 7) } else { step }
+    )
+  }
+
+  expect keeps_count(edit tracker, beats, k => ticks(phase + F64(k) * period))
+}
+
 // Each event is as likely to be rounded up as down, so half are a whole window from their beats.
 test "beats that fall between two ticks keep their lock" {
   var (tracker, shortest) = coarse_tracker(each(1, 15, 25))

@@ -175,6 +175,8 @@ Since a stray never changes a prediction, **a new pace or phase that never lands
 
 Skipping leaves less room for error. An event that falls outside its window is a stray, so its beat is missed too: with an event on every fourth beat, one such event makes seven misses in a row, which ends the lock by default. So **at 5% jitter, an event on every fourth beat usually loses the lock:** within 150 events, 717 runs in 1,000 did, against 4 at 3% jitter. Raise `max_misses` to allow for that. Long gaps also make predictions less exact: from about 20 beats on they're as far from the true beats as the events are, and further if the tempo sways.
 
+Rounding to ticks costs an exact rhythm no match when it skips up to six beats at a time, after 12 or more in a row. That covers a display that's timed in whole milliseconds.
+
 **The first long gap is the risky one,** since the period may not be known well enough to cross it, the window doesn't widen while coasting, and a stray in one of its windows can pass for a change of pace. This is how many steady runs in 1,000 went wrong over 100 equal gaps.
 
 | Beats in a gap | 20 | 50 | 100 | 200 | 600 |
@@ -192,7 +194,7 @@ Skipping leaves less room for error. An event that falls outside its window is a
 | Up to 100 | 1 | 39 | 325 | 998 | all |
 
 ## A tempo that sways
-With the default settings, a sway is followed if the period changes by up to **0.6% a beat at 2% jitter**, or **1% a beat at 1% jitter**. It may be there from the start, or begin after a steady stretch. Jitter here is a standard deviation, as a share of the period, so 2% is 10 ms at 120 a minute.
+With the default settings, a sway is followed if the period changes by up to **0.6% a beat at 2% jitter**, or **1% a beat at 1% jitter**. It may be there from the start, or begin after a steady stretch. Jitter here is a standard deviation, as a share of the period, so 2% is 10 ms at 120 a minute. The window has to be at least two ticks wide, or a sway can't be told from rounding in time.
 
 The quicker a sway is, the shallower it has to be. This is how far the period may go either way.
 
@@ -252,7 +254,7 @@ These hold for any events, readings, settings and expectation, so long as no cal
 - That the search finds the right period, and with the default settings seldom finds one in noise. The table of false locks was measured, and no test keeps it.
 - That a bouncing switch locks within 20 beats, and gives way to a slower pace. The tests draw the settings, jitter of up to a tenth of the window, and up to 100 bounces a beat.
 - How close the predictions are, that nudges get gentler, that `rhythm` gives the true period and jitter, and that an ordinary error moves the phase by 1 - `confidence` of itself.
-- That predictions are nearer the true beats than the events are, from 10 ticks of jitter up, for periods of up to 10^13 ticks. And that rounding to ticks costs an exact rhythm no match, even if the window is one tick.
+- That predictions are nearer the true beats than the events are, from 10 ticks of jitter up, for periods of up to 10^13 ticks. And that rounding to ticks costs an exact rhythm no match, even if the window is one tick, and even if it skips up to six beats at a time after 12 in a row.
 - That it keeps its lock and count, with the default settings. Each of these is played 1,000 times. The rates were measured over 30,000.
 
   | Rhythm | Runs in 1,000 that go wrong | The test allows |

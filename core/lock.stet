@@ -4,6 +4,7 @@ import ./grid { FinePeriod, FineTime, Grid, fine_per_tick }
 import ./search { Fit, Search }
 import ./settings { Settings, Time }
 import ./steering { Steering }
+import ./streak { Streak }
 
 // Random events that fall in the window are half of it from their beats on average, and a rhythm
 // that the search would accept is at most 0.4 of it. A lock is given up in between.
@@ -29,6 +30,7 @@ const full_credit = run_among_strays * credit_earned
 pub type Lock {
   pub readonly grid: Grid,
   pub readonly steering: Steering,
+  streak: Streak,
   pub readonly latest_match: Time,
   pub readonly is_given_up: Bool = false,
   strain: F64 = 0.0,  // The average size of the latest errors, as a fraction of the window.
@@ -82,7 +84,8 @@ pub fn Lock.new(fit: Fit, time: Time, number: Int, settings: Settings) -> Lock {
 
   shift = part_of(on_event.window(), -fit.error / F64(on_event.window()))
   grid = Grid { ..on_event, phase: on_event.phase + shift }
-  Lock { grid, steering: Steering.new(fit, settings.window_for(fit.period)), latest_match: time }
+  steering = Steering.new(fit, settings.window_for(fit.period))
+  Lock { grid, steering, streak: Streak.of_fit(fit, time, settings), latest_match: time }
 }
 
 // A new lock with this one's period and numbers, if an event is in one of its windows and it wasn't
@@ -93,6 +96,7 @@ pub fn Lock.woken_by(self, time: Time) -> Lock? {
   Lock {
     grid: Grid { ..@grid, number, phase: middle_of(time) },
     steering: @steering.woken(),
+    streak: Streak.new(time),
     latest_match: time,
   }
 }
@@ -158,7 +162,8 @@ pub fn Lock.accept(edit self, beat: Int, time: Time, settings: Settings) {
   fine_error = middle_of(time) - predicted
   window = @grid.window()
   fraction = F64(fine_error) / F64(fine_per_tick) / F64(window)
-  nudge = @steering.learn(beats, fraction)
+  @streak.add(beats, time, settings)
+  nudge = @steering.learn(beats, fraction, @streak.leeway(@grid, fraction))
   @strain = strain_after(@strain, Int(time - @grid.time_of(beat)), window, fraction)
   @run = if beats == 1 { min(@run + 1, run_among_strays) } else { 1 }
   if beats > 1 { @gaps = min(@gaps + 1, gaps_before_doubt) }

@@ -19,6 +19,16 @@ const lead_kept = 0.98
 // Errors well under this many standard deviations of the jitter say little about which is better.
 const near_enough = 2.0
 
+// The bounds on a nudge.
+pub data Leeway { least: Nudge, most: Nudge }
+
+fn Leeway.limit(self, nudge: Nudge) -> Nudge {
+  Nudge {
+    phase: nudge.phase.clamp(@least.phase, @most.phase),
+    period: nudge.period.clamp(@least.period, @most.period),
+  }
+}
+
 pub type Steering {
   steady: Filter,
   swaying: Filter,
@@ -46,8 +56,9 @@ pub fn Steering.confidence(self, gap: Int) -> F64 {
 
 pub fn Steering.jitter(self) -> F64 { @blend(@steady.jitter, @swaying.jitter) }
 
-// Learns from a match this many beats after the previous one.
-pub fn Steering.learn(edit self, gap: Int, error: F64) -> Nudge {
+// Learns from a match this many beats after the previous one. The leeway only limits the nudge, so
+// the filters keep their own estimates for when it's lifted.
+pub fn Steering.learn(edit self, gap: Int, error: F64, leeway: Leeway?) -> Nudge {
   steady_error = @steady.learn(gap, error)
   swaying_error = @swaying.learn(gap, error)
 
@@ -57,11 +68,12 @@ pub fn Steering.learn(edit self, gap: Int, error: F64) -> Nudge {
     / (steady_error.powi(2) + swaying_error.powi(2) + slack.powi(2))
   @lead = (lead_kept * @lead + edge).clamp(0.0, lead_to_steer)
 
-  nudge = Nudge {
+  wanted = Nudge {
     phase: @blend(@steady.nudge.phase, @swaying.nudge.phase),
     period: @blend(@steady.nudge.period, @swaying.nudge.period),
   }
 
+  nudge = leeway.map(bounds => bounds.limit(wanted)) else wanted
   @steady.note_nudge(nudge)
   @swaying.note_nudge(nudge)
 

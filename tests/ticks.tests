@@ -30,15 +30,19 @@ test "a display that's timed in whole milliseconds keeps its lock" {
   expect score.locks == 1 and score.slips == 0
 }
 
-// Whether there's one lock, and each later event is matched with its beat's number.
-fn keeps_count(edit tracker: Tracker, beats: [Int], time_of: fn(Int) -> Int) -> Bool {
-  outcomes = beats.map(k => tracker.observe(time_of(k)))
-  first = outcomes.find_where(outcome => outcome is :acquired(_)) else return false
-  for i in first + 1..beats.size {
-    if not (outcomes[i] is :matched(found) and found.number == beats[i]) { return false }
+// The beat that's numbered 0, if there's one lock and each later event is matched with that count.
+fn counts_from(edit tracker: Tracker, beats: [Int], time_of: fn(Int) -> Int) -> Int? {
+  var zero: Int? = none
+  for k in beats {
+    match tracker.observe(time_of(k)) {
+      :searching if zero is none => {}
+      :acquired(found) if zero is none => zero = k - found.number
+      :matched(found) if zero == k - found.number => {}
+      else => return none
+    }
   }
 
-  true
+  zero
 }
 
 // Each period is a fraction of milliseconds. The first is 119.88 Hz.
@@ -47,7 +51,7 @@ test "a display that's timed in whole milliseconds keeps its count on every sixt
   var tracker = Tracker.new(7, 42)
   if is_expected { tracker.expect_period(8, 1) }
   beats = List.filled_by(300, k => k) + List.filled_by(300, k => 305 + 6 * k)
-  expect keeps_count(edit tracker, beats, k => k * over / under)
+  expect counts_from(edit tracker, beats, k => k * over / under) == 0
 }
 
 // The range starts at the shortest period that's allowed, whose window is one tick.
@@ -92,7 +96,7 @@ test "rounding costs an exact rhythm no match when it skips up to six beats, aft
     )
   }
 
-  expect keeps_count(edit tracker, beats, k => ticks(phase + F64(k) * period))
+  expect counts_from(edit tracker, beats, k => ticks(phase + F64(k) * period)) is not none
 }
 
 // Each event is as likely to be rounded up as down, so half are a whole window from their beats.

@@ -1,0 +1,66 @@
+// Follows a run of matches that are exact, so that only rounding keeps them from being evenly
+// spaced.
+//
+// Rounding isn't like jitter. It can drift one way for hundreds of beats and then jump by a tick,
+// which the steering takes for a change of pace if the window is only a tick or two. But exact
+// events put tight bounds on the period and the phase, so the steering is kept within those.
+
+import ./filter { Nudge }
+import ./grid { Grid, fine_per_tick }
+import ./search { Fit }
+import ./settings { Settings, Time }
+import ./steering { Leeway }
+
+// This is as many as the search needs. Fewer can look exact by luck.
+const events_needed = 6
+
+pub type Streak {
+  start: Time,
+  beats: Int = 0,  // From the start to the latest match.
+  events: Int = 1,
+
+  // The periods between these, in fine units, put every event within a tick of where the first
+  // says.
+  shortest: i128 = 0,
+  longest: i128 = i128.max_value(),
+}
+
+pub fn Streak.new(start: Time) -> Streak { Streak { start } }
+
+// Starts with the events of a fit whose newest was at this time, unless they have jitter.
+pub fn Streak.of_fit(fit: Fit, time: Time, settings: Settings) -> Streak {
+  if fit.jitter >= 1.0 { return Streak.new(time) }
+  events = fit.line.count.to_int() else panic("a count is an Int")
+  var streak = Streak { start: fit.start, events: events - 1 }
+  streak.add(fit.beats, time, settings)
+  streak
+}
+
+// Takes in a match this many beats after the previous one. If no plausible period fits it too, it
+// starts a new streak.
+pub fn Streak.add(edit self, gap: Int, time: Time, settings: Settings) {
+  @beats += gap
+  span = i128(time - @start) * fine_per_tick
+  shortest = max(@shortest, (span - fine_per_tick) / @beats)
+  longest = min(@longest, (span + fine_per_tick + @beats - 1) / @beats)
+  band = settings.band()
+  is_plausible = shortest <= i128(band.longest) * fine_per_tick
+    and longest >= i128(band.shortest) * fine_per_tick
+  if shortest < longest and is_plausible {
+    self = Streak { ..self, events: @events + 1, shortest, longest }
+  } else {
+    self = Streak.new(time)
+  }
+}
+
+// How a grid may be nudged for the latest match, whose error is this fraction of the window. The
+// beat has to end up in its event's tick.
+pub fn Streak.leeway(self, grid: Grid, error: F64) -> Leeway? {
+  if @events < events_needed { return none }
+  tick = 1.0 / F64(grid.window())
+  fine = tick / F64(fine_per_tick)
+  Leeway {
+    least: Nudge { phase: error - tick / 2.0, period: F64(@shortest - grid.period) * fine },
+    most: Nudge { phase: error + tick / 2.0, period: F64(@longest - grid.period) * fine },
+  }
+}

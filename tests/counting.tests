@@ -61,3 +61,17 @@ test "when a lock gives way to a slower pace, just the beats that had no event a
   expect tracker.observe(time + (skipped + 1) * pace) is :acquired(found)
     and found.missed == skipped
 }
+
+// The late events stretch the period, so that the next beat is a stray and the lock is lost.
+test "a lock that's lost among skipped beats doesn't count its matches again" {
+  var tracker = Tracker.new(460, 540)
+  for k in 0..=60 { _ = tracker.observe(500 * k) }
+  for k in 66..300 by 6 { _ = tracker.observe(500 * k) }
+  for (k, late) in [(300, 15), (306, 30), (312, 50), (318, 70)] {
+    expect tracker.observe(500 * k + late) is :matched(found) and found.number == k
+  }
+
+  outcomes = List.filled_by(40, i => tracker.observe(500 * (324 + 6 * i)))
+  expect outcomes.count(outcome => outcome is :acquired(_)) == 1
+  expect outcomes.last() is some(:matched(found)) and found.number == 324 + 6 * 39
+}

@@ -1,6 +1,8 @@
 // How the beats are counted from a lock that was given up to the next one.
 
 import phaselock { Match, Tracker }
+import random
+import ./signals { ticks }
 
 // A tracker that has had an event every 500 ticks, up to beat 60 at 30,000.
 fn steady(max_misses: Size = 6) -> Tracker {
@@ -74,4 +76,22 @@ test "a lock that's lost among skipped beats doesn't count its matches again" {
   outcomes = List.filled_by(40, i => tracker.observe(500 * (324 + 6 * i)))
   expect outcomes.count(outcome => outcome is :acquired(_)) == 1
   expect outcomes.last() is some(:matched(found)) and found.number == 324 + 6 * 39
+}
+
+// Heavy jitter keeps ending the lock, and leaves its period a little off. The range is too narrow
+// for any other period to fit. A longer search than 50 beats is only counted roughly.
+test "however often a lock is lost among skipped beats, the beats to the next are counted truly" {
+  var rng = random.new(u64(each(0..200)))
+  var tracker = Tracker.new(470, 530), beat = 0, previous = 0
+  step = rng.between(3, 7)
+  for k in 0..400 {
+    jitter = if k < 20 { 0.0 } else { 25.0 }
+    outcome = tracker.observe(500 * beat + ticks(jitter * rng.normal()))
+    if outcome is :acquired(found) | :matched(found) {
+      if 0 < previous and beat - previous <= 50 { expect found.missed == beat - previous - 1 }
+      previous = beat
+    }
+
+    beat += if k < 20 { 1 } else { step }
+  }
 }

@@ -21,7 +21,7 @@ None.
 
 ## Other rules
 - The first lock numbers its beats from 0, at the oldest event that fits it, unless it takes a reading.
-- Between locks, the silence is counted at the old pace and the new lock's own events at the new pace. The count never goes back on a number that was matched, or predicted while coasting.
+- Between locks, the silence is counted at the old pace and the new lock's own events at the new pace. If the oldest of those was matched by the old lock, they're counted from that match's number. The count never goes back on a number that was matched, or predicted while coasting.
 - A lock that's restarted, or ended by a band, has coasted until the next event, or until the time that the call gave if that's earlier. A time before the latest event counts as that event's. The time changes nothing else, and nothing at all if the lock had already been ended.
 - Any event may come with a reading, from 0 to 10^18. An event that acquires a lock, in any way, takes its reading as its number, and later matches, predictions and locks count on from that. The beats missed are the numbers skipped since the previous match, or none for a first lock. Any other event's reading is ignored, and isn't remembered.
 - A reading is also ignored if it's too low. It has to be above the previous match's number, and above each beat that the old lock missed while coasting, of which there are at most `max_misses`. It may be below the tracker's own count.

@@ -278,6 +278,6 @@ These hold for any events, readings, settings and expectation, so long as no cal
 - That readings keep the count of a display that draws for a second and idles for a minute, in at least 198 runs of 200.
 - That a pace that has been just out of range is followed closely when it comes back.
 - That the window is `window_percent` of the present period.
-- How many beats are counted between two locks, which is an estimate. The proofs only keep the count from falling.
+- How many beats are counted between two locks, which is an estimate. The proofs only keep the count from falling. The tests include locks that jitter keeps ending among skipped beats.
 - That a lock is given up when its rhythm turns to noise, or when repeated strays show a new pace, and how long that takes. The tests try every whole pace in the range above, and draw other windows and phases. With jitter, they try six paces.
 - That no call panics. Overflow is checked at run time, and is tested at the ends of every range.

@@ -221,7 +221,7 @@ pub fn Tracker.observe(edit self, time: Time, reading: Reading? = none) -> Outco
     error = Int(time - current.grid.time_of(number))
     missed = number - current.grid.number - 1
     current.accept(number, time, @settings)
-    @search.add_match(time)
+    @search.add_match(time, missed + 1)
 
     // If the lock is lost, the search only needs what has happened since it last ran smoothly.
     if current.runs_smoothly(@search) {
@@ -275,7 +275,7 @@ fn Tracker.woken_lock(self, time: Time) -> Lock? {
 
 fn Tracker.fitted_lock(self, time: Time, lost_by: Time) -> Lock? {
   fit = try (@search.starting_fit(@settings) else @search.expected_fit(@settings))
-  number = @lock.map(lost => lost.number_for(fit, time, lost_by, @settings)) else fit.beats
+  number = @lock.map(lost => lost.number_for(fit, @search, time, lost_by, @settings)) else fit.beats
   Lock.new(fit, time, number, @settings)
 }
 

@@ -127,17 +127,31 @@ pub fn Lock.first_unused(self, lost_by: Time, settings: Settings) -> Int {
 
 // The number that the next lock gives to its first event, if this one was over by `lost_by`. It's
 // never less than the last that was predicted while coasting, even if the pace has slowed.
-pub fn Lock.number_for(self, fit: Fit, time: Time, lost_by: Time, settings: Settings) -> Int {
+pub fn Lock.number_for(
+  self,
+  fit: Fit,
+  search: Search,
+  time: Time,
+  lost_by: Time,
+  settings: Settings,
+) -> Int {
   coasted = @first_unused(lost_by, settings)
 
   // The gap before the fit began is counted at this lock's pace, and the rest at the fit's.
-  counted = @grid.nearest(fit.start) + fit.beats
+  counted = @beat_at(fit.start, search) + fit.beats
   if fit.start >= @latest_match { return max(counted, coasted) }
 
   // A slower fit has fewer beats than this lock has already numbered, but those since still count.
   since = (F64(time - @latest_match) / fit.period).round().to_int()
     else panic("there are fewer beats than ticks")
   max(max(counted, @grid.number + since), coasted)
+}
+
+// The beat that's nearest a time. An earlier one is counted back from the match that followed it,
+// since the period may have drifted after that.
+fn Lock.beat_at(self, time: Time, search: Search) -> Int {
+  (matched_at, beats_ago) = search.first_match_from(time) else return @grid.nearest(time)
+  @grid.nearest(@latest_match - (matched_at - time)) - beats_ago
 }
 
 // Gives a beat its event, and nudges the grid toward that.

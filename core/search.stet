@@ -46,6 +46,9 @@ pub data Fit {
   weight: F64,
 }
 
+// An event that was matched, this many beats after the match before.
+data Matched { time: Time, gap: Int }
+
 // The events are oldest first. Those that a live lock didn't match are also among the strays. The
 // bursts are the events that started one, and the matches may include bounces. Each list keeps its
 // own latest, so some go further back than others.
@@ -53,7 +56,7 @@ pub type Search {
   events: List<Time> = [],
   strays: List<Time> = [],
   bursts: List<Time> = [],
-  matches: List<Time> = [],
+  matches: List<Matched> = [],
   pub readonly unmatched: Size = 0,          // How many of the events came after the latest match.
   pub readonly has_new_stray: Bool = false,  // Whether there's been one since the latest match.
 }
@@ -92,16 +95,24 @@ pub fn Search.note_stray(edit self, time: Time) {
   @has_new_stray = true
 }
 
-pub fn Search.add_match(edit self, time: Time) { keep(edit @matches, time) }
+pub fn Search.add_match(edit self, time: Time, gap: Int) {
+  keep(edit @matches, Matched { time, gap })
+}
+
+// When the first match from this time on was, and how many beats before the latest.
+pub fn Search.first_match_from(self, start: Time) -> (Time, Int)? {
+  first = try @matches.find_where(found => found.time >= start)
+  (@matches[first].time, @matches[first + 1..].sum(found => found.gap))
+}
 
 pub fn Search.note_match(edit self) {
   @unmatched = 0
   @has_new_stray = false
 }
 
-fn keep(edit latest: List<Time>, time: Time) {
+fn keep<T: Plain>(edit latest: List<T>, item: T) {
   if latest.size == events_kept { latest.remove(0) }
-  latest.push(time)
+  latest.push(item)
 }
 
 pub fn Search.clear(edit self) {
@@ -125,10 +136,10 @@ pub fn Search.by_bursts(self, settings: Settings) -> Search? {
   if not is_in_burst((try @events.last()) - (try @bursts.last()), settings) { return none }
   if 2 * @events.size < 3 * @bursts.count(start => start >= oldest) { return none }
   strays = @bursts.filter(start => {
-    not @matches.any(time => time >= start and is_in_burst(time - start, settings))
+    not @matches.any(found => found.time >= start and is_in_burst(found.time - start, settings))
   })
 
-  has_new_stray = strays.last() is some(stray) and @matches.count(time => time > stray) <= 1
+  has_new_stray = strays.last() is some(stray) and @matches.count(found => found.time > stray) <= 1
   Search { events: @bursts, strays, has_new_stray }
 }
 

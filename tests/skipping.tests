@@ -213,3 +213,40 @@ test "small errors stay small, however many beats are skipped" (stretches: Leaps
   answers = answers_to(edit tracker, beats.map(k => 500_000 * k + rng.between(-2, 2)))
   expect holds(beats, answers)
 }
+
+// Plays exact beats and one stray. There has to be one lock, and each later beat has to be matched
+// with its own number, unless the stray took it.
+fn survives_stray(edit tracker: Tracker, beats: [Int], period: F64, stray: Int) -> Bool {
+  var locks = 0, taken: Int? = none, is_stray_due = true
+  for k in beats {
+    time = ticks(F64(k) * period)
+    if is_stray_due and stray < time {
+      is_stray_due = false
+      if tracker.observe(stray) is :matched(found) { taken = found.number }
+    }
+
+    outcome = tracker.observe(time)
+    if outcome is :acquired(_) { locks += 1 }
+    is_right = match outcome {
+      :searching => locks == 0
+      :acquired(found) | :matched(found) => found.number == k
+      :stray => taken == k
+    }
+
+    if not is_right { return false }
+  }
+
+  locks == 1
+}
+
+test "a stray at the edge of a window doesn't cost a young lock its period or its count" {
+  (shortest, longest, in_a_row, step, last, stray) = each(
+    (250, 1500, 12, 6, 611, 11_430),
+    (360, 700, 12, 6, 611, 11_430),
+    (250, 1500, 16, 7, 610, 10_935),
+  )
+
+  var tracker = Tracker.new(shortest, longest)
+  beats = List.filled_by(last + 1, k => k).filter(k => k < in_a_row or (last - k) % step == 0)
+  expect survives_stray(edit tracker, beats, 500.0, stray)
+}

@@ -250,3 +250,33 @@ test "a stray at the edge of a window doesn't cost a young lock its period or it
   beats = List.filled_by(last + 1, k => k).filter(k => k < in_a_row or (last - k) % step == 0)
   expect survives_stray(edit tracker, beats, 500.0, stray)
 }
+
+// The stray is in the window of a beat that has an event or of one that's skipped, often at the
+// edge and in one of the first gaps. The window is at least four ticks.
+test "no one stray costs exact events their lock or count, after 12 or more in a row" {
+  var rng = random.new(u64(each(0..3000)))
+  window_percent = if rng.chance(0.5) { 15 } else { rng.between(1, 25) }
+  whole = [Int(400).ceil_div(window_percent), 500, 500_000][rng.below(3)]
+  period = F64(whole) + if rng.chance(0.5) { 0.0 } else { rng.float() }
+  var tracker = Tracker.new(whole / 2, 3 * whole, window_percent)
+  in_a_row = 12 + rng.below(if rng.chance(0.7) { 4 } else { 40 })
+  step = rng.between(2, 7)
+  unevenness = if rng.chance(0.5) { 0.0 } else { rng.float() }
+  var beats = List.filled_by(in_a_row, k => k)
+  for _ in 0..60 {
+    beats.push(
+      beats[beats.size - 1] + if rng.chance(unevenness) { rng.between(1, 7) } else { step }
+    )
+  }
+
+  next = in_a_row + rng.below(if rng.chance(0.7) { 3 } else { 30 })
+  beat = if rng.chance(0.5) { beats[next] } else { rng.between(beats[next - 1] + 1, beats[next]) }
+  window = whole * window_percent / 100
+  error = if rng.chance(0.3) {
+    [-window, window][rng.below(2)]
+  } else {
+    rng.between(-window, window)
+  }
+
+  expect survives_stray(edit tracker, beats, period, ticks(F64(beat) * period) + error)
+}

@@ -177,6 +177,8 @@ Skipping leaves less room for error. An event that falls outside its window is a
 
 Rounding to ticks costs an exact rhythm no match when it skips up to six beats at a time, after 12 or more in a row. That covers a display that's timed in whole milliseconds.
 
+A stray that falls in a window may take that beat, but **exact events then keep their lock and count after 12 or more beats in a row,** with up to six skipped at a time and a window of at least four ticks. On a fine clock six in a row are enough. A younger lock, such as one on three events, may be lost to such a stray, and the next may have the wrong period. So may a young lock with jitter: at 1%, such a stray cost the lock or a match in 25 runs of 1,000 after 12 beats, and in under 1 after 30. Expecting the period keeps the next lock in your band.
+
 **The first long gap is the risky one,** since the period may not be known well enough to cross it, the window doesn't widen while coasting, and a stray in one of its windows can pass for a change of pace. This is how many steady runs in 1,000 went wrong over 100 equal gaps.
 
 | Beats in a gap | 20 | 50 | 100 | 200 | 600 |
@@ -270,6 +272,7 @@ These hold for any events, readings, settings and expectation, so long as no cal
   A run also goes wrong if its predictions are poor, and the tests limit the median error too. Exact events lose nothing to misses alone, and are followed at 1% a beat.
 - That a sway of 3% over 32 beats is followed, with a fixed pattern of taps up to 21 ms off a 500 ms beat. The figures for sways past the two limits were measured, and no test keeps them.
 - That skipping beats keeps the lock and the count with larger errors, or among strays. The tests have an event on every 2nd to 7th beat at 2% jitter, alone or with random strays or echoes, where 1 run in 40 may lose count. They also skip up to 4,000 beats at a time, with events a few ticks off, and up to 600 with one stray after the first gap. With mixed gaps of up to 100 beats at 2% jitter, 14 runs in 1,000 go wrong and the test allows 30. The tables of long gaps and the figures for every fourth beat were measured, and no test keeps them.
+- That one stray in a window doesn't cost exact events their lock or count. The test draws the window, the lock's age, the gaps and the stray. The figures with jitter were measured, and no test keeps them.
 - That offbeats keep the lock and the count with larger errors, with coarse ticks, or after a stretch of skipped beats. The tests draw the settings, the rests and up to 40 offbeats a beat for exact events, and try up to 3% jitter with the default settings. With triplets at 1% jitter, and a rest on one beat in four by chance, 15 runs in 1,000 lose the lock, as they do without the triplets, and the test allows 20 in 400.
 - That no other event starts a lock, unless the ordinary search finds one, and which way of locking wins a tie. A slow model checks that, along with bounces, how soon a lock may start, a first lock's number and how long an ended lock coasted, over drawn mixes of events, tellings and restarts.
 - That three exact events give the expected period and an error of 0, and that a lock follows and gives way as if the band were its range.

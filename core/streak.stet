@@ -4,6 +4,9 @@
 // Rounding isn't like jitter. It can drift one way for hundreds of beats and then jump by a tick,
 // which the steering takes for a change of pace if the window is only a tick or two. But exact
 // events put tight bounds on the period and the phase, so the steering is kept within those.
+//
+// The bounds also outlast one match that doesn't fit them, once beats are being skipped. If that
+// was a stray, its pull on the period would add up over the next gap, and lose the beat after it.
 
 import ./filter { Nudge }
 import ./grid { Grid, fine_per_tick }
@@ -14,10 +17,15 @@ import ./steering { Leeway }
 // This is as many as the search needs. Fewer can look exact by luck.
 const events_needed = 6
 
+// How far a match that doesn't fit may move its beat, as a fraction of the window. The next event
+// is then well inside its window, whether that match was a stray or the phase has really moved.
+const slip_limit = 0.5
+
 pub type Streak {
   start: Time,
   beats: Int = 0,  // From the start to the latest match.
   events: Int = 1,
+  has_slipped: Bool = false,  // Whether the latest match was left out.
 
   // The periods between these, in fine units, put every event within a tick of where the first
   // says.
@@ -36,8 +44,8 @@ pub fn Streak.of_fit(fit: Fit, time: Time, settings: Settings) -> Streak {
   streak
 }
 
-// Takes in a match this many beats after the previous one. If no plausible period fits it too, it
-// starts a new streak.
+// Takes in a match this many beats after the previous one. If no plausible period fits it too, it's
+// left out or starts a new streak.
 pub fn Streak.add(edit self, gap: Int, time: Time, settings: Settings) {
   @beats += gap
   span = i128(time - @start) * fine_per_tick
@@ -47,20 +55,23 @@ pub fn Streak.add(edit self, gap: Int, time: Time, settings: Settings) {
   is_plausible = shortest <= i128(band.longest) * fine_per_tick
     and longest >= i128(band.shortest) * fine_per_tick
   if shortest < longest and is_plausible {
-    self = Streak { ..self, events: @events + 1, shortest, longest }
+    self = Streak { ..self, events: @events + 1, has_slipped: false, shortest, longest }
+  } else if @events >= events_needed and @beats > @events and not @has_slipped {
+    @has_slipped = true
   } else {
     self = Streak.new(time)
   }
 }
 
 // How a grid may be nudged for the latest match, whose error is this fraction of the window. The
-// beat has to end up in its event's tick.
+// beat has to end up in its event's tick, unless that event was left out.
 pub fn Streak.leeway(self, grid: Grid, error: F64) -> Leeway? {
   if @events < events_needed { return none }
   tick = 1.0 / F64(grid.window())
   fine = tick / F64(fine_per_tick)
+  (middle, reach) = if @has_slipped { (0.0, slip_limit) } else { (error, tick / 2.0) }
   Leeway {
-    least: Nudge { phase: error - tick / 2.0, period: F64(@shortest - grid.period) * fine },
-    most: Nudge { phase: error + tick / 2.0, period: F64(@longest - grid.period) * fine },
+    least: Nudge { phase: middle - reach, period: F64(@shortest - grid.period) * fine },
+    most: Nudge { phase: middle + reach, period: F64(@longest - grid.period) * fine },
   }
 }

@@ -252,14 +252,16 @@ test "a stray at the edge of a window doesn't cost a young lock its period or it
 }
 
 // The stray is in the window of a beat that has an event or of one that's skipped, often at the
-// edge and in one of the first gaps. The window is at least four ticks.
+// edge and in one of the first gaps. The window is at least four ticks. On a fine clock, six beats
+// in a row are enough.
 test "no one stray costs exact events their lock or count, after 12 or more in a row" {
   var rng = random.new(u64(each(0..3000)))
   window_percent = if rng.chance(0.5) { 15 } else { rng.between(1, 25) }
   whole = [Int(400).ceil_div(window_percent), 500, 500_000][rng.below(3)]
   period = F64(whole) + if rng.chance(0.5) { 0.0 } else { rng.float() }
   var tracker = Tracker.new(whole / 2, 3 * whole, window_percent)
-  in_a_row = 12 + rng.below(if rng.chance(0.7) { 4 } else { 40 })
+  fewest = if whole == 500_000 { 6 } else { 12 }
+  in_a_row = fewest + rng.below(if rng.chance(0.7) { 4 } else { 40 })
   step = rng.between(2, 7)
   unevenness = if rng.chance(0.5) { 0.0 } else { rng.float() }
   var beats = List.filled_by(in_a_row, k => k)

@@ -76,30 +76,30 @@ pub fn Filter.woken(self) -> Filter {
 
 // From 0 to 1, how far the prediction this many beats after the latest match would be trusted over
 // an event.
-pub fn Filter.confidence(self, gap: Int) -> F64 {
-  1.0 / (1.0 + @aged(F64(min(gap, longest_gap)))[0][0])
-}
+pub fn Filter.confidence(self, gap: Int) -> F64 { 1.0 / (1.0 + @aged(Gap.new(gap))[0][0]) }
 
 // Learns from a match this many beats after the previous one, whose error is measured from the
 // grid. Returns how far the event was from this filter's own prediction.
-pub fn Filter.learn(edit self, gap: Int, error: F64) -> F64 {
-  beats = F64(min(gap, longest_gap))
-  var doubt = @aged(beats)
+pub fn Filter.learn(edit self, beats: Int, error: F64) -> F64 {
+  gap = Gap.new(beats)
+  var doubt = @aged(gap)
   jitter = max(@jitter, least_jitter)
 
   // The grid coasts at a constant period, so the estimate accounts for this much of the error.
-  [expected, expected_period, _] = advanced([@nudge.phase, @nudge.period, @trend], beats)
+  [expected, expected_period, _] = gap.advance([@nudge.phase, @nudge.period, @trend])
   surprise = error - expected
 
   // A stray can land inside the window, so an error that's unlike the latest ones counts for less.
   deviation = surprise / (1.0 + doubt[0][0]).sqrt() - @bias
-  noise = max(1.0, deviation.abs() / (outlier_limit * jitter))
-  @note_deviation(deviation / noise)
+  usual = outlier_limit * jitter
+  is_outlier = deviation.abs() > usual
+  noise = if is_outlier { deviation.abs() / usual } else { 1.0 }
+  @note_deviation(if is_outlier { deviation / noise } else { deviation })
 
   // A bias means that the pace began to change a few beats ago, which puts all three in doubt.
-  excess = (@bias / jitter).powi(2) - bias_limit * bias_limit
-  if excess > 0.0 {
-    slope = 2.0 / onset_beats * trend_span(beats) / beats
+  if @bias.abs() > bias_limit * jitter {
+    excess = (@bias / jitter).powi(2) - bias_limit * bias_limit
+    slope = 2.0 / onset_beats * gap.span / gap.beats
     add_outer(edit doubt, excess, [1.0, slope, 2.0 / onset_beats.powi(2)])
   }
 
@@ -143,19 +143,20 @@ fn Filter.note_deviation(edit self, deviation: F64) {
   @jitter += jitter_rate * (1.25 * deviation.abs() - @jitter)
 }
 
-// The doubt after this many more beats.
-fn Filter.aged(self, beats: F64) -> Doubt {
+// The doubt after a gap.
+fn Filter.aged(self, gap: Gap) -> Doubt {
   var rows = @doubt
-  for edit row in rows { row = advanced(row, beats) }
+  for edit row in rows { row = gap.advance(row) }
 
-  // How far a change of trend at the start would have moved each of the three.
-  span = trend_span(beats)
-  reach = [span * span / 2.0, span * span / beats, 1.0]
+  // How far a change of trend at the start would have moved each of the three. One that may come at
+  // any time in the gap counts for a share of that.
+  reach = [gap.span * gap.span / 2.0, gap.growth, 1.0]
+  shares = [1.0 / 5.0, 1.0 / 4.0, 1.0 / 3.0, 1.0 / 2.0, 1.0]
   var later = [[0.0; 3]; 3]
   for i in 0..3 {
-    column = advanced([rows[0][i], rows[1][i], rows[2][i]], beats)
+    column = gap.advance([rows[0][i], rows[1][i], rows[2][i]])
     for j in 0..=i {
-      later[i][j] = column[j] + @pace.wander * span * reach[i] * reach[j] / F64(5 - i - j)
+      later[i][j] = column[j] + @pace.wander * gap.span * reach[i] * reach[j] * shares[i + j]
       later[j][i] = later[i][j]
     }
   }
@@ -163,16 +164,25 @@ fn Filter.aged(self, beats: F64) -> Doubt {
   later
 }
 
-// What a phase, a period and a trend come to after this many beats.
-fn advanced(state: [F64; 3], beats: F64) -> [F64; 3] {
-  [phase, period, trend] = state
-  span = trend_span(beats)
-  later_phase = phase + period * beats + trend * span * (span - 1.0) / 2.0
-  [later_phase, period + trend * span * span / beats, trend]
+// The beats from one match to the next, and what a trend does over them.
+data Gap {
+  beats: F64,
+  span: F64,    // How many of them the trend counts for.
+  drift: F64,   // How far a trend of 1 moves the phase.
+  growth: F64,  // And the period.
 }
 
-// How many of a gap's beats the trend counts for.
-fn trend_span(beats: F64) -> F64 { min(beats, longest_trend) }
+fn Gap.new(length: Int) -> Gap {
+  beats = F64(min(length, longest_gap))
+  span = min(beats, longest_trend)
+  Gap { beats, span, drift: span * (span - 1.0) / 2.0, growth: span * span / beats }
+}
+
+// What a phase, a period and a trend come to after the gap.
+fn Gap.advance(self, state: [F64; 3]) -> [F64; 3] {
+  [phase, period, trend] = state
+  [phase + period * @beats + trend * @drift, period + trend * @growth, trend]
+}
 
 fn add_outer(edit doubt: Doubt, scale: F64, direction: [F64; 3]) {
   for i in 0..3 {

@@ -4,7 +4,8 @@
 import ./settings { Time, WindowPercent }
 
 // The phase and the period are kept in fine units, so that rounding doesn't add up over many beats.
-pub const fine_per_tick = 1 << 20
+const fine_bits = 20
+pub const fine_per_tick = 1 << fine_bits
 
 pub type FineTime = i128 where -(1 << 83) <= it <= 1 << 83
 pub type FinePeriod = i128 where 4 * fine_per_tick <= it <= 1 << 80
@@ -20,7 +21,7 @@ pub data Grid {
 pub fn Grid.time_of(self, beat: Int) -> i128 {
   claim result == @due(beat)
 
-  (@phase + (i128(beat) - @number) * @period).floor_div(fine_per_tick)
+  (@phase + (i128(beat) - @number) * @period) >> fine_bits
 }
 
 // How many ticks early or late an event may be.

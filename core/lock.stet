@@ -268,8 +268,9 @@ fn plausible(period: i128, settings: Settings) -> FinePeriod {
   max(i128(band.shortest) * fine_per_tick, min(period, i128(band.longest) * fine_per_tick))
 }
 
-// The whole ticks are converted separately, since a long period in fine units isn't within an Int.
+// A long period in fine units isn't within an Int, so its whole ticks are converted separately.
 fn to_fine(ticks: F64) -> i128 {
+  if (ticks * F64(fine_per_tick) + 0.5).floor().to_int() is some(fine) { return fine }
   whole = ticks.floor().to_int() else panic("a period or a nudge is within an Int")
   fraction = ((ticks - ticks.floor()) * F64(fine_per_tick)).round().to_int(0, fine_per_tick)
   i128(whole) * fine_per_tick + (fraction else panic("a fraction is from 0 to 1"))

@@ -85,7 +85,7 @@ pub fn Search.add(edit self, time: Time, starts_burst: Bool = true) {
   }
 
   keep(edit @events, time)
-  if starts_burst { keep(edit @bursts, time) }
+  if starts_burst { keep_at_least(edit @bursts, time) }
   @unmatched = min(@unmatched + 1, events_kept)
 }
 
@@ -96,7 +96,7 @@ pub fn Search.note_stray(edit self, time: Time) {
 }
 
 pub fn Search.add_match(edit self, time: Time, gap: Int) {
-  keep(edit @matches, Matched { time, gap })
+  keep_at_least(edit @matches, Matched { time, gap })
 }
 
 // When the first match from this time on was, and how many beats before the latest.
@@ -110,8 +110,14 @@ pub fn Search.note_match(edit self) {
   @has_new_stray = false
 }
 
-fn keep<T: Plain>(edit latest: List<T>, item: T) {
+fn keep(edit latest: List<Time>, time: Time) {
   if latest.size == events_kept { latest.remove(0) }
+  latest.push(time)
+}
+
+// This is quicker, since it drops the old ones in batches.
+fn keep_at_least<T: Plain>(edit latest: List<T>, item: T) {
+  if latest.size == 2 * events_kept { latest.remove_range(0, events_kept) }
   latest.push(item)
 }
 
@@ -134,13 +140,14 @@ pub fn Search.is_mostly_strays(self) -> Bool {
 pub fn Search.by_bursts(self, settings: Settings) -> Search? {
   oldest = try @events.first()
   if not is_in_burst((try @events.last()) - (try @bursts.last()), settings) { return none }
-  if 2 * @events.size < 3 * @bursts.count(start => start >= oldest) { return none }
-  strays = @bursts.filter(start => {
+  bursts = @bursts.last_items(events_kept)
+  if 2 * @events.size < 3 * bursts.count(start => start >= oldest) { return none }
+  strays = bursts.filter(start => {
     not @matches.any(found => found.time >= start and is_in_burst(found.time - start, settings))
   })
 
   has_new_stray = strays.last() is some(stray) and @matches.count(found => found.time > stray) <= 1
-  Search { events: @bursts, strays, has_new_stray }
+  Search { events: bursts, strays, has_new_stray }
 }
 
 // The rhythm for a lock to start on. If the bursts show one best, only the first event of a burst

@@ -51,12 +51,18 @@ A switch may bounce any number of times, **so long as each burst is over within 
 
 **A pulse that has a steady echo from the start may be taken for a faster rhythm,** if the range allows one. With a range of 100 to 1,500, pulses 500 apart that each echo 200 later lock at 100, with three beats in five missed. A narrow range avoids that: with 360 to 700, they lock at 500. So does expecting 500.
 
-Noise is seldom taken for a rhythm with the default settings and no period expected, but **allowing many misses lets false locks last.** This is the share of the time that there was one over 100,000 random events, at the worst of the ranges and rates tried. It varies widely, and other runs with 100 misses allowed have reached 4%, or 25% with a window of 1%.
+Noise is seldom taken for a rhythm with the default settings and no period expected, **if an event is as likely at any moment as at any other,** so that the gaps are exponential. Both tables of false locks are for that kind of noise. **Allowing many misses lets false locks last.** This is the share of the time that there was one over 100,000 random events, at the worst of the ranges and rates tried. It varies widely, and other runs with 100 misses allowed have reached 4%, or 25% with a window of 1%.
 
 | `max_misses` | 6 | 20 | 100 |
 |-|-|-|-|
 | With the default window | 1% | 3% | 3% |
 | With a window of 1% | 0.05% | 0.5% | 7% |
+
+**Noise whose gaps are spread evenly passes for a rhythm far more often,** since timing can't always tell it from one. With gaps drawn evenly from 250 to 1,500, and that range, there's a lock about 22% of the time. A narrower window, fewer misses or a range that leaves out the average gap all help.
+
+| Settings | Default | Window of 10% | Window of 5% | `max_misses` of 2 | Window of 10% and 2 misses | Range of 360 to 700 |
+|-|-|-|-|-|-|-|
+| Time with a lock | 22% | 6% | 1% | 4% | 1% | 1% |
 
 Memory is constant. An event takes about 0.2 µs while locked, and about 20 µs while searching, or for a match that follows a stray while beats keep being missed.
 
@@ -95,11 +101,11 @@ There are then two quicker ways to lock. Both pass over a *bounce*, which here i
 - **Three events in a row,** if none was matched and you haven't restarted since the first. Strays count, and so do events from before you told it. Each gap has to be a whole number of expected periods, give or take half that period's window, and may skip up to `max_misses` beats. As with any lock, the third has to be at least half the old period after the old lock's last match. The ordinary search still runs, and wins if both would lock on the same event.
 - **One event after a silence,** if it's the first since the lock's last match, and is in the window of one of that lock's beats. The lock has to have ended only by its misses, with no restart since, and no band that left out its period. The event gets that beat's number, or its reading, the beat moves to the event, and the period carries over. During the silence the status is `:searching`, and there are no predictions.
 
-**Noise passes for a rhythm far more often while a period is expected.** This is the share of the time that there was a lock over 100,000 random events, at the worst of the rates tried, with a tolerance of 2% or 20%. With the default misses, the worst rate is about two events a period, and a window of 5% brings the share down to about 1%.
+**Noise passes for a rhythm far more often while a period is expected.** This is the share of the time that there was a lock over 100,000 random events with exponential gaps, at the worst of the rates tried, with a tolerance of 2% or 20%. With the default misses, the worst rate is about two events a period, and a window of 5% brings the share down to about 1%.
 
 | `max_misses` | 6 | 20 | 100 |
 |-|-|-|-|
-| With the default window | 27% | 67% | 79% |
+| With the default window | 32% | 67% | 79% |
 | With a window of 1% | 0.1% | 0.5% | 7% |
 
 **A wrong expectation may lock on to some of the beats.** Expecting 500 with a tolerance of 10, events 250 apart lock with every other one a stray, and events 1,000 apart with every other beat missed. Events 530 apart are all matched, though the period is given as 510. Of the 1,230 whole paces from 250 to 1,500 that are outside that band, 178 get a lock within 1,000 exact events, and the rest get none.
@@ -253,7 +259,7 @@ These hold for any events, readings, settings and expectation, so long as no cal
 **The proofs don't say that the tracker is right about your rhythm.** They leave out whether the ordinary search finds a lock, whether errors stay as small as the rules above need, and whether a beat's number agrees with the true count. Of the window, they say only that it's `window_percent` of some period in your range.
 
 ## What's only tested
-- That the search finds the right period, and with the default settings seldom finds one in noise. The table of false locks was measured, and no test keeps it.
+- That the search finds the right period, and with the default settings seldom finds one in noise with exponential gaps. The table of false locks was measured, and no test keeps it. A test keeps the figures for evenly spread gaps roughly.
 - That a bouncing switch locks within 20 beats, and gives way to a slower pace. The tests draw the settings, jitter of up to a tenth of the window, and up to 100 bounces a beat.
 - How close the predictions are, that nudges get gentler, that `rhythm` gives the true period and jitter, and that an ordinary error moves the phase by 1 - `confidence` of itself.
 - That predictions are nearer the true beats than the events are, from 10 ticks of jitter up, for periods of up to 10^13 ticks. And that rounding to ticks costs an exact rhythm no match, even if the window is one tick, and even if it skips up to six beats at a time after 12 in a row.

@@ -36,3 +36,26 @@ test "noise also ends a lock whose window is one tick, however many misses are a
   for beat in 0..100 { _ = tracker.observe(beat * 11) }
   expect locked_on_noise(edit tracker, 1100, each(4.0, 11.0, 30.0), 2000, each(1, 2, 3)) < 500
 }
+
+// README.md gives these, which are percentages of the time. They vary a little from run to run.
+test "evenly spread gaps pass for a rhythm more often, and narrower settings help" {
+  (shortest, longest, window_percent, max_misses, percent) = each(
+    (250, 1500, 15, 6, 22.0),
+    (250, 1500, 10, 6, 6.0),
+    (250, 1500, 5, 6, 1.0),
+    (250, 1500, 15, 2, 4.0),
+    (250, 1500, 10, 2, 1.0),
+    (360, 700, 15, 6, 1.0),
+  )
+
+  var tracker = Tracker.new(shortest, longest, window_percent, max_misses)
+  var rng = random.new(1), time = 0, locked = 0
+  for _ in 0..20_000 {
+    gap = rng.between(250, 1500)
+    if tracker.status(time + rng.below(gap)) != :searching { locked += gap }
+    time += gap
+    _ = tracker.observe(time)
+  }
+
+  expect (100.0 * F64(locked) / F64(time)).is_near(percent, 1.0 + percent / 4.0)
+}

@@ -43,7 +43,13 @@ test "a lock that may coast for ever is still steered after a long silence" {
 // A train is evenly spaced, to start a lock. An aimed event is so many hundredths of the window
 // from a predicted beat, to pull it about. A period that's told is brought into the range, and is
 // followed by a train.
-type Step = train(Ticks) | aimed(u8, i8) | after(Ticks) | restart | tell(Ticks, Ticks) | withdraw
+type Step =
+  | train(Ticks)
+  | aimed(u8, i8)
+  | after(Ticks)
+  | restart(Time?)
+  | tell(Ticks, Ticks, Time?)
+  | withdraw
 
 test "any events and settings leave the measurements sane" (
   start: Time,
@@ -66,13 +72,13 @@ test "any events and settings leave the measurements sane" (
           tracker.next_beat(now, lead: Int(min(i128(shortest) * skipped, longest))) else continue
         [next.time + i128(next.window) * hundredths / 100]
       }
-      :restart => {
-        tracker.restart()
+      :restart(called_at) => {
+        tracker.restart(called_at)
         continue
       }
-      :tell(wanted, tolerance) => {
+      :tell(wanted, tolerance, called_at) => {
         period = wanted.clamp(shortest, slowest)
-        tracker.expect_period(period, tolerance)
+        tracker.expect_period(period, tolerance, called_at)
         List.filled_by(4, beat => now + i128(beat) * period)
       }
       :withdraw => {

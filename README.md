@@ -51,6 +51,12 @@ A switch may bounce any number of times, **so long as each burst is over within 
 
 **A pulse that has a steady echo from the start may be taken for a faster rhythm,** if the range allows one. With a range of 100 to 1,500, pulses 500 apart that each echo 200 later lock at 100, with three beats in five missed. A narrow range avoids that: with 360 to 700, they lock at 500. So does expecting 500.
 
+A lock on a fraction of the true period is kept for good, since its gaps pass for missed beats. These can lead to one, or to another wrong period.
+- **A few strays while searching.** Events 500 apart, with strays at 250 and 750, are counted double. A narrow range or an expectation avoids that.
+- **A pace that speeds up from outside the range.** A shaft that starts at 1,650, with a range of 250 to 1,500, is counted double. Include its slowest pace, or call `restart()` once it's in range.
+- **Sparse events from the start,** even in a narrow range. Frames that are by turns 6 and 7 refreshes of 16,667 apart lock at 19,702. Expect the period.
+- **Frames that are mostly on every other refresh.** A wide range locks at twice the period, and loses that lock at each frame that comes sooner. Narrow the range.
+
 Noise is seldom taken for a rhythm with the default settings and no period expected, **if an event is as likely at any moment as at any other,** so that the gaps are exponential. Both tables of false locks are for that kind of noise. **Allowing many misses lets false locks last.** This is the share of the time that there was one over 100,000 random events, at the worst of the ranges and rates tried. It varies widely, and other runs with 100 misses allowed have reached 4%, or 25% with a window of 1%.
 
 | `max_misses` | 6 | 20 | 100 |
@@ -118,7 +124,9 @@ There are then two quicker ways to lock. Both pass over a *bounce*, which here i
 | After 60 | 0 (0) | 0 (0) | 0 (5) | 103 (619) | 867 (704) |
 | After 600 | 0 (0) | 0 (0) | 0 (0) | 1 (273) | 711 (692) |
 
-Waking teaches it nothing about the period, so lone events between silences never improve it. A woken lock takes the pace to have held: at 1% jitter it follows one that comes back 4% slower, but at 8% events fall outside its windows.
+Waking teaches it nothing about the period, so lone events between silences never improve it. One stray rules waking out, and lone events then get no lock at all, so set `max_misses` to cover their gaps. A woken lock takes the pace to have held: at 1% jitter it follows one that comes back 4% slower, but at 8% events fall outside its windows.
+
+**The count across a change of mode is an estimate too.** After a change to a much faster one it falls behind, by 3 from 24 to 240 Hz. Readings put that right.
 
 **A lock on three events knows its period only roughly,** so a gap straight after them is risky. This is how many runs in 1,000 then had an event go unmatched, with a tolerance of 5%.
 
@@ -159,12 +167,14 @@ fn main() {
 
 **If you give readings, also give `restart` and `expect_period` the time of the call,** as in `expect_period(16_667, 100, now: time)`. A lock that the call ends has then coasted only until that time, or until the next event if that's earlier. With no time it's taken to have coasted until the next event, so after a change from 240 to 60 Hz a correct reading is too low, and the numbers stay 3 ahead. A time before the latest event counts as that event's, and otherwise the time changes nothing. Don't give one that's earlier than a question that you've already asked, or the next beat's number may fall.
 
-An event whose reading is ignored is answered just as if it had none, so compare the match's `number` with your reading. If the tracker is behind, `restart()` lets the next lock take a reading. If it's far ahead, because your counter was reset, wrapped around or stopped during a silence, or an earlier reading was too high, start a new `Tracker`.
+An event whose reading is ignored is answered just as if it had none, so compare the match's `number` with your reading. Readings don't help with a change of mode that you don't tell it of, since the old lock may carry on. If the tracker is behind, `restart()` lets the next lock take a reading. If it's far ahead, because your counter was reset, wrapped around or stopped during a silence, or an earlier reading was too high, start a new `Tracker`.
 
 ## Offbeats and rests
 Once there's a lock, and **while at least two beats in three still get an event that's on time, events between the beats are strays,** however many and however regular they are. The lock keeps its period and its count. With more rests than that, it may give way. Too many misses in a row always end it, however many strays come meanwhile.
 
 An event is on time if it's in its window, and is less than a tenth of a period from its beat. It's between the beats if it's outside every window: an offbeat that falls inside one can take that beat, so narrow the window if you divide a beat into more than six. The rests needn't be evenly spread, but a stretch that's more than five events short of two in three may count as too many rests.
+
+**A second steady source that drifts through the windows can carry the lock off,** even while every beat is exact and its period is expected. Events every 493 do that to a beat of 500. Narrow the window, or keep that source's events out.
 
 ## Skipped beats and sudden changes of pace
 While the events fit the lock, with no more than `max_misses` misses in a row, the gaps are missed beats. That's so however long it lasts, and whatever other period in your range would also fit. An odd stray among them doesn't change that.

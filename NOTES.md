@@ -13,7 +13,7 @@ None.
 7. A real rhythm is found and followed, however often it bounces, if each burst is over within a third of my range's shortest period. With the default settings noise isn't taken for one, except noise whose gaps are spread evenly, or are otherwise more regular than chance. A pulse that has a steady echo from the start may be taken for a faster rhythm, if my range allows one. While I expect a period, noise passes for a rhythm more often, and a wrong expectation may lock on to some of the beats.
 8. A tempo that sways gently keeps its lock and its count with the default settings, whether it sways from the start or after a long steady stretch. Gently includes 3% either way over 32 beats, with jitter whose standard deviation is up to 2% of a period.
 9. On a steady rhythm, nudges get gentler, and predictions are nearer the true beats than the events are.
-10. Skipping beats never costs me the lock or the count, unless I miss too many in a row. While the events fit the lock, the gaps are missed beats, however long that lasts and whatever other period in my range would fit. An odd stray among them doesn't change that. One in a window may take that beat, but exact events keep the lock and the count after 12 or more beats in a row, if the window is at least four ticks. Rounding to ticks costs an exact rhythm no match when it skips up to six beats at a time after 12 in a row. The rule stops at the first very long gap, at a gap straight after a lock on three events, and at heavy jitter, since the window doesn't widen while coasting.
+10. Skipping beats never costs me the lock or the count, unless I miss too many in a row. While the events fit the lock, the gaps are missed beats, however long that lasts and whatever other period in my range would fit. An odd stray among them doesn't change that. One in a window may take that beat, but exact events keep the lock and the count after 12 or more beats in a row, if the window is at least four ticks. Rounding to ticks costs an exact rhythm no match when it skips up to six beats at a time after 12 in a row. Both take up to 30 if the lock has had events that weren't exact. The rule stops at the first very long gap, at a gap straight after a lock on three events, and at heavy jitter, since the window doesn't widen while coasting.
 11. A lock still gives way when repeated strays show a new pace, or when its rhythm turns to noise. A pace that's nearly doubled, or faster, may pass for offbeats for good. A new pace or phase that never lands in a window ends a lock only by its misses, since rule 4 comes first.
 12. Offbeats that are outside every window never cost me a lock or its count while two beats in three still get their event on time. They're strays, however many and however regular they are. With more rests than that, the lock may give way.
 13. Telling it a period ends the latest lock at once if that lock's period is outside the band. Otherwise it changes no prediction, status or measurement, and withdrawing never does. Neither forgets an event. A period outside my range is refused, and changes nothing.
@@ -28,7 +28,7 @@ None.
 - A second event in a beat's window is a stray, even if it's nearer than the first.
 - Two events may have the same time.
 - An event is taken to be in the middle of its tick.
-- Matches are exact if one period in the range puts each within a tick of where the first of them says. After six such in a row, the period stays among those that do, and each beat is moved into its event's tick.
+- Matches are exact if one period in the range puts each within a tick of where the first of them says. After six such in a row, no nudge takes the period further from those that do, and each beat is moved into its event's tick. Each time that such a run ends, the lock's next needs twice as many, up to 30.
 - Once such a run has skipped a beat, it outlasts one match that doesn't fit, but not two running. That match moves its beat by at most half the window.
 - A question about a time before the latest match is answered from the present lock.
 - While coasting, the period and the window stay as they were at the latest match.

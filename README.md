@@ -191,7 +191,7 @@ Since a stray never changes a prediction, **a new pace or phase that never lands
 
 Skipping leaves less room for error. An event that falls outside its window is a stray, so its beat is missed too: with an event on every fourth beat, one such event makes seven misses in a row, which ends the lock by default. So **at 5% jitter, an event on every fourth beat usually loses the lock:** within 150 events, 717 runs in 1,000 did, against 4 at 3% jitter. Raise `max_misses` to allow for that. Long gaps also make predictions less exact: from about 20 beats on they're as far from the true beats as the events are, and further if the tempo sways.
 
-Rounding to ticks costs an exact rhythm no match when it skips up to six beats at a time, after 12 or more in a row. That covers a display that's timed in whole milliseconds.
+Rounding to ticks costs an exact rhythm no match when it skips up to six beats at a time, after 12 or more in a row. That covers a display that's timed in whole milliseconds. If the same lock has had jitter or a change of pace before, this and the next rule take up to 30 exact events.
 
 A stray that falls in a window may take that beat, but **exact events then keep their lock and count after 12 or more beats in a row,** with up to six skipped at a time and a window of at least four ticks. On a fine clock six in a row are enough. A younger lock, such as one on three events, may be lost to such a stray, and the next may have the wrong period. So may a young lock with jitter: at 1%, such a stray cost the lock or a match in 25 runs of 1,000 after 12 beats, and in under 1 after 30. Expecting the period keeps the next lock in your band.
 

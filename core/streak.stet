@@ -14,8 +14,11 @@ import ./search { Fit }
 import ./settings { Settings, Time }
 import ./steering { Leeway }
 
-// This is as many as the search needs. Fewer can look exact by luck.
-const events_needed = 6
+// How many events a streak needs before it counts. A lock's first needs as many as the search does.
+// Slight jitter or a slow sway can look exact for longer, so each that ends doubles it, up to a
+// limit.
+const first_needed = 6
+const most_needed = 30
 
 // How far a match that doesn't fit may move its beat, as a fraction of the window. The next event
 // is then well inside its window, whether that match was a stray or the phase has really moved.
@@ -25,6 +28,7 @@ pub type Streak {
   start: Time,
   beats: Int = 0,  // From the start to the latest match.
   events: Int = 1,
+  needed: Int = first_needed,
   has_slipped: Bool = false,  // Whether the latest match was left out.
 
   // The periods between these, in fine units, put every event within a tick of where the first
@@ -56,22 +60,23 @@ pub fn Streak.add(edit self, gap: Int, time: Time, settings: Settings) {
     and longest >= i128(band.shortest) * fine_per_tick
   if shortest < longest and is_plausible {
     self = Streak { ..self, events: @events + 1, has_slipped: false, shortest, longest }
-  } else if @events >= events_needed and @beats > @events and not @has_slipped {
+  } else if @events >= @needed and @beats > @events and not @has_slipped {
     @has_slipped = true
   } else {
-    self = Streak.new(time)
+    self = Streak { start: time, needed: min(2 * @needed, most_needed) }
   }
 }
 
 // How a grid may be nudged for the latest match, whose error is this fraction of the window. The
-// beat has to end up in its event's tick, unless that event was left out.
+// beat has to end up in its event's tick, unless that event was left out. The period may always
+// stay as it is, since bounds that hold by luck would drag it away.
 pub fn Streak.leeway(self, grid: Grid, error: F64) -> Leeway? {
-  if @events < events_needed { return none }
+  if @events < @needed { return none }
   tick = 1.0 / F64(grid.window())
   fine = tick / F64(fine_per_tick)
   (middle, reach) = if @has_slipped { (0.0, slip_limit) } else { (error, tick / 2.0) }
   Leeway {
-    least: Nudge { phase: middle - reach, period: F64(@shortest - grid.period) * fine },
-    most: Nudge { phase: middle + reach, period: F64(@longest - grid.period) * fine },
+    least: Nudge { phase: middle - reach, period: F64(min(@shortest - grid.period, 0)) * fine },
+    most: Nudge { phase: middle + reach, period: F64(max(@longest - grid.period, 0)) * fine },
   }
 }

@@ -109,3 +109,18 @@ test "beats that fall between two ticks keep their lock" {
 
   expect locks == 1
 }
+
+// A few such events in a row often look exact. Their bounds on the period are then only luck.
+test "jitter of about a tick leaves the period within a fiftieth of a tick, on average" {
+  jitter = each(0.2, 0.5, 1.0)
+  var tracker = Tracker.new(400, 600), rng = random.new(1), squared_errors = 0.0
+  for k in 0..5100 {
+    time = ticks(500.3 * F64(k) + jitter * rng.normal())
+    _ = tracker.observe(time)
+    if k >= 100 {
+      squared_errors += ((tracker.rhythm(time)?.period else panic("no lock")) - 500.3).powi(2)
+    }
+  }
+
+  expect (squared_errors / 5000.0).sqrt() < 0.02
+}

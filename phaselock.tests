@@ -1,11 +1,5 @@
 import random
-
-// A tracker that has had an event every 1,000 ticks from 0, by default up to beat 9.
-fn steady(max_misses: Size = 6, beats: Int = 10) -> Tracker {
-  var tracker = Tracker.new(400, 2500, max_misses: max_misses)
-  for beat in 0..beats { _ = tracker.observe(beat * 1000) }
-  tracker
-}
+import ./tests/helpers { around_1000, locks, steady, train }
 
 test "it searches, and then numbers the beats from the first event that fits" {
   var tracker = Tracker.new(400, 2500)
@@ -25,14 +19,14 @@ test "it searches, and then numbers the beats from the first event that fits" {
 test "a lock's first match has its error, and predictions go on from its beat" {
   (late, error, next, far) =
     each((21, 10, 6014, 105_311), (-21, -10, 5986, 104_689), (9, 4, 6006, 105_133))
-  var tracker = steady(beats: 5)
+  var tracker = steady(1000, 4, around_1000)
   expect tracker.observe(5000 + late) == :acquired(Match { number: 5, error, missed: 0 })
   expect tracker.next_beat(5100)?.time == next
   expect tracker.next_beat(5100, lead: 99_400)?.time == far
 }
 
 test "missed beats use up their numbers" {
-  var tracker = steady()
+  var tracker = steady(1000, 9, around_1000)
   expect tracker.status(10_150) == :locked
   expect tracker.status(10_151) == :coasting
   expect tracker.next_beat(11_500) == Beat { number: 12, time: 12_000, window: 150 }
@@ -41,7 +35,7 @@ test "missed beats use up their numbers" {
 }
 
 test "the window includes its edges" {
-  var tracker = steady()
+  var tracker = steady(1000, 9, around_1000)
   error = each(-151, -150, 150, 151)
   expect tracker.observe(10_000 + error)
     == if error.abs() == 150 {
@@ -52,7 +46,7 @@ test "the window includes its edges" {
 }
 
 test "only the first event in a window is matched" {
-  var tracker = steady()
+  var tracker = steady(1000, 9, around_1000)
   expect tracker.observe(9990) is :matched(Match { number: 10, .. })
   expect tracker.next_beat(9990)?.number == 11
   expect tracker.observe(each(9990, 10_000, 10_100)) == :stray
@@ -60,7 +54,7 @@ test "only the first event in a window is matched" {
 
 test "one miss too many ends the lock, with no event to prompt it" {
   max_misses = each(0, 1, 6, 1000)
-  var tracker = steady(max_misses)
+  var tracker = steady(1000, 9, around_1000, max_misses: max_misses)
   last_chance = (10 + max_misses) * 1000 + 150
   expect tracker.status(last_chance) != :searching
   expect tracker.status(last_chance + 1) == :searching
@@ -68,22 +62,26 @@ test "one miss too many ends the lock, with no event to prompt it" {
   expect tracker.observe(last_chance + 850) is not :matched(_)
 }
 
+test "by default, the window is 15% of the period and six misses are allowed" {
+  expect Tracker.new(400, 2500) == Tracker.new(400, 2500, window_percent: 15, max_misses: 6)
+}
+
 test "a lead skips the beats that are too close to act on" {
-  tracker = steady()
+  tracker = steady(1000, 9, around_1000)
   expect tracker.next_beat(9899, lead: 100)?.number == 10
   expect tracker.next_beat(9900, lead: 100)?.number == 11
   expect tracker.next_beat(9900, lead: 20_000)?.time == 30_000
 }
 
 test "an event that's out of order is refused" {
-  var tracker = steady()
+  var tracker = steady(1000, 9, around_1000)
   expect tracker.observe(8999) fails OutOfOrder { time: 8999, latest: 9000 }
   expect tracker.observe(10_000) == :matched(Match { number: 10, error: 0, missed: 0 })
 }
 
 // How far an event that's 16 ticks late moves the next prediction, after this many perfect ones.
 fn nudge_after(beats: Int) -> Int {
-  var tracker = steady(beats: beats)
+  var tracker = steady(1000, beats - 1, around_1000)
   _ = tracker.observe(beats * 1000 + 16)
   (tracker.next_beat(beats * 1000 + 16)?.time else panic("no lock")) - (beats + 1) * 1000
 }
@@ -93,79 +91,72 @@ test "nudges get gentler as confidence grows" {
 }
 
 test "confidence grows with matches, and falls while coasting" {
-  young = steady().rhythm(9000)?.confidence else panic("no lock")
-  settled = steady(beats: 200)
+  young = steady(1000, 9, around_1000).rhythm(9000)?.confidence else panic("no lock")
+  settled = steady(1000, 199, around_1000)
   sure = settled.rhythm(199_000)?.confidence else panic("no lock")
   coasting = settled.rhythm(204_500)?.confidence else panic("no lock")
   expect 0.0 < young < coasting < sure < 1.0
   expect settled.rhythm(210_000) is none
 }
 
-// Hands over evenly spaced events until one of them starts a lock, and returns its time and number.
-fn relock(edit tracker: Tracker, start: Int, period: Int, events: Int = 60) -> (Int, Int)? {
-  for beat in 0..events {
-    time = start + beat * period
-    outcome = tracker.observe(time) catch _ { panic("the events are in order") }
-    if outcome is :acquired(first) { return (time, first.number) }
-  }
-
-  none
-}
-
 test "the beats of a long silence are counted" {
-  var tracker = steady()
+  var tracker = steady(1000, 9, around_1000)
   for beat in 500..505 { expect tracker.observe(beat * 1000) == :searching }
   expect tracker.observe(505_000) == :acquired(Match { number: 505, error: 0, missed: 495 })
 }
 
 test "a silence is counted at the old pace, and what follows at the new one" {
-  var tracker = steady()
+  var tracker = steady(1000, 9, around_1000)
   period = each(450, 1700)
-  expect relock(edit tracker, 100_000, period) == (100_000 + 5 * period, 105)
+  expect locks(edit tracker, train(100_000, period, 6)) == [(100_000 + 5 * period, 105)]
 }
 
 test "after a jump of phase, the strays find the new lock as soon as the old one ends" {
-  var tracker = steady()
-  expect relock(edit tracker, 10_300, 1000) == (16_300, 16)
+  var tracker = steady(1000, 9, around_1000)
+  expect locks(edit tracker, train(10_300, 1000, 7)) == [(16_300, 16)]
 }
 
 test "a new lock never goes back on a number that was predicted" {
-  var tracker = steady(max_misses: 20)
+  var tracker = steady(1000, 9, around_1000, max_misses: 20)
   expect tracker.next_beat(30_100)?.number == 31
-  expect relock(edit tracker, 10_500, 2000) == (30_500, 30)
+  expect locks(edit tracker, train(10_500, 2000, 11)) == [(30_500, 30)]
   expect tracker.next_beat(30_500)?.number == 31
 }
 
 test "with a lead, a new lock can give a lower number than the one before it did" {
-  var tracker = steady(max_misses: 20)
+  var tracker = steady(1000, 9, around_1000, max_misses: 20)
   expect tracker.next_beat(30_100, lead: 950)?.number == 32
-  expect relock(edit tracker, 10_500, 2000) == (30_500, 30)
+  expect locks(edit tracker, train(10_500, 2000, 11)) == [(30_500, 30)]
   expect tracker.next_beat(30_500, lead: 950)?.number == 31
 }
 
 test "a doubled pace is taken for strays until a restart" {
-  var tracker = steady()
-  expect relock(edit tracker, 9500, 500) is none
+  var tracker = steady(1000, 9, around_1000)
+  expect locks(edit tracker, train(9500, 500, 60)) == []
   tracker.restart()
   expect tracker.status(39_000) == :searching
-  expect relock(edit tracker, 39_500, 500) == (42_000, 45)
+  expect locks(edit tracker, train(39_500, 500, 6)) == [(42_000, 45)]
 }
 
 test "a lock gives way to a new pace that shares some of its beats" {
-  var tracker = steady()
+  var tracker = steady(1000, 9, around_1000)
   period = each(750, 1500, 667)
 
   // At 750 only one event in four is matched, and it takes 16 matches to doubt the period.
-  (time, _) =
-    relock(edit tracker, 9000 + period, period, events: 65) else panic("it kept the old pace")
+  var time = 9000 + period
+  while tracker.observe(time) is not :acquired(_) {
+    time += period
+    expect time <= 9000 + 65 * period
+  }
+
   expect tracker.next_beat(time)?.time == time + period
 }
 
 test "a lock is kept on a source that skips most of its beats" {
   var tracker = Tracker.new(900, 1100)
   step = each(2000, 3000)
-  expect relock(edit tracker, 0, step) is not none
-  expect relock(edit tracker, 8 * step, step) is none
+  expect locks(edit tracker, train(0, step, 8)).size == 1
+  expect locks(edit tracker, train(8 * step, step, 60)) == []
   expect tracker.status(67 * step) == :locked
 }
 
@@ -185,7 +176,7 @@ test "a bouncing switch counts once for each press" {
 }
 
 test "a second pulse of the beat that ended a lock doesn't start the next" {
-  var tracker = steady(), time = 9000
+  var tracker = steady(1000, 9, around_1000), time = 9000
   while tracker.status(time) != :searching {
     expect tracker.observe(time + 1500) == :stray
     time += 3000

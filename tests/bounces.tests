@@ -2,7 +2,7 @@
 
 import phaselock { Match, Tracker }
 import random
-import ./signals { ticks }
+import ./helpers { steady, ticks, train }
 
 // There's one lock, acquired by beat 20. From beat 30 on, the first event of each burst is matched
 // with none missed, and the others are strays.
@@ -26,7 +26,7 @@ fn holds(edit tracker: Tracker, bursts: [List<Int>]) -> Bool {
 }
 
 fn even_bursts(period: Int, bounces: Int, gap: Int) -> List<List<Int>> {
-  List.filled_by(1000, k => List.filled_by(bounces + 1, i => k * period + i * gap))
+  List.filled_by(1000, k => train(k * period, gap, bounces + 1))
 }
 
 test "a shaft whose switch bounces three or four times gets a lock" {
@@ -103,7 +103,7 @@ test "a lock on a bouncing switch gives way to a slower pace" {
   seed = each(0..40)
   var tracker = Tracker.new(250, 1500), rng = random.new(u64(seed))
   start = 30_000 + rng.between(-80, 80)
-  beats = List.filled_by(61, k => 500 * k) + List.filled_by(170, k => start + (k + 1) * pace)
+  beats = train(0, 500, 61) + train(start + pace, pace, 170)
   for burst in draw_bursts(edit rng, beats, 83) {
     for time in burst { _ = tracker.observe(time) }
   }
@@ -114,8 +114,7 @@ test "a lock on a bouncing switch gives way to a slower pace" {
 
 // Only one beat in four has a burst, and its first event is too early to be matched.
 test "bursts that each have a match show no new pace" {
-  var tracker = Tracker.new(360, 2500)
-  for k in 0..=60 { _ = tracker.observe(500 * k) }
+  var tracker = steady(500, 60, (360, 2500))
   for k in 64..600 by 4 {
     for early in [120, 85] { expect tracker.observe(500 * k - early) == :stray }
     expect tracker.observe(500 * k) is :matched(found) and found.number == k

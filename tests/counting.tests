@@ -2,30 +2,17 @@
 
 import phaselock { Match, Tracker }
 import random
-import ./signals { ticks }
-
-// A tracker that has had an event every 500 ticks, up to beat 60 at 30,000.
-fn steady(max_misses: Size = 6) -> Tracker {
-  var tracker = Tracker.new(250, 1500, max_misses: max_misses) catch _ {
-    panic("the range is good")
-  }
-
-  for k in 0..=60 {
-    _ = tracker.observe(500 * k) catch _ { panic("the events are in order") }
-  }
-
-  tracker
-}
+import ./helpers { steady, ticks }
 
 test "after a restart, six slower events are six beats" {
-  var tracker = steady(max_misses: 20)
+  var tracker = steady(500, 60, max_misses: 20)
   tracker.restart()
   for time in 30_500..38_000 by 1500 { expect tracker.observe(time) == :searching }
   expect tracker.observe(38_000) == :acquired(Match { number: 66, error: 0, missed: 5 })
 }
 
 test "no beat is missed when a lock gives way to a slower pace" {
-  var tracker = steady()
+  var tracker = steady(500, 60)
   for k in 1..32 { _ = tracker.observe(30_000 + 750 * k) }
   expect tracker.observe(54_000) is :matched(Match { number: 108, .. })
   expect tracker.observe(54_750) == :acquired(Match { number: 109, error: 0, missed: 0 })
@@ -39,7 +26,7 @@ test "after a restart, the silence is counted at the old pace and the events one
   silence: Silence,
   max_misses: Size,
 ) {
-  var tracker = steady(max_misses)
+  var tracker = steady(500, 60, max_misses: max_misses)
   tracker.restart()
   first_number = 60 + (silence + 250) / 500
   for k in 0..5 {
@@ -54,7 +41,7 @@ test "after a restart, the silence is counted at the old pace and the events one
 test "when a lock gives way to a slower pace, just the beats that had no event are missed" {
   pace = each(625, 667, 750, 875, 1250)
   skipped = each(0..=4)
-  var tracker = steady(max_misses: each(6, 20, 600)), time = 30_000
+  var tracker = steady(500, 60, max_misses: each(6, 20, 600)), time = 30_000
   while tracker.status(time) != :searching {
     time += pace
     _ = tracker.observe(time)
@@ -66,8 +53,7 @@ test "when a lock gives way to a slower pace, just the beats that had no event a
 
 // The late events stretch the period, so that the next beat is a stray and the lock is lost.
 test "a lock that's lost among skipped beats doesn't count its matches again" {
-  var tracker = Tracker.new(460, 540)
-  for k in 0..=60 { _ = tracker.observe(500 * k) }
+  var tracker = steady(500, 60, (460, 540))
   for k in 66..300 by 6 { _ = tracker.observe(500 * k) }
   for (k, late) in [(300, 15), (306, 30), (312, 50), (318, 70)] {
     expect tracker.observe(500 * k + late) is :matched(found) and found.number == k

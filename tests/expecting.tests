@@ -1,34 +1,7 @@
 // Telling a tracker what period to expect, and withdrawing that. Times are in milliseconds.
 
 import phaselock { Match, OutOfRange, Tracker }
-
-// A tracker that has had no events, and expects 500.
-pub fn expecting(tolerance: Int = 10, max_misses: Size = 6) -> Tracker {
-  var tracker = Tracker.new(250, 1500, max_misses: max_misses)
-  tracker.expect_period(500, tolerance)
-  tracker
-}
-
-// A tracker that expects nothing, and has had an event on each beat from 0 to 40.
-pub fn locked_at(period: Int) -> Tracker {
-  var tracker = Tracker.new(250, 1500)
-  _ = locks(edit tracker, train(0, period, 41))
-  tracker
-}
-
-pub fn train(start: Int, gap: Int, events: Int) -> List<Int> {
-  List.filled_by(events, k => start + k * gap)
-}
-
-// Hands over events, and returns the time and the number of each that acquires a lock.
-pub fn locks(edit tracker: Tracker, times: [Int]) -> List<(Int, Int)> {
-  var acquired = List<(Int, Int)>()
-  for time in times {
-    if tracker.observe(time) is :acquired(first) { acquired.push((time, first.number)) }
-  }
-
-  acquired
-}
+import ./helpers { expecting, locks, steady, train }
 
 // Whether two trackers give the same answers, from before beat 40 until its lock would be over.
 fn answer_alike(one: Tracker, other: Tracker) -> Bool {
@@ -41,22 +14,22 @@ fn answer_alike(one: Tracker, other: Tracker) -> Bool {
 
 test "a period outside the range is refused, and leaves the lock alone" {
   period = each(0, 249, 1501)
-  var tracker = locked_at(500)
+  var tracker = steady(500, 40)
   expect tracker.expect_period(period, 10) fails OutOfRange { shortest: 250, longest: 1500, .. }
-  expect answer_alike(tracker, locked_at(500))
+  expect answer_alike(tracker, steady(500, 40))
 }
 
 test "a band that holds the lock's period changes no answer, and nor does withdrawing it" {
   (period, tolerance) = each((505, 5), (495, 5), (500, 0))
-  var tracker = locked_at(500)
+  var tracker = steady(500, 40)
   tracker.expect_period(period, tolerance)
-  expect answer_alike(tracker, locked_at(500))
+  expect answer_alike(tracker, steady(500, 40))
   tracker.withdraw_expectation()
-  expect answer_alike(tracker, locked_at(500))
+  expect answer_alike(tracker, steady(500, 40))
 }
 
 test "a band that leaves out the lock's period ends it, and withdrawing doesn't bring it back" {
-  var tracker = locked_at(500)
+  var tracker = steady(500, 40)
   tracker.expect_period(each(506, 494), 5)
   expect tracker.status(20_000) == :searching
   tracker.withdraw_expectation()
@@ -64,7 +37,7 @@ test "a band that leaves out the lock's period ends it, and withdrawing doesn't 
 }
 
 test "a period that's a fraction of a tick outside the band is outside it" {
-  var tracker = locked_at(500)
+  var tracker = steady(500, 40)
   _ = tracker.observe(20_500 + each(-5, 5))
   expect tracker.rhythm(20_505) is some(rhythm) and 0.0 < (rhythm.period - 500.0).abs() < 0.5
   tracker.expect_period(500, 0)
@@ -74,7 +47,7 @@ test "a period that's a fraction of a tick outside the band is outside it" {
 test "a lock follows a new pace, or gives way to it, just as if the band were its range" {
   tolerance = each(0, 10, 200)
   for pace in 250..=1500 by 5 {
-    var told = locked_at(500), narrow = Tracker.new(500 - tolerance, 500 + tolerance)
+    var told = steady(500, 40), narrow = Tracker.new(500 - tolerance, 500 + tolerance)
     told.expect_period(500, tolerance)
     _ = locks(edit narrow, train(0, 500, 41))
     for time in train(20_000 + pace, pace, 100) {
@@ -86,7 +59,7 @@ test "a lock follows a new pace, or gives way to it, just as if the band were it
 }
 
 test "once the band is withdrawn or replaced, the lock can leave it" {
-  var tracker = locked_at(500)
+  var tracker = steady(500, 40)
   tracker.expect_period(500, 2)
   if each(true, false) { tracker.withdraw_expectation() } else { tracker.expect_period(510, 10) }
   expect locks(edit tracker, train(20_508, 508, 100)) == []

@@ -9,7 +9,7 @@ import ./signals { Score, Signal, Sway, follow }
 
 // Plays a signal to a tracker whose range includes its half and its double.
 fn score_of(signal: Signal, seed: Int) -> Score {
-  var tracker = Tracker.new(150_000, 2_000_000) catch _ { panic("the settings are good") }
+  var tracker = Tracker.new(150_000, 2_000_000)
   follow(edit tracker, signal.play(u64(seed)))
 }
 
@@ -143,7 +143,7 @@ test "nudges get gentle again once a sway is over" {
 // Where the tracker puts a beat, once that has had an event at this time.
 fn phase_after(tracker: Tracker, time: Int) -> F64 {
   var nudged = tracker
-  _ = nudged.observe(time) catch _ { panic("the events are in order") }
+  _ = nudged.observe(time)
   next = nudged.next_beat(time) else panic("no lock")
   F64(next.time) - (nudged.rhythm(time)?.period else panic("no lock"))
 }

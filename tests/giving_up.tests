@@ -1,20 +1,16 @@
 // Exactly when a match ends its lock, and how soon the next may start.
 
 import phaselock { Outcome, Tracker }
+import ./helpers { around_1000, steady }
 
 // A tracker and the time of its latest event. It has had one every 1,000 ticks up to beat 60.
 type Run { tracker: Tracker, now: Int }
 
-fn Run.new() -> Run {
-  var tracker = Tracker.new(400, 2500) catch _ { panic("the settings are good") }
-  var run = Run { tracker, now: -1000 }
-  for _ in 0..=60 { _ = run.after(1000) }
-  run
-}
+fn Run.new() -> Run { Run { tracker: steady(1000, 60, around_1000), now: 60_000 } }
 
 fn Run.after(edit self, gap: Int) -> Outcome {
   @now += gap
-  @tracker.observe(@now) catch _ { panic("the events are in order") }
+  @tracker.observe(@now)
 }
 
 fn Run.has_lock(self) -> Bool { @tracker.status(@now) != :searching }

@@ -2,17 +2,13 @@
 
 import phaselock { Tracker }
 import random
-import ./signals { ticks }
+import ./helpers { ticks }
 
 const period = 16_667
 
 fn settled(edit rng: random.Rng, jitter: F64) -> Tracker {
-  var tracker = Tracker.new(14_000, 20_000, max_misses: 1000) catch _ { panic("the range is good") }
-  for beat in -300..=0 {
-    _ = tracker.observe(event_at(beat, edit rng, jitter)) catch _ {
-      panic("the events are in order")
-    }
-  }
+  var tracker = Tracker.new(14_000, 20_000, max_misses: 1000)
+  for beat in -300..=0 { _ = tracker.observe(event_at(beat, edit rng, jitter)) }
 
   tracker
 }
@@ -27,9 +23,7 @@ fn holds_over(gaps: [Int], jitter: F64, seed: Int) -> Bool {
   var tracker = settled(edit rng, jitter)
   for gap in gaps {
     beat += gap
-    outcome = tracker.observe(event_at(beat, edit rng, jitter)) catch _ {
-      panic("the events are in order")
-    }
+    outcome = tracker.observe(event_at(beat, edit rng, jitter))
 
     if not (outcome is :matched(found) and found.missed == gap - 1) { return false }
   }

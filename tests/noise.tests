@@ -2,14 +2,15 @@
 
 import phaselock { Tracker }
 import random
-import ./signals { Signal, follow, ticks }
+import ./helpers { steady, ticks }
+import ./signals { Signal, follow }
 
 // Hands over random events with this mean gap, and counts those after which there's a lock.
 fn locked_on_noise(edit tracker: Tracker, start: Int, gap: F64, events: Int, seed: u64) -> Int {
   var rng = random.new(seed), time = start, locked = 0
   for _ in 0..events {
     time += ticks(-(1.0 - rng.float()).ln() * gap)
-    _ = tracker.observe(time) catch _ { panic("the events are in order") }
+    _ = tracker.observe(time)
     if tracker.status(time) != :searching { locked += 1 }
   }
 
@@ -32,8 +33,7 @@ test "a lock ends when its rhythm turns to noise, even if that fills every windo
 }
 
 test "noise also ends a lock whose window is one tick, however many misses are allowed" {
-  var tracker = Tracker.new(10, 13, max_misses: 1000)
-  for beat in 0..100 { _ = tracker.observe(beat * 11) }
+  var tracker = steady(11, 99, (10, 13), max_misses: 1000)
   expect locked_on_noise(edit tracker, 1100, each(4.0, 11.0, 30.0), 2000, each(1, 2, 3)) < 500
 }
 

@@ -2,8 +2,7 @@
 
 import phaselock { Tracker, WindowPercent }
 import random
-import ./signals { ticks }
-import ./tapping { wobbles }
+import ./helpers { locks, ticks, train, wobbles }
 
 // An offbeat has no beat.
 data Event { time: Int, beat: Int? = none }
@@ -27,7 +26,7 @@ fn play(offbeats: [Int], is_rest: fn(Int) -> Bool) -> List<Event> {
 fn holds(edit tracker: Tracker, events: [Event]) -> Bool {
   var latest: Int? = none
   for event in events {
-    outcome = tracker.observe(event.time) catch _ { panic("the events are in order") }
+    outcome = tracker.observe(event.time)
     is_right = match outcome {
       :searching => latest is none
       :acquired(found) => latest is none and event.beat == found.number and found.number <= 12
@@ -179,12 +178,7 @@ test "offbeats cost no lock that would hold without them, with jitter or coarse 
 // README.md gives these.
 test "a steady echo from the start passes for a faster rhythm, unless the range is narrow" {
   (shortest, longest, period) = each((360, 700, 500.0), (100, 1500, 100.0))
-  var tracker = Tracker.new(shortest, longest), locks = 0
-  for pulse in 0..100 {
-    for time in [500 * pulse, 500 * pulse + 200] {
-      if tracker.observe(time) is :acquired(_) { locks += 1 }
-    }
-  }
-
-  expect locks == 1 and tracker.rhythm(49_700)?.period == period
+  var tracker = Tracker.new(shortest, longest)
+  expect locks(edit tracker, (train(0, 500, 100) + train(200, 500, 100)).sorted()).size == 1
+  expect tracker.rhythm(49_700)?.period == period
 }

@@ -2,6 +2,7 @@
 
 import phaselock { Tracker, WindowPercent }
 import random
+import ./helpers { locks, steady, train }
 
 // Whether a period is within 1% of a pace, or of a multiple or a fraction that passes for it. Only
 // a pace near half, twice or three times the old one can be taken for strays or for misses.
@@ -18,7 +19,7 @@ fn events_to_follow(edit tracker: Tracker, start: Int, pace: Int, old_pace: Int)
   var taken = 1
   for k in 1..=400 {
     time = start + k * pace
-    _ = tracker.observe(time) catch _ { panic("the events are in order") }
+    _ = tracker.observe(time)
     if not (tracker.rhythm(time) is some(rhythm)
         and fits(rhythm.period, F64(pace), F64(old_pace))) {
       taken = k + 1
@@ -29,11 +30,7 @@ fn events_to_follow(edit tracker: Tracker, start: Int, pace: Int, old_pace: Int)
 }
 
 fn events_after_jump(pace: Int, window_percent: WindowPercent = 15) -> Int {
-  var tracker = Tracker.new(250, 1500, window_percent) catch _ { panic("the settings are good") }
-  for k in 0..=60 {
-    _ = tracker.observe(500 * k) catch _ { panic("the events are in order") }
-  }
-
+  var tracker = steady(500, 60, window_percent: window_percent)
   events_to_follow(edit tracker, 30_000, pace, 500)
 }
 
@@ -56,9 +53,8 @@ test events_by_default {
 test "only a pace near a half or a multiple of the old one passes for that" {
   set_time_limit(120s)
   for pace in 250..=1500 {
-    var tracker = Tracker.new(250, 1500)
-    for k in 0..=60 { _ = tracker.observe(500 * k) }
-    for k in 1..=170 { _ = tracker.observe(30_000 + k * pace) }
+    var tracker = steady(500, 60)
+    _ = locks(edit tracker, train(30_000 + pace, pace, 170))
     period = tracker.rhythm(30_000 + 170 * pace)?.period else panic("no lock")
     expect period.is_near(F64(pace), 1.0) or pace is 250..=283 | 972..=1029 | 1467..=1500
   }
@@ -73,8 +69,7 @@ test "allowing for offbeats doesn't slow the change to a pace that shares some b
 test "a pace that fills most windows isn't taken for offbeats, whatever its phase" {
   pace = each(286, 300, 312, 375)
   for pause in 0..pace by 5 {
-    var tracker = Tracker.new(250, 1500, window_percent: 25)
-    for k in 0..=60 { _ = tracker.observe(500 * k) }
+    var tracker = steady(500, 60, window_percent: 25)
     expect events_to_follow(edit tracker, 30_000 + pause, pace, 500) <= 350
   }
 }
@@ -89,9 +84,7 @@ test "a lock gives way to a pace that matches a few beats running each time it d
 test "offbeats don't take the lock from a rhythm that also misses beats" {
   (miss_rate, offbeat_rate) = each((0.3, 0.3), (0.1, 1.0))
   for seed in 0..20 {
-    var tracker = Tracker.new(250, 1500), rng = random.new(u64(seed))
-    for k in 0..=60 { _ = tracker.observe(500 * k) }
-    var has_missed = false
+    var tracker = steady(500, 60), rng = random.new(u64(seed)), has_missed = false
     for k in 61..600 {
       if rng.chance(offbeat_rate) { expect tracker.observe(500 * k - 250) == :stray }
       has_missed = not has_missed and rng.chance(miss_rate)
@@ -112,8 +105,7 @@ test "a new pace is followed within 350 events, whatever the window, the phase a
   age: u8,
   window_percent: WindowPercent,
 ) {
-  var tracker = Tracker.new(250_000, 1_500_000, window_percent)
   latest = 8 + Int(age)
-  for k in 0..=latest { _ = tracker.observe(500_000 * k) }
+  var tracker = steady(500_000, latest, (250_000, 1_500_000), window_percent)
   expect events_to_follow(edit tracker, 500_000 * latest + pause, pace, 500_000) <= 350
 }

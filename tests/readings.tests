@@ -2,9 +2,7 @@
 
 import phaselock { Match, OutOfOrder, Outcome, Reading, Time, Tracker }
 import random
-import ./expecting { expecting, locks, train }
-import ./signals { ticks }
-import ./waking { idle }
+import ./helpers { acquired, expecting, idle, locks, matched, ticks, train }
 
 const largest = 1_000_000_000_000_000_000
 
@@ -15,9 +13,6 @@ fn count_up(edit tracker: Tracker, times: [Int], first: Reading) -> Outcome {
   for k in 0..last { expect tracker.observe(times[k], first + k) == :searching }
   tracker.observe(times[last], first + last)
 }
-
-fn acquired(number: Int, missed: Int) -> Outcome { :acquired(Match { number, error: 0, missed }) }
-fn matched(number: Int, missed: Int) -> Outcome { :matched(Match { number, error: 0, missed }) }
 
 // The next beat's number and time.
 fn next(tracker: Tracker, now: Int) -> (Int, Int)? {

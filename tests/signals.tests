@@ -3,6 +3,7 @@
 import math { tau }
 import phaselock { Tracker }
 import random
+import ./helpers { ticks }
 
 // The jitter is a fraction of the period, and the rates are for each beat.
 pub data Signal {
@@ -49,10 +50,6 @@ pub fn Signal.play(self, seed: u64) -> List<TrueBeat> {
   }
 
   beats
-}
-
-pub fn ticks(length: F64) -> Int {
-  length.round().to_int() else panic("a test's times are Ints")
 }
 
 pub data Score {

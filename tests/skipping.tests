@@ -3,21 +3,18 @@
 
 import phaselock { Match, Outcome, Tracker, WindowPercent }
 import random
-import ./signals { ticks }
-import ./tapping { wobbles }
+import ./helpers { steady, ticks, train, wobbles }
 
 // The beats that have events: 0 to 60, then 40 that are a step apart, and then the next 120.
 fn thinned_by(step: Int) -> List<Int> {
-  List.filled_by(61, k => k)
-    + List.filled_by(40, k => 60 + (k + 1) * step)
-    + List.filled_by(120, k => 61 + 40 * step + k)
+  train(0, 1, 61) + train(60 + step, step, 40) + train(61 + 40 * step, 1, 120)
 }
 
 // What became of an event, and the period just after it.
 data Answer { outcome: Outcome, period: F64? }
 
 fn answer(edit tracker: Tracker, time: Int) -> Answer {
-  outcome = tracker.observe(time) catch _ { panic("the events are in order") }
+  outcome = tracker.observe(time)
   Answer { outcome, period: tracker.rhythm(time)?.period }
 }
 
@@ -84,8 +81,7 @@ test "an odd stray among skipped beats changes nothing" {
 }
 
 test "repeated strays still show a new pace" {
-  var tracker = Tracker.new(250, 1500)
-  _ = answers_to(edit tracker, List.filled_by(61, k => 500 * k))
+  var tracker = steady(500, 60)
   period = each(375, 750)
   answers = answers_to(edit tracker, List.filled_by(65, k => 30_000 + (k + 1) * period))
   expect answers.first_where(answer => answer.outcome is :acquired(_))?.period == F64(period)
@@ -147,7 +143,7 @@ type Clutter = nothing | stray_by_chance(F64) | echo
 fn holds_through(clutter: Clutter, seed: Int) -> Bool {
   var rng = random.new(u64(seed))
   shortest = rng.between(200, 450)
-  var tracker = Tracker.new(shortest, rng.between(700, 2000)) catch _ { panic("the range is good") }
+  var tracker = Tracker.new(shortest, rng.between(700, 2000))
   var beats = List.filled_by(61, k => k)
   var answers = answers_to(edit tracker, beats.map(k => 500 * k + ticks(10.0 * rng.normal())))
 

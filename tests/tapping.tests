@@ -4,9 +4,7 @@
 import math { tau }
 import phaselock { Match, Outcome, Tracker }
 import random
-import ./signals { ticks }
-
-pub const wobbles = [0, 12, -9, 18, -15, 3, -21, 9, 15, -6, -18, 21, -3]
+import ./helpers { ticks, wobbles }
 
 // The times of the true beats. The tempo is steady up to the beat at which it starts to sway.
 fn true_beats(count: Int, sways_from: Int = 0) -> List<F64> {

@@ -2,8 +2,7 @@
 
 import phaselock { Match, Tracker }
 import random
-import ./expecting { expecting, locked_at, locks, train }
-import ./signals { ticks }
+import ./helpers { expecting, locks, steady, ticks, train }
 
 type Telling = at_first | every_time | just_before_the_last | and_then_refused
 
@@ -83,7 +82,7 @@ test "a pace that's just outside the band locks, and the period stays at the ban
 // The match at 20,000 keeps to each new period too, but doesn't count among the three.
 test "after a change of mode, three events lock and the count carries on" {
   (period, number, missed) = each((250, 43, 2), (1000, 44, 3))
-  var tracker = locked_at(500)
+  var tracker = steady(500, 40)
   tracker.expect_period(period, 10)
   expect locks(edit tracker, train(20_000 + period, period, 2)) == []
   third = 20_000 + 3 * period
@@ -93,7 +92,7 @@ test "after a change of mode, three events lock and the count carries on" {
 }
 
 test "strays count among the three, whether misses or a band ended their lock" {
-  var missing = locked_at(500), told = locked_at(500)
+  var missing = steady(500, 40), told = steady(500, 40)
   missing.expect_period(500, 10)
   for time in [22_700, 23_200] { expect missing.observe(time) == :stray }
   expect locks(edit missing, [23_700]) == [(23_700, 47)]
@@ -104,7 +103,7 @@ test "strays count among the three, whether misses or a band ended their lock" {
 }
 
 test "a stray whose bounce was matched doesn't count among the three" {
-  var tracker = locked_at(500)
+  var tracker = steady(500, 40)
   expect tracker.observe(21_420) == :stray
   expect tracker.observe(21_430) is :matched(_)
   tracker.expect_period(300, 10)
@@ -112,7 +111,7 @@ test "a stray whose bounce was matched doesn't count among the three" {
 }
 
 test "three events can't start a lock within half the old period of its last match" {
-  var tracker = locked_at(1500)
+  var tracker = steady(1500, 40)
   tracker.expect_period(250, 10)
   expect locks(edit tracker, train(60_100, 250, 4)) == [(60_850, 42)]
 }

@@ -2,7 +2,8 @@
 
 import phaselock { Match, Tracker, WindowPercent }
 import random
-import ./signals { Signal, follow, ticks }
+import ./helpers { locks, ticks }
+import ./signals { Signal, follow }
 
 test "a pulse each second, timed to 20 ns, is predicted more closely than that" {
   var tracker = Tracker.new(900_000_000, 1_100_000_000)
@@ -57,7 +58,7 @@ test "a display that's timed in whole milliseconds keeps its count on every sixt
 // The range starts at the shortest period that's allowed, whose window is one tick.
 fn coarse_tracker(window_percent: WindowPercent) -> (Tracker, Int) {
   shortest = Int(100).ceil_div(window_percent)
-  tracker = Tracker.new(shortest, 3 * shortest, window_percent) catch _ { panic("it's allowed") }
+  tracker = Tracker.new(shortest, 3 * shortest, window_percent)
   (tracker, shortest)
 }
 
@@ -102,12 +103,9 @@ test "rounding costs an exact rhythm no match when it skips up to six beats, aft
 // Each event is as likely to be rounded up as down, so half are a whole window from their beats.
 test "beats that fall between two ticks keep their lock" {
   var (tracker, shortest) = coarse_tracker(each(1, 15, 25))
-  var rng = random.new(u64(each(0..10))), locks = 0
-  for k in 0..1000 {
-    if tracker.observe(k * (shortest + 1) + rng.below(2)) is :acquired(_) { locks += 1 }
-  }
-
-  expect locks == 1
+  var rng = random.new(u64(each(0..10)))
+  times = List.filled_by(1000, k => k * (shortest + 1) + rng.below(2))
+  expect locks(edit tracker, times).size == 1
 }
 
 // A few such events in a row often look exact. Their bounds on the period are then only luck.

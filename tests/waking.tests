@@ -2,15 +2,8 @@
 
 import phaselock { Match, Outcome, Tracker }
 import random
-import ./expecting { expecting, locked_at, locks, train }
-import ./signals { Signal, Sway, follow, ticks }
-
-// It has had an event every 504 ms up to beat 40 at 20,160, and was then told to expect 500.
-pub fn idle() -> Tracker {
-  var tracker = locked_at(504)
-  tracker.expect_period(500, 10)
-  tracker
-}
+import ./helpers { expecting, idle, locks, steady, ticks, train }
+import ./signals { Signal, Sway, follow }
 
 test "too many misses still end the lock, and the silence has no predictions" {
   expect idle().status(23_763) == :coasting
@@ -59,7 +52,7 @@ test "waking takes an expectation at the time, whatever was withdrawn before" {
 }
 
 test "a lock that a match ended isn't woken" {
-  var tracker = locked_at(500), time = 20_000
+  var tracker = steady(500, 40), time = 20_000
   tracker.expect_period(500, 0)
   while tracker.next_beat(time) is some(next) {
     time = next.time + if next.number % 2 == 0 { 50 } else { -50 }
@@ -71,7 +64,7 @@ test "a lock that a match ended isn't woken" {
 
 // The search would take these for a period of 1,000 with three misses.
 test "waking wins over the ordinary search" {
-  var tracker = locked_at(500)
+  var tracker = steady(500, 40)
   tracker.expect_period(500, 1000)
   expect locks(edit tracker, train(21_000, 1000, 20) + [44_000]) == [(44_000, 88)]
   expect tracker.rhythm(44_000)?.period == 500.0

@@ -1,44 +1,38 @@
 // A switch that bounces gives a burst of events on each beat.
 
-import phaselock { Match, Tracker }
+import phaselock { Tracker }
 import random
 import ./helpers { steady, ticks, train }
+import ./holding { Event, Slack, answers_to, holds }
 
-// There's one lock, acquired by beat 20. From beat 30 on, the first event of each burst is matched
-// with none missed, and the others are strays.
-fn holds(edit tracker: Tracker, bursts: [List<Int>]) -> Bool {
-  var locked_at = List<Int>()
-  for k, burst in bursts {
-    for i, time in burst {
-      outcome = tracker.observe(time)
-      if outcome is :acquired(_) { locked_at.push(k) }
-      is_right = if i == 0 {
-        outcome is :matched(Match { missed: 0, .. })
-      } else {
-        outcome == :stray
-      }
+// A lock may start on a bounce, and take a few more beats to move to the bursts' first events.
+const slow_start = Slack { locks_by: 19, settles_by: 29, any_first_number: true }
 
-      if k >= 30 and not is_right { return false }
-    }
+// There's a burst for each beat from 0, and its first event is that beat's.
+fn events_of(bursts: [List<Int>]) -> List<Event> {
+  var events = List<Event>()
+  for beat, burst in bursts {
+    events.push(Event { time: burst[0], beat })
+    events.append(burst[1..].map(time => Event { time }))
   }
 
-  locked_at is [first] and first < 20
+  events
 }
 
-fn even_bursts(period: Int, bounces: Int, gap: Int) -> List<List<Int>> {
-  List.filled_by(1000, k => train(k * period, gap, bounces + 1))
+fn even_bursts(period: Int, bounces: Int, interval: Int) -> List<Event> {
+  events_of(List.filled_by(1000, k => train(k * period, interval, bounces + 1)))
 }
 
 test "a shaft whose switch bounces three or four times gets a lock" {
-  (bounces, gap, is_expected) = each((3, 1000, false), (3, 1000, true), (4, 800, false))
+  (bounces, interval, is_expected) = each((3, 1000, false), (3, 1000, true), (4, 800, false))
   var tracker = Tracker.new(10_000, 2_000_000)
   if is_expected { tracker.expect_period(500_000, 10_000) }
-  expect holds(edit tracker, even_bursts(500_000, bounces, gap))
+  expect holds(answers_to(edit tracker, even_bursts(500_000, bounces, interval)), slow_start)
 }
 
 test "bounces may go on past the end of the window" {
   var tracker = Tracker.new(360, 700)
-  expect holds(edit tracker, even_bursts(500, bounces: 3, gap: 30))
+  expect holds(answers_to(edit tracker, even_bursts(500, bounces: 3, interval: 30)), slow_start)
 }
 
 test "a jittery shaft with uneven bounces gets a lock" {
@@ -51,7 +45,7 @@ test "a jittery shaft with uneven bounces gets a lock" {
       burst
     })
 
-    if holds(edit tracker, bursts) { held += 1 }
+    if holds(answers_to(edit tracker, events_of(bursts)), slow_start) { held += 1 }
   }
 
   expect held >= 198
@@ -93,7 +87,8 @@ test "any bursts within a third of the shortest period lock on their first event
   if rng.chance(0.3) { tracker.expect_period(period, period / 50) }
   jitter = if rng.chance(0.5) { 0.0 } else { rng.float() * F64(period * window_percent) / 1000.0 }
   beats = List.filled_by(60, k => k * period + ticks(jitter * rng.normal()))
-  expect holds(edit tracker, draw_bursts(edit rng, beats, shortest / 3))
+  bursts = draw_bursts(edit rng, beats, shortest / 3)
+  expect holds(answers_to(edit tracker, events_of(bursts)), slow_start)
 }
 
 // Each of these paces shares enough beats with the old one that misses may never end the lock. A

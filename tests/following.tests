@@ -17,12 +17,7 @@ fn scores(signal: Signal, runs: Int = 1000) -> List<Score> {
   List.filled_by(runs, seed => score_of(signal, seed))
 }
 
-// It locked once, kept count of every beat, and was this close on average.
-fn held(score: Score, error: F64) -> Bool {
-  score.locks == 1 and score.slips == 0 and score.error() < error
-}
-
-fn lost(runs: [Score], error: F64) -> Int { runs.count(score => not held(score, error)) }
+fn lost(runs: [Score], error: F64) -> Int { runs.count(score => not score.predicts_within(error)) }
 
 fn median_error(runs: [Score]) -> F64 {
   runs.sorted_by(score => score.error())[runs.size / 2].error()
@@ -32,7 +27,7 @@ test "predictions are nearer the true beats than the events are" {
   jitter = each(0.002, 0.01, 0.03)
   for score in scores(Signal { jitter, beats: 400 }, runs: 40) {
     expect (score.first_lock else 400) <= 12
-    expect held(score, 0.6 * jitter)
+    expect score.predicts_within(0.6 * jitter)
   }
 }
 
@@ -48,7 +43,7 @@ test "predictions are typically under 0.4 as far from the true beats as the even
 test "misses alone cost exact events nothing" {
   var tracker = Tracker.new(150_000, 2_000_000, max_misses: 400)
   beats = Signal { miss_rate: 0.15, beats: 400 }.play(u64(each(0..40)))
-  expect held(follow(edit tracker, beats), 1e-9)
+  expect follow(edit tracker, beats).predicts_within(1e-9)
 }
 
 // What's left at no jitter comes from the strays that take a beat by falling in its window.
@@ -63,7 +58,7 @@ test "it keeps count through misses and strays" {
 test "it follows exact events whose pace starts to change by 1% a beat, whenever that is" {
   ramp_start = each(20, 100, 1000)
   signal = Signal { ramp: each(-0.01, 0.01), ramp_start, beats: ramp_start + 110 }
-  expect held(score_of(signal, 0), 0.015)
+  expect score_of(signal, 0).predicts_within(0.015)
 }
 
 // At 1% a beat, about 47 runs in 1,000 are lost to the misses and strays.
@@ -84,7 +79,7 @@ test "it follows a pace that starts to change" {
 
 test "it locks on to a pace that's already changing" {
   signal = Signal { jitter: 0.01, ramp: each(-0.005, 0.005), beats: 150 }
-  expect scores(signal, runs: 40).all(score => held(score, 0.02))
+  expect scores(signal, runs: 40).all(score => score.predicts_within(0.02))
 }
 
 // A sway that changes the period by up to this fraction in a beat, with a cycle of 8 to 128 beats.
@@ -121,7 +116,7 @@ const tappers_sway = Sway { depth: 0.03, cycle: 32.0, start: 0, angle: 0.0 }
 test "a sway isn't taken for jitter" {
   beats = Signal { jitter: 0.02, sway: tappers_sway, beats: 300 }.play(each(1, 2, 3))
   var tracker = Tracker.new(400_000, 600_000)
-  expect held(follow(edit tracker, beats), 0.045)
+  expect follow(edit tracker, beats).predicts_within(0.045)
   rhythm = tracker.rhythm(beats[299].time) else panic("no lock")
   expect rhythm.jitter.is_near(10_000.0, 3000.0)
 }
@@ -131,7 +126,7 @@ test "nudges get gentle again once a sway is over" {
   swaying = Signal { jitter, sway: tappers_sway, beats: 129 }.play(each(1, 2, 3))
   steady = Signal { jitter, start: swaying[128].time, beats: 400 }.play(4)
   var tracker = Tracker.new(400_000, 600_000)
-  expect held(follow(edit tracker, swaying[..128]), 0.045)
+  expect follow(edit tracker, swaying[..128]).predicts_within(0.045)
   during = tracker.rhythm(swaying[127].time)?.confidence else panic("no lock")
 
   expect follow(edit tracker, steady[..200]).locks == 0
@@ -171,7 +166,7 @@ test "it measures a display's period to a fraction of a tick, in any era" {
   start = each(-3_999_999_999_000_000_000, 0, 1_800_000_000_000_000_000)
   beats = Signal { period: 16_683.35, jitter: 0.0005, beats: 600, start }.play(1)
   var tracker = Tracker.new(4000, 42_000)
-  expect held(follow(edit tracker, beats), 0.0003)
+  expect follow(edit tracker, beats).predicts_within(0.0003)
   rhythm = tracker.rhythm(beats[599].time) else panic("no lock")
   expect rhythm.period.is_near(16_683.35, 0.3)
 }
@@ -205,6 +200,6 @@ test "a pace that has been just out of range is followed closely when it comes b
 test "a range of one period still follows the phase" {
   var tracker = Tracker.new(500_000, 500_000)
   beats = Signal { period: 500_100.0, jitter: 0.01, beats: 3000 }.play(1)
-  expect held(follow(edit tracker, beats), 0.01)
+  expect follow(edit tracker, beats).predicts_within(0.01)
   expect tracker.rhythm(beats[2999].time)?.period == 500_000.0
 }

@@ -2,46 +2,30 @@
 
 import phaselock { Tracker }
 import random
-import ./helpers { ticks }
+import ./helpers { steady, ticks, train }
+import ./holding { Answer, answers_to, holds, on_beats }
 
 const period = 16_667
 
-fn settled(edit rng: random.Rng, jitter: F64) -> Tracker {
-  var tracker = Tracker.new(14_000, 20_000, max_misses: 1000)
-  for beat in -300..=0 { _ = tracker.observe(event_at(beat, edit rng, jitter)) }
-
-  tracker
-}
-
-fn event_at(beat: Int, edit rng: random.Rng, jitter: F64) -> Int {
-  beat * period + ticks(rng.normal() * jitter * F64(period))
-}
-
-// Whether each of these events is matched, and is counted as that many beats after the one before.
-fn holds_over(gaps: [Int], jitter: F64, seed: Int) -> Bool {
-  var rng = random.new(u64(seed)), beat = 0
-  var tracker = settled(edit rng, jitter)
-  for gap in gaps {
-    beat += gap
-    outcome = tracker.observe(event_at(beat, edit rng, jitter))
-
-    if not (outcome is :matched(found) and found.missed == gap - 1) { return false }
-  }
-
-  true
+// Plays beats 0 to 300, and then one after each gap. The jitter is a fraction of the period.
+fn play_gaps(gaps: [Int], jitter: F64, seed: Int) -> List<Answer> {
+  var tracker = Tracker.new(14_000, 20_000, max_misses: 1000), rng = random.new(u64(seed))
+  var beats = train(0, 1, 301)
+  for gap in gaps { beats.push(beats[beats.size - 1] + gap) }
+  events = on_beats(beats, k => k * period + ticks(rng.normal() * jitter * F64(period)))
+  answers_to(edit tracker, events)
 }
 
 test "a display that draws on every 100th refresh keeps its lock at 2% jitter" {
-  expect holds_over(List.filled(100, 100), 0.02, seed: each(0..10))
+  expect holds(play_gaps(List.filled(100, 100), 0.02, seed: each(0..10)))
 }
 
 test "a stray in a skipped beat's window doesn't cost an exact rhythm its lock" {
-  var rng = random.new(1)
-  var tracker = settled(edit rng, 0.0)
+  var tracker = steady(period, 300, (14_000, 20_000), max_misses: 1000)
   for draw in 1..=20 {
-    if draw == 10 { _ = tracker.observe((600 * draw - 300) * period + 2000) }
-    expect tracker.observe(600 * draw * period) is :matched(found)
-      and found.number == 300 + 600 * draw
+    beat = 300 + 600 * draw
+    if draw == 10 { _ = tracker.observe((beat - 300) * period + 2000) }
+    expect tracker.observe(beat * period) is :matched(found) and found.number == beat
   }
 }
 
@@ -55,7 +39,7 @@ test "gaps of up to 100 beats seldom cost a jittery rhythm a match, however they
     regular = rng.float()
     gaps =
       List.filled_by(100, _ => if rng.chance(regular) { longest } else { rng.between(1, longest) })
-    holds_over(gaps, jitter, seed)
+    holds(play_gaps(gaps, jitter, seed))
   })
 
   expect runs.count(held => not held) <= most_lost
@@ -69,16 +53,14 @@ test "one stray never costs an exact rhythm its lock, wherever it falls after th
   seed: u64,
 ) {
   var rng = random.new(seed)
-  var tracker = settled(edit rng, 0.0)
+  var tracker = steady(period, 300, (14_000, 20_000), max_misses: 1000)
   stray_before = rng.between(2, 20)
   for draw in 1..=40 {
+    beat = 300 + step * draw
     if draw == stray_before {
-      _ = tracker.observe(
-        step * draw * period - rng.between(period / 2, step * period - period / 2)
-      )
+      _ = tracker.observe(beat * period - rng.between(period / 2, step * period - period / 2))
     }
 
-    expect tracker.observe(step * draw * period) is :matched(found)
-      and found.number == 300 + step * draw
+    expect tracker.observe(beat * period) is :matched(found) and found.number == beat
   }
 }

@@ -3,9 +3,7 @@
 import phaselock { Tracker, WindowPercent }
 import random
 import ./helpers { locks, ticks, train, wobbles }
-
-// An offbeat has no beat.
-data Event { time: Int, beat: Int? = none }
+import ./holding { Event, answers_to, holds }
 
 // Beats 0 to 400 are 500 apart. Those from 40 to 399 may be rests, and are followed by offbeats.
 fn play(offbeats: [Int], is_rest: fn(Int) -> Bool) -> List<Event> {
@@ -21,27 +19,6 @@ fn play(offbeats: [Int], is_rest: fn(Int) -> Bool) -> List<Event> {
   events
 }
 
-// It locks by beat 12 and never loses the lock. From then on, each beat's event is matched and
-// counted rightly, and each offbeat is a stray.
-fn holds(edit tracker: Tracker, events: [Event]) -> Bool {
-  var latest: Int? = none
-  for event in events {
-    outcome = tracker.observe(event.time)
-    is_right = match outcome {
-      :searching => latest is none
-      :acquired(found) => latest is none and event.beat == found.number and found.number <= 12
-      :matched(found) => event.beat == found.number and latest == found.number - found.missed - 1
-      :stray => event.beat is none
-    }
-
-    if outcome is :acquired(found) | :matched(found) { latest = found.number }
-    is_lost = latest is not none and tracker.status(event.time) == :searching
-    if is_lost or not is_right { return false }
-  }
-
-  latest is not none
-}
-
 const halves: List<Int> = [250]
 const triplets: List<Int> = [167, 333]
 const quarters: List<Int> = [125, 250, 375]
@@ -49,7 +26,8 @@ const quarters: List<Int> = [125, 250, 375]
 test "regular offbeats and rests keep the lock, the period and the count" {
   bar = each(3..=6)
   var tracker = Tracker.new(250, 1500)
-  expect holds(edit tracker, play(each(triplets, halves, quarters), k => k % bar == 0))
+  events = play(each(triplets, halves, quarters), k => k % bar == 0)
+  expect holds(answers_to(edit tracker, events))
   expect tracker.rhythm(200_000)?.period == 500.0
 }
 
@@ -57,7 +35,7 @@ test "wobbly offbeats and rests keep the lock and the count" {
   bar = each(3..=6)
   var tracker = Tracker.new(250, 1500), events = play(halves, k => k % bar == 0)
   for i, edit event in events { event.time += wobbles[i % 13] }
-  expect holds(edit tracker, events)
+  expect holds(answers_to(edit tracker, events))
 }
 
 // A few runs have seven rests in a row.
@@ -67,7 +45,7 @@ test "jittery triplets seldom cost the lock when one beat in four is a rest by c
     var tracker = Tracker.new(250, 1500), rng = random.new(u64(seed))
     var events = play(triplets, _ => rng.chance(0.25))
     for edit event in events { event.time += ticks(5.0 * rng.normal()) }
-    if holds(edit tracker, events) { held += 1 }
+    if holds(answers_to(edit tracker, events)) { held += 1 }
   }
 
   expect held >= 380
@@ -76,7 +54,7 @@ test "jittery triplets seldom cost the lock when one beat in four is a rest by c
 test "too many misses in a row end the lock, though the offbeats go on" {
   var tracker = Tracker.new(250, 1500)
   events = play(triplets, k => k % 4 == 0 or k >= 200).filter(event => event.time <= 102_833)
-  expect holds(edit tracker, events)
+  expect holds(answers_to(edit tracker, events))
   expect tracker.status(103_075) == :coasting
   expect tracker.status(103_076) == :searching
 }
@@ -149,7 +127,7 @@ test "no offbeats cost a lock while two beats in three are played, whatever the 
   offbeats = draw_offbeats(edit rng, F64(window_percent + 1) / 100.0)
   events = perform(edit rng, F64(period), 0.0, played, offbeats)
     .filter(event => event.beat is not none or event.time > (40 + sparse.size) * period)
-  expect holds(edit tracker, events)
+  expect holds(answers_to(edit tracker, events))
 }
 
 // Jitter alone can put an event outside its window, so only the runs that hold without the offbeats
@@ -166,8 +144,8 @@ test "offbeats cost no lock that would hold without them, with jitter or coarse 
     // Jitter moves the windows, and rounding moves an offbeat by up to a tick.
     offbeats = draw_offbeats(edit rng, F64(window_percent + 10) / 100.0 + 1.0 / period)
     events = perform(edit rng, period, jitter, played, offbeats)
-    if holds(edit plain, events.filter(event => event.beat is not none)) {
-      expect holds(edit tracker, events)
+    if holds(answers_to(edit plain, events.filter(event => event.beat is not none))) {
+      expect holds(answers_to(edit tracker, events))
       counted += 1
     }
   }

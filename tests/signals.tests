@@ -64,6 +64,13 @@ pub data Score {
 // period.
 pub fn Score.error(self) -> F64 { (@squared_errors / F64(@predictions)).sqrt() }
 
+// Whether the predictions came from one lock, kept step with the true beats, and were this close on
+// average. Unlike `holds`, it doesn't ask what became of each event, which jitter and strays
+// decide.
+pub fn Score.predicts_within(self, error: F64) -> Bool {
+  @locks == 1 and @slips == 0 and @error() < error
+}
+
 // Asks for a prediction half a period before each beat, and then hands over that beat's events.
 pub fn follow(edit tracker: Tracker, beats: [TrueBeat]) -> Score {
   var score = Score {}, offset: Int? = none

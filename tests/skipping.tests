@@ -3,34 +3,12 @@
 
 import phaselock { Match, Outcome, Tracker, WindowPercent }
 import random
-import ./helpers { steady, ticks, train, wobbles }
+import ./helpers { locks, steady, ticks, train, wobbles }
+import ./holding { Answer, Event, Slack, answers_to, holds, on_beats }
 
 // The beats that have events: 0 to 60, then 40 that are a step apart, and then the next 120.
 fn thinned_by(step: Int) -> List<Int> {
   train(0, 1, 61) + train(60 + step, step, 40) + train(61 + 40 * step, 1, 120)
-}
-
-// What became of an event, and the period just after it.
-data Answer { outcome: Outcome, period: F64? }
-
-fn answer(edit tracker: Tracker, time: Int) -> Answer {
-  outcome = tracker.observe(time)
-  Answer { outcome, period: tracker.rhythm(time)?.period }
-}
-
-fn answers_to(edit tracker: Tracker, times: [Int]) -> List<Answer> {
-  times.map(time => answer(edit tracker, time))
-}
-
-// It locked by beat 12 and never lost the lock, and each later event was matched to its own beat.
-fn holds(beats: [Int], answers: [Answer]) -> Bool {
-  first = answers.find_where(answer => answer.outcome is :acquired(_)) else return false
-  for i in first + 1..beats.size {
-    :matched(found) = answers[i].outcome else return false
-    if found.number != beats[i] or found.missed != beats[i] - beats[i - 1] - 1 { return false }
-  }
-
-  beats[first] <= 12 and answers[first..].all(answer => answer.period is not none)
 }
 
 test "exact events keep the lock, the period and the count while beats are skipped" {
@@ -38,8 +16,8 @@ test "exact events keep the lock, the period and the count while beats are skipp
     each((14_000, 20_000, 16_667, 6, 420), (250, 1500, 500, 2, 260))
   var tracker = Tracker.new(shortest, longest)
   beats = thinned_by(step)
-  answers = answers_to(edit tracker, beats.map(k => k * period))
-  expect holds(beats, answers)
+  answers = answers_to(edit tracker, on_beats(beats, k => k * period))
+  expect holds(answers)
   for later in answers[6..] {
     expect later.outcome is :matched(Match { error: 0, .. }) and later.period == F64(period)
   }
@@ -51,7 +29,7 @@ test "wobbly taps keep the lock while beats are skipped" {
   (shortest, longest) = each((360, 700), (250, 1500))
   var tracker = Tracker.new(shortest, longest)
   beats = thinned_by(each(2..=7))
-  expect holds(beats, answers_to(edit tracker, beats.map(k => 500 * k + wobbles[k % 13])))
+  expect holds(answers_to(edit tracker, on_beats(beats, k => 500 * k + wobbles[k % 13])))
 }
 
 test "taps with normal jitter keep the lock while beats are skipped" {
@@ -59,38 +37,37 @@ test "taps with normal jitter keep the lock while beats are skipped" {
   var held = 0
   for seed in 0..40 {
     var tracker = Tracker.new(360, 700), rng = random.new(u64(seed))
-    times = beats.map(k => 500 * k + ticks(10.0 * rng.normal()))
-    if holds(beats, answers_to(edit tracker, times)) { held += 1 }
+    taps = on_beats(beats, k => 500 * k + ticks(10.0 * rng.normal()))
+    if holds(answers_to(edit tracker, taps)) { held += 1 }
   }
 
   expect held >= 39
 }
 
+// Adds extra events. Each comes after any other that has the same time.
+fn with_strays(events: [Event], strays: [Int]) -> List<Event> {
+  (events + strays.map(time => Event { time })).sorted_by(event => event.time)
+}
+
 test "an odd stray among skipped beats changes nothing" {
   var plain = Tracker.new(14_000, 20_000), tracker = Tracker.new(14_000, 20_000)
-  beats = thinned_by(6)
-  var answers = List<Answer>()
-  for k in beats {
-    answers.push(answer(edit tracker, 16_667 * k))
-    if k == 150 { expect tracker.observe(2_508_050) == :stray }
-    if k == 240 { expect tracker.observe(4_008_080) == :stray }
-  }
-
-  expect holds(beats, answers)
-  expect answers == answers_to(edit plain, beats.map(k => 16_667 * k))
+  frames = on_beats(thinned_by(6), k => 16_667 * k)
+  answers = answers_to(edit tracker, with_strays(frames, [2_508_050, 4_008_080]))
+  expect holds(answers)
+  expect answers.filter(answer => answer.beat is not none) == answers_to(edit plain, frames)
 }
 
 test "repeated strays still show a new pace" {
   var tracker = steady(500, 60)
   period = each(375, 750)
-  answers = answers_to(edit tracker, List.filled_by(65, k => 30_000 + (k + 1) * period))
+  answers = answers_to(edit tracker, on_beats(train(1, 1, 65), k => 30_000 + k * period))
   expect answers.first_where(answer => answer.outcome is :acquired(_))?.period == F64(period)
 }
 
 // A tracker that has had taps 500 apart up to beat 60, and then every other one up to beat 140.
 fn after_half_time() -> Tracker {
-  var tracker = Tracker.new(250, 1500)
-  _ = answers_to(edit tracker, thinned_by(2).filter(k => k <= 140).map(k => 500 * k))
+  var tracker = steady(500, 60)
+  _ = locks(edit tracker, train(31_000, 1000, 40))
   tracker
 }
 
@@ -131,21 +108,20 @@ test "exact events keep the lock, whatever the settings and the beats that are s
     for _ in 0..Int(events) { beats.push(beats[beats.size - 1] + step) }
   }
 
-  answers = answers_to(edit tracker, beats.map(k => k * period))
-  expect holds(beats, answers)
+  answers = answers_to(edit tracker, on_beats(beats, k => k * period))
+  expect holds(answers)
   expect answers[12..].all(answer => answer.period == F64(period))
 }
 
 // What comes after each tap while beats are skipped, besides the next tap.
 type Clutter = nothing | stray_by_chance(F64) | echo
 
-// Draws a range, a way of skipping and 150 taps with 2% jitter, and says whether the taps held.
-fn holds_through(clutter: Clutter, seed: Int) -> Bool {
+// Draws a range, a way of skipping and 150 taps with 2% jitter, and plays them.
+fn play_through(clutter: Clutter, seed: Int) -> List<Answer> {
   var rng = random.new(u64(seed))
   shortest = rng.between(200, 450)
   var tracker = Tracker.new(shortest, rng.between(700, 2000))
-  var beats = List.filled_by(61, k => k)
-  var answers = answers_to(edit tracker, beats.map(k => 500 * k + ticks(10.0 * rng.normal())))
+  var events = on_beats(train(0, 1, 61), k => 500 * k + ticks(10.0 * rng.normal()))
 
   // A step that's sometimes doubled still fits every period that the step does.
   step = 2 + seed % 6
@@ -154,23 +130,22 @@ fn holds_through(clutter: Clutter, seed: Int) -> Bool {
   for _ in 0..150 {
     beat += if 2 * step <= 7 and rng.chance(0.1) { 2 * step } else { step }
     tap = 500 * beat + ticks(10.0 * rng.normal())
-    beats.push(beat)
-    answers.push(answer(edit tracker, tap))
+    events.push(Event { time: tap, beat })
     match clutter {
       :nothing => {}
       :stray_by_chance(chance) => if rng.chance(chance) {
-        _ = answer(edit tracker, 500 * (beat + rng.below(step)) + rng.between(110, 390))
+        events.push(Event { time: 500 * (beat + rng.below(step)) + rng.between(110, 390) })
       }
-      :echo => _ = answer(edit tracker, tap + echo_delay)
+      :echo => events.push(Event { time: tap + echo_delay })
     }
   }
 
-  holds(beats, answers)
+  answers_to(edit tracker, events)
 }
 
 test "strays that show no new pace don't end a lock while beats are skipped" {
   clutter = each(Clutter.nothing, :stray_by_chance(0.1), :stray_by_chance(0.7), :echo)
-  expect List.filled_by(40, seed => holds_through(clutter, seed)).count(held => held) >= 39
+  expect train(0, 1, 40).count(seed => holds(play_through(clutter, seed))) >= 39
 }
 
 test "a new pace is found from its strays, with jitter and after skipped beats" {
@@ -180,8 +155,8 @@ test "a new pace is found from its strays, with jitter and after skipped beats" 
     var tracker = Tracker.new(250, 1500), rng = random.new(u64(seed))
     before = thinned_by(step)[..101].map(k => 500 * k)
     after = List.filled_by(100, k => before[100] + (k + 1) * period)
-    answers =
-      answers_to(edit tracker, (before + after).map(time => time + ticks(10.0 * rng.normal())))
+    taps = (before + after).map(time => Event { time: time + ticks(10.0 * rng.normal()) })
+    answers = answers_to(edit tracker, taps)
     expect answers.count(answer => answer.outcome is :acquired(_)) == 2
     expect answers.last()?.period is some(found) and found.is_near(F64(period), 5.0)
   }
@@ -190,7 +165,7 @@ test "a new pace is found from its strays, with jitter and after skipped beats" 
 test "a display that draws every ten seconds keeps its count, if that many misses are allowed" {
   var tracker = Tracker.new(14_000, 20_000, max_misses: 600)
   beats = thinned_by(600)
-  expect holds(beats, answers_to(edit tracker, beats.map(k => k * 50_000 / 3 + wobbles[k % 13])))
+  expect holds(answers_to(edit tracker, on_beats(beats, k => k * 50_000 / 3 + wobbles[k % 13])))
 }
 
 type Doublings = Int where 0 <= it <= 11
@@ -206,33 +181,8 @@ test "small errors stay small, however many beats are skipped" (stretches: Leaps
     for _ in 0..30 { beats.push(beats[beats.size - 1] + step) }
   }
 
-  answers = answers_to(edit tracker, beats.map(k => 500_000 * k + rng.between(-2, 2)))
-  expect holds(beats, answers)
-}
-
-// Plays exact beats and one stray. There has to be one lock, and each later beat has to be matched
-// with its own number, unless the stray took it.
-fn survives_stray(edit tracker: Tracker, beats: [Int], period: F64, stray: Int) -> Bool {
-  var locks = 0, taken: Int? = none, is_stray_due = true
-  for k in beats {
-    time = ticks(F64(k) * period)
-    if is_stray_due and stray < time {
-      is_stray_due = false
-      if tracker.observe(stray) is :matched(found) { taken = found.number }
-    }
-
-    outcome = tracker.observe(time)
-    if outcome is :acquired(_) { locks += 1 }
-    is_right = match outcome {
-      :searching => locks == 0
-      :acquired(found) | :matched(found) => found.number == k
-      :stray => taken == k
-    }
-
-    if not is_right { return false }
-  }
-
-  locks == 1
+  answers = answers_to(edit tracker, on_beats(beats, k => 500_000 * k + rng.between(-2, 2)))
+  expect holds(answers)
 }
 
 test "a stray at the edge of a window doesn't cost a young lock its period or its count" {
@@ -244,7 +194,8 @@ test "a stray at the edge of a window doesn't cost a young lock its period or it
 
   var tracker = Tracker.new(shortest, longest)
   beats = List.filled_by(last + 1, k => k).filter(k => k < in_a_row or (last - k) % step == 0)
-  expect survives_stray(edit tracker, beats, 500.0, stray)
+  events = with_strays(on_beats(beats, k => 500 * k), [stray])
+  expect holds(answers_to(edit tracker, events), Slack { stray_may_take_beat: true })
 }
 
 // The stray is in the window of a beat that has an event or of one that's skipped, often at the
@@ -276,5 +227,7 @@ test "no one stray costs exact events their lock or count, after 12 or more in a
     rng.between(-window, window)
   }
 
-  expect survives_stray(edit tracker, beats, period, ticks(F64(beat) * period) + error)
+  stray = ticks(F64(beat) * period) + error
+  events = with_strays(on_beats(beats, k => ticks(F64(k) * period)), [stray])
+  expect holds(answers_to(edit tracker, events), Slack { stray_may_take_beat: true })
 }

@@ -5,6 +5,7 @@ import math { tau }
 import phaselock { Match, Outcome, Tracker }
 import random
 import ./helpers { ticks, wobbles }
+import ./holding { Answer, Event, answer_to, holds }
 
 // The times of the true beats. The tempo is steady up to the beat at which it starts to sway.
 fn true_beats(count: Int, sways_from: Int = 0) -> List<F64> {
@@ -22,8 +23,8 @@ fn wobbly_taps(beats: [F64], first_wobble: Int = 0) -> List<Int?> {
 }
 
 data Session {
-  outcomes: List<Outcome?> = [],  // For each beat, what became of its tap, if it had one.
-  errors: List<F64> = [],         // How far each prediction was from its true beat.
+  answers: List<Answer> = [],  // What became of each tap.
+  errors: List<F64> = [],      // How far each prediction was from its true beat.
   extras: List<Outcome> = [],
 }
 
@@ -37,10 +38,8 @@ fn tap_along(beats: [F64], taps: [Int?], extra_after: [Int] = []) -> Session {
     }
 
     if taps[k] is some(tap) {
-      session.outcomes.push(tracker.observe(tap))
+      session.answers.push(answer_to(edit tracker, Event { time: tap, beat: k }))
       if extra_after.has(k) { session.extras.push(tracker.observe(tap + 250)) }
-    } else {
-      session.outcomes.push(none)
     }
   }
 
@@ -50,23 +49,6 @@ fn tap_along(beats: [F64], taps: [Int?], extra_after: [Int] = []) -> Session {
 // The root mean square of the errors.
 fn Session.error(self) -> F64 {
   (@errors.sum(error => error * error) / F64(@errors.size)).sqrt()
-}
-
-// It locked exactly once, and each match has its tap's number.
-fn Session.kept_count(self) -> Bool {
-  for k, outcome in @outcomes {
-    if outcome is some(:acquired(found) | :matched(found)) and found.number != k { return false }
-  }
-
-  @outcomes.count(outcome => outcome is some(:acquired(_))) == 1
-}
-
-// It also locked by tap 12, and matched every tap from then on.
-fn Session.held(self) -> Bool {
-  locked_at = @outcomes.find_where(outcome => outcome is some(:acquired(_))) else return false
-  @kept_count()
-    and locked_at <= 12
-    and @outcomes[locked_at + 1..].all(outcome => outcome is none | some(:matched(_)))
 }
 
 test "the taps are the ones that were reported" {
@@ -80,14 +62,14 @@ test "a tempo that sways keeps its lock, from the start or after a steady stretc
   (count, sways_from) = each((200, 0), (300, 100))
   beats = true_beats(count, sways_from)
   session = tap_along(beats, wobbly_taps(beats, first_wobble: each(0..13)))
-  expect session.held()
+  expect holds(session.answers)
   expect session.error() <= 22.0
 }
 
 test "exact taps on a tempo that sways are predicted closely" {
   beats = true_beats(200)
   session = tap_along(beats, beats.map(beat => some(ticks(beat))))
-  expect session.held()
+  expect holds(session.answers)
   expect session.error() <= 10.0
 }
 
@@ -96,9 +78,10 @@ test "missed taps are counted while the tempo sways" {
   var taps = wobbly_taps(beats)
   for k in 19..200 by 20 { taps[k] = none }
   session = tap_along(beats, taps)
-  expect session.held()
+  expect holds(session.answers)
   for k in 20..200 by 20 {
-    expect session.outcomes[k] is some(:matched(Match { missed: 1, .. }))
+    expect session.answers.first_where(answer => answer.beat == k)?.outcome
+      is some(:matched(Match { missed: 1, .. }))
   }
 }
 
@@ -109,13 +92,13 @@ test "a tempo that sways keeps its count under normal jitter" {
     tap_along(beats, beats.map(beat => some(ticks(beat) + ticks(10.0 * rng.normal()))))
   })
 
-  expect sessions.count(session => session.kept_count()) >= 38
+  expect sessions.count(session => holds(session.answers)) >= 38
 }
 
 test "a steady tempo is predicted much more closely than it's tapped" {
   beats = true_beats(200, sways_from: 200)
   session = tap_along(beats, wobbly_taps(beats))
-  expect session.held()
+  expect holds(session.answers)
   expect session.error() <= 6.0
 }
 
@@ -124,5 +107,5 @@ test "extra events change nothing while the tempo sways" {
   plain = tap_along(beats, wobbly_taps(beats))
   session = tap_along(beats, wobbly_taps(beats), extra_after: [30, 60, 90, 120, 150, 180])
   expect session.extras == List.filled(6, Outcome.stray)
-  expect session.outcomes == plain.outcomes and session.errors == plain.errors
+  expect session.answers == plain.answers and session.errors == plain.errors
 }

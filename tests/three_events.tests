@@ -3,6 +3,7 @@
 import phaselock { Match, Tracker }
 import random
 import ./helpers { expecting, locks, steady, ticks, train }
+import ./holding { Slack, answers_to, holds, on_beats }
 
 type Telling = at_first | every_time | just_before_the_last | and_then_refused
 
@@ -127,11 +128,10 @@ test "jittery taps nearly always lock on the third, and stay locked" {
   var on_the_third = 0, held = 0
   for seed in 0..400 {
     var tracker = expecting(tolerance: 25), rng = random.new(u64(seed))
-    outcomes = List.filled_by(100, k => tracker.observe(508 * k + ticks(10.0 * rng.normal())))
-    first = outcomes.find_where(outcome => outcome is :acquired(_)) else continue
-    is_kept = outcomes[first + 1..].all(outcome => outcome is :matched(Match { missed: 0, .. }))
-    if first == 2 { on_the_third += 1 }
-    if first < 8 and is_kept { held += 1 }
+    taps = on_beats(train(0, 1, 100), k => 508 * k + ticks(10.0 * rng.normal()))
+    answers = answers_to(edit tracker, taps)
+    if answers.find_where(answer => answer.outcome is :acquired(_)) == 2 { on_the_third += 1 }
+    if holds(answers, Slack { locks_by: 7, any_first_number: true }) { held += 1 }
   }
 
   expect on_the_third >= 365 and held >= 392

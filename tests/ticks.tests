@@ -1,8 +1,9 @@
 // A rhythm is followed as well as its clock allows, however fine or coarse the ticks are.
 
-import phaselock { Match, Tracker, WindowPercent }
+import phaselock { Tracker, WindowPercent }
 import random
-import ./helpers { locks, ticks }
+import ./helpers { locks, ticks, train }
+import ./holding { Slack, answers_to, holds, on_beats }
 import ./signals { Signal, follow }
 
 test "a pulse each second, timed to 20 ns, is predicted more closely than that" {
@@ -19,9 +20,7 @@ test "predictions are nearer than the events, however small the jitter is beside
   jitter = F64(Int(10).pow(jitter_digits)) / F64(period)
   var tracker = Tracker.new(period / 2, period * 2, window_percent: each(5, 15, 25))
   beats = Signal { period: F64(period) + 0.5, jitter, beats: 400 }.play(u64(period_digits))
-  score = follow(edit tracker, beats)
-  expect score.locks == 1 and score.slips == 0
-  expect score.error() < 0.6 * jitter
+  expect follow(edit tracker, beats).predicts_within(0.6 * jitter)
 }
 
 test "a display that's timed in whole milliseconds keeps its lock" {
@@ -31,28 +30,13 @@ test "a display that's timed in whole milliseconds keeps its lock" {
   expect score.locks == 1 and score.slips == 0
 }
 
-// The beat that's numbered 0, if there's one lock and each later event is matched with that count.
-fn counts_from(edit tracker: Tracker, beats: [Int], time_of: fn(Int) -> Int) -> Int? {
-  var zero: Int? = none
-  for k in beats {
-    match tracker.observe(time_of(k)) {
-      :searching if zero is none => {}
-      :acquired(found) if zero is none => zero = k - found.number
-      :matched(found) if zero == k - found.number => {}
-      else => return none
-    }
-  }
-
-  zero
-}
-
 // Each period is a fraction of milliseconds. The first is 119.88 Hz.
 test "a display that's timed in whole milliseconds keeps its count on every sixth refresh" {
   (over, under, is_expected) = each((1001, 120, false), (1001, 120, true), (1001, 100, false))
   var tracker = Tracker.new(7, 42)
   if is_expected { tracker.expect_period(8, 1) }
-  beats = List.filled_by(300, k => k) + List.filled_by(300, k => 305 + 6 * k)
-  expect counts_from(edit tracker, beats, k => k * over / under) == 0
+  beats = train(0, 1, 300) + train(305, 6, 300)
+  expect holds(answers_to(edit tracker, on_beats(beats, k => k * over / under)))
 }
 
 // The range starts at the shortest period that's allowed, whose window is one tick.
@@ -67,14 +51,11 @@ test "rounding to ticks never costs an exact rhythm a match, whatever its period
   seed: u64,
 ) {
   var (tracker, shortest) = coarse_tracker(window_percent)
-  var rng = random.new(seed), has_locked = false
+  var rng = random.new(seed)
   period = F64(shortest) * (1.0 + 2.0 * rng.float())
   phase = rng.float()
-  for k in 0..1000 {
-    outcome = tracker.observe(ticks(phase + F64(k) * period))
-    expect if has_locked { outcome is :matched(Match { missed: 0, .. }) } else { k < 20 }
-    has_locked = has_locked or outcome is :acquired(_)
-  }
+  events = on_beats(train(0, 1, 1000), k => ticks(phase + F64(k) * period))
+  expect holds(answers_to(edit tracker, events), Slack { locks_by: 19, any_first_number: true })
 }
 
 // The rounding drifts most slowly, and so misleads most, if some number of beats is nearly a whole
@@ -97,7 +78,8 @@ test "rounding costs an exact rhythm no match when it skips up to six beats, aft
     )
   }
 
-  expect counts_from(edit tracker, beats, k => ticks(phase + F64(k) * period)) is not none
+  events = on_beats(beats, k => ticks(phase + F64(k) * period))
+  expect holds(answers_to(edit tracker, events), Slack { any_first_number: true })
 }
 
 // Each event is as likely to be rounded up as down, so half are a whole window from their beats.

@@ -130,28 +130,6 @@ test "with a lead, a new lock can give a lower number than the one before it did
   expect tracker.next_beat(30_500, lead: 950)?.number == 31
 }
 
-test "a doubled pace is taken for strays until a restart" {
-  var tracker = steady(1000, 9, around_1000)
-  expect locks(edit tracker, train(9500, 500, 60)) == []
-  tracker.restart()
-  expect tracker.status(39_000) == :searching
-  expect locks(edit tracker, train(39_500, 500, 6)) == [(42_000, 45)]
-}
-
-test "a lock gives way to a new pace that shares some of its beats" {
-  var tracker = steady(1000, 9, around_1000)
-  period = each(750, 1500, 667)
-
-  // At 750 only one event in four is matched, and it takes 16 matches to doubt the period.
-  var time = 9000 + period
-  while tracker.observe(time) is not :acquired(_) {
-    time += period
-    expect time <= 9000 + 65 * period
-  }
-
-  expect tracker.next_beat(time)?.time == time + period
-}
-
 test "a lock is kept on a source that skips most of its beats" {
   var tracker = Tracker.new(900, 1100)
   step = each(2000, 3000)
@@ -173,18 +151,6 @@ test "a bouncing switch counts once for each press" {
       expect tracker.observe(beat * 1000 + bounce * 5) is :searching | :stray
     }
   }
-}
-
-test "a second pulse of the beat that ended a lock doesn't start the next" {
-  var tracker = steady(1000, 9, around_1000), time = 9000
-  while tracker.status(time) != :searching {
-    expect tracker.observe(time + 1500) == :stray
-    time += 3000
-    expect tracker.observe(time) is :matched(_)
-  }
-
-  expect tracker.observe(time + 40) == :searching
-  expect tracker.observe(time + 1500) is :acquired(_)
 }
 
 test "failures say what's wrong" {

@@ -2,7 +2,7 @@
 
 import phaselock { Tracker }
 import random
-import ./helpers { steady, ticks, train }
+import ./helpers { draw_bursts, ticks, train }
 import ./holding { Event, Slack, answers_to, holds }
 
 // A lock may start on a bounce, and take a few more beats to move to the bursts' first events.
@@ -51,31 +51,6 @@ test "a jittery shaft with uneven bounces gets a lock" {
   expect held >= 198
 }
 
-// When the events of a burst come, after its first. They're evenly spaced or fall anywhere, and the
-// last is often right at the limit.
-fn draw_delays(edit rng: random.Rng, bounces: Int, limit: Int) -> List<Int> {
-  length = if rng.chance(0.5) { limit } else { rng.between(0, limit) }
-  is_even = rng.chance(0.5)
-  List
-    .filled_by(bounces + 1, i => {
-      if i == 0 { 0 } else if is_even { length * i / bounces } else { rng.between(0, length) }
-    })
-    .sorted()
-}
-
-// Each burst is over within the limit. A switch bounces in the same way every time, or in another
-// way as often, or any number of times.
-fn draw_bursts(edit rng: random.Rng, beats: [Int], limit: Int) -> List<List<Int>> {
-  most = rng.between(1, [3, 10, 100][rng.below(3)])
-  kind = rng.below(3)
-  usual = draw_delays(edit rng, most, limit)
-  beats.map(beat => {
-    bounces = if kind == 2 { rng.between(0, most) } else { most }
-    delays = if kind == 0 { usual } else { draw_delays(edit rng, bounces, limit) }
-    delays.map(delay => beat + delay)
-  })
-}
-
 // Half of the runs have jitter, of up to a tenth of the window.
 test "any bursts within a third of the shortest period lock on their first events" {
   seed = each(0..1000)
@@ -89,29 +64,4 @@ test "any bursts within a third of the shortest period lock on their first event
   beats = List.filled_by(60, k => k * period + ticks(jitter * rng.normal()))
   bursts = draw_bursts(edit rng, beats, shortest / 3)
   expect holds(answers_to(edit tracker, events_of(bursts)), slow_start)
-}
-
-// Each of these paces shares enough beats with the old one that misses may never end the lock. A
-// faster one's bounces can be on time for two beats in three, and then the lock has to stay.
-test "a lock on a bouncing switch gives way to a slower pace" {
-  pace = each(625, 667, 750, 1250)
-  seed = each(0..40)
-  var tracker = Tracker.new(250, 1500), rng = random.new(u64(seed))
-  start = 30_000 + rng.between(-80, 80)
-  beats = train(0, 500, 61) + train(start + pace, pace, 170)
-  for burst in draw_bursts(edit rng, beats, 83) {
-    for time in burst { _ = tracker.observe(time) }
-  }
-
-  period = tracker.rhythm(start + 170 * pace)?.period
-  expect period is some(found) and found.is_near(F64(pace), 1.0)
-}
-
-// Only one beat in four has a burst, and its first event is too early to be matched.
-test "bursts that each have a match show no new pace" {
-  var tracker = steady(500, 60, (360, 2500))
-  for k in 64..600 by 4 {
-    for early in [120, 85] { expect tracker.observe(500 * k - early) == :stray }
-    expect tracker.observe(500 * k) is :matched(found) and found.number == k
-  }
 }

@@ -1,4 +1,4 @@
-// How the beats are counted from a lock that was given up to the next one.
+// How the beats are counted from a lock that was restarted or lost to the next one.
 
 import phaselock { Match, Tracker }
 import random
@@ -9,13 +9,6 @@ test "after a restart, six slower events are six beats" {
   tracker.restart()
   for time in 30_500..38_000 by 1500 { expect tracker.observe(time) == :searching }
   expect tracker.observe(38_000) == :acquired(Match { number: 66, error: 0, missed: 5 })
-}
-
-test "no beat is missed when a lock gives way to a slower pace" {
-  var tracker = steady(500, 60)
-  for k in 1..32 { _ = tracker.observe(30_000 + 750 * k) }
-  expect tracker.observe(54_000) is :matched(Match { number: 108, .. })
-  expect tracker.observe(54_750) == :acquired(Match { number: 109, error: 0, missed: 0 })
 }
 
 type Pace = Int where 250 <= it <= 1500
@@ -35,20 +28,6 @@ test "after a restart, the silence is counted at the old pace and the events one
 
   expect tracker.observe(30_000 + silence + 5 * pace) is :acquired(found)
     and found.number == first_number + 5
-}
-
-// Each of these paces shares enough beats with the old one that a match ends the lock.
-test "when a lock gives way to a slower pace, just the beats that had no event are missed" {
-  pace = each(625, 667, 750, 875, 1250)
-  skipped = each(0..=4)
-  var tracker = steady(500, 60, max_misses: each(6, 20, 600)), time = 30_000
-  while tracker.status(time) != :searching {
-    time += pace
-    _ = tracker.observe(time)
-  }
-
-  expect tracker.observe(time + (skipped + 1) * pace) is :acquired(found)
-    and found.missed == skipped
 }
 
 // The late events stretch the period, so that the next beat is a stray and the lock is lost.

@@ -44,20 +44,6 @@ test "a period that's a fraction of a tick outside the band is outside it" {
   expect tracker.status(20_505) == :searching
 }
 
-test "a lock follows a new pace, or gives way to it, just as if the band were its range" {
-  tolerance = each(0, 10, 200)
-  for pace in 250..=1500 by 5 {
-    var told = steady(500, 40), narrow = Tracker.new(500 - tolerance, 500 + tolerance)
-    told.expect_period(500, tolerance)
-    _ = locks(edit narrow, train(0, 500, 41))
-    for time in train(20_000 + pace, pace, 100) {
-      if narrow.status(time) == :searching { break }
-      expect told.observe(time) == narrow.observe(time)
-      expect told.rhythm(time) == narrow.rhythm(time)
-    }
-  }
-}
-
 test "once the band is withdrawn or replaced, the lock can leave it" {
   var tracker = steady(500, 40)
   tracker.expect_period(500, 2)

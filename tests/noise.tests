@@ -2,7 +2,7 @@
 
 import phaselock { Tracker }
 import random
-import ./helpers { steady, ticks }
+import ./helpers { around_1000, steady, ticks }
 import ./signals { Signal, follow }
 
 // Hands over random events with this mean gap, and counts those after which there's a lock.
@@ -35,6 +35,26 @@ test "a lock ends when its rhythm turns to noise, even if that fills every windo
 test "noise also ends a lock whose window is one tick, however many misses are allowed" {
   var tracker = steady(11, 99, (10, 13), max_misses: 1000)
   expect locked_on_noise(edit tracker, 1100, each(4.0, 11.0, 30.0), 2000, each(1, 2, 3)) < 500
+}
+
+// Hands over events that are early and late by turns, by this percentage of the window. Returns
+// which of them ended the lock.
+fn ending_error(percent: Int) -> Int? {
+  var tracker = steady(1000, 60, around_1000), now = 60_000
+  for k in 1..=1000 {
+    next = tracker.next_beat(now) else panic("no lock")
+    now = next.time + next.window * percent / 100 * if k % 2 == 0 { 1 } else { -1 }
+    expect tracker.observe(now) is :matched(_)
+    if tracker.status(now) == :searching { return k }
+  }
+
+  none
+}
+
+test "errors end a lock once they've lately averaged over 45% of the window" {
+  expect ending_error(44) is none
+  expect ending_error(46) is not none
+  expect ending_error(100) == 20
 }
 
 // README.md gives these, which are percentages of the time. They vary a little from run to run.

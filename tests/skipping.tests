@@ -3,7 +3,7 @@
 
 import phaselock { Match, Outcome, Tracker, WindowPercent }
 import random
-import ./helpers { locks, steady, ticks, train, wobbles }
+import ./helpers { after_half_time, ticks, train, wobbles }
 import ./holding { Answer, Event, Slack, answers_to, holds, on_beats }
 
 // The beats that have events: 0 to 60, then 40 that are a step apart, and then the next 120.
@@ -57,33 +57,11 @@ test "an odd stray among skipped beats changes nothing" {
   expect answers.filter(answer => answer.beat is not none) == answers_to(edit plain, frames)
 }
 
-test "repeated strays still show a new pace" {
-  var tracker = steady(500, 60)
-  period = each(375, 750)
-  answers = answers_to(edit tracker, on_beats(train(1, 1, 65), k => 30_000 + k * period))
-  expect answers.first_where(answer => answer.outcome is :acquired(_))?.period == F64(period)
-}
-
-// A tracker that has had taps 500 apart up to beat 60, and then every other one up to beat 140.
-fn after_half_time() -> Tracker {
-  var tracker = steady(500, 60)
-  _ = locks(edit tracker, train(31_000, 1000, 40))
-  tracker
-}
-
 test "after skipped beats, too many misses of the true period end the lock" {
   tracker = after_half_time()
   expect tracker.rhythm(70_000)?.period == 500.0
   expect tracker.status(73_575) == :coasting
   expect tracker.status(73_576) == :searching
-}
-
-test "a halved pace is taken for misses until a restart" {
-  var tracker = after_half_time()
-  tracker.restart()
-  for time in 71_000..76_000 by 1000 { expect tracker.observe(time) == :searching }
-  expect tracker.observe(76_000) == :acquired(Match { number: 147, error: 0, missed: 6 })
-  expect tracker.rhythm(76_000)?.period == 1000.0
 }
 
 type Period = Int where 400 <= it <= 1_000_000
@@ -146,20 +124,6 @@ fn play_through(clutter: Clutter, seed: Int) -> List<Answer> {
 test "strays that show no new pace don't end a lock while beats are skipped" {
   clutter = each(Clutter.nothing, :stray_by_chance(0.1), :stray_by_chance(0.7), :echo)
   expect train(0, 1, 40).count(seed => holds(play_through(clutter, seed))) >= 39
-}
-
-test "a new pace is found from its strays, with jitter and after skipped beats" {
-  period = each(333, 375, 625, 667, 750, 1250)
-  step = each(1, 3)
-  for seed in 0..5 {
-    var tracker = Tracker.new(250, 1500), rng = random.new(u64(seed))
-    before = thinned_by(step)[..101].map(k => 500 * k)
-    after = List.filled_by(100, k => before[100] + (k + 1) * period)
-    taps = (before + after).map(time => Event { time: time + ticks(10.0 * rng.normal()) })
-    answers = answers_to(edit tracker, taps)
-    expect answers.count(answer => answer.outcome is :acquired(_)) == 2
-    expect answers.last()?.period is some(found) and found.is_near(F64(period), 5.0)
-  }
 }
 
 test "a display that draws every ten seconds keeps its count, if that many misses are allowed" {

@@ -1,6 +1,6 @@
 // A switch that bounces gives a burst of events on each beat.
 
-import phaselock { Tracker }
+import phaselock { Match, Tracker }
 import random
 import ./helpers { draw_bursts, ticks, train }
 import ./holding { Event, Slack, answers_to, holds }
@@ -33,6 +33,17 @@ test "a shaft whose switch bounces three or four times gets a lock" {
 test "bounces may go on past the end of the window" {
   var tracker = Tracker.new(360, 700)
   expect holds(answers_to(edit tracker, even_bursts(500, bounces: 3, interval: 30)), slow_start)
+}
+
+// Burst 6 is late, so the bounces are steadier than the first events are.
+test "a lock on bursts starts on a burst's first event" {
+  var tracker = Tracker.new(360, 700)
+  for k in 0..=8 {
+    first = 500 * k + if k == 6 { 30 } else { 0 }
+    for time in train(first, 30, 3) { expect tracker.observe(time) == :searching }
+  }
+
+  expect tracker.observe(4500) == :acquired(Match { number: 9, error: -5, missed: 0 })
 }
 
 test "a jittery shaft with uneven bounces gets a lock" {

@@ -160,3 +160,12 @@ test "a steady echo from the start passes for a faster rhythm, unless the range 
   expect locks(edit tracker, (train(0, 500, 100) + train(200, 500, 100)).sorted()).size == 1
   expect tracker.rhythm(49_700)?.period == period
 }
+
+// README.md gives these.
+test "two early strays double the count, unless the range is narrow" {
+  (shortest, longest, number, period) = each((250, 1500, 1998, 250.0), (360, 700, 999, 500.0))
+  var tracker = Tracker.new(shortest, longest)
+  _ = locks(edit tracker, (train(0, 500, 999) + [250, 750]).sorted())
+  expect tracker.observe(499_500) is :matched(found) and found.number == number
+  expect tracker.rhythm(499_500)?.period == period
+}

@@ -1,6 +1,6 @@
 // Numbering the beats by readings of the caller's own counter. Times are in milliseconds.
 
-import phaselock { Match, OutOfOrder, Outcome, Reading, Time, Tracker }
+import phaselock { Match, OutOfOrder, OutOfRange, Outcome, Reading, Time, Tracker }
 import random
 import ./helpers { acquired, expecting, idle, locks, matched, ticks, train }
 
@@ -107,17 +107,42 @@ test "a restarted lock has used the numbers that it would have missed by the nex
   expect ignored.observe(start + 1000, lowest - 1) == acquired(own_count, missed: own_count - 41)
 }
 
+// It has had an event every 500 ms up to beat 40 at 20,000, each with its beat as its reading.
+fn read_up_to_40() -> Tracker {
+  var tracker = expecting()
+  for k in 0..=40 { _ = tracker.observe(500 * k, k) }
+  tracker
+}
+
 test "a restart that gives its time frees the numbers after that, and counts as before" {
   (now, has_readings, number): (Time?, Bool, Int) =
     each((some(20_000), true, 43), (some(20_000), false, 62), (none, true, 62))
-  var tracker = expecting()
-  for k in 0..=40 { _ = tracker.observe(500 * k, k) }
+  var tracker = read_up_to_40()
   tracker.restart(now)
   outcomes = List.filled_by(3, k => {
     tracker.observe(30_000 + 500 * k, if has_readings { Reading.of(41 + k) } else { none })
   })
 
   expect outcomes == [:searching, :searching, acquired(number, missed: number - 41)]
+}
+
+test "a restart may be dated after the next event" {
+  var tracker = read_up_to_40()
+  tracker.restart(now: 100_000)
+  expect tracker.status(20_000) == :searching
+  expect count_up(edit tracker, [20_500, 21_000, 21_500], 39) == acquired(41, missed: 0)
+}
+
+test "a telling that ends no lock makes no use of its time" {
+  var tracker = read_up_to_40()
+  if each(true, false) {
+    tracker.expect_period(500, 10, now: 20_000)
+  } else {
+    expect tracker.expect_period(249, 10, now: 20_000) fails OutOfRange { .. }
+  }
+
+  expect tracker.status(23_575) == :coasting
+  expect tracker.observe(30_000, 41) == acquired(60, missed: 19)
 }
 
 // A display, in microseconds, that has drawn refreshes 1,000 to 1,040 from time 0.
@@ -143,6 +168,19 @@ test "a slower mode takes its reading, unless the old lock had missed that beat 
   expect count_up(edit tracker, train(183_347, 16_667, 3), 1041)
     == acquired(number, missed: number - 1041)
   expect next(tracker, 216_681) == (number + 1, 233_348)
+}
+
+// README.md gives these.
+test "a much faster mode falls behind without readings" {
+  var tracker = Tracker.new(4000, 42_000)
+  tracker.expect_period(41_667, 100)
+  _ = locks(edit tracker, train(0, 41_667, 41))
+  tracker.expect_period(4167, 100, now: 1_666_680)
+  var unread = copy tracker
+  frames = train(1_666_680 + 4167, 4167, 5)
+  expect frames.map(time => unread.observe(time))
+    == [:searching, :searching, :searching, :searching, acquired(42, missed: 1)]
+  expect count_up(edit tracker, frames, 41) == acquired(45, missed: 4)
 }
 
 test "only the call that ends a lock says when it ended" {

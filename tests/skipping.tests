@@ -3,7 +3,7 @@
 
 import phaselock { Match, Outcome, Tracker, WindowPercent }
 import random
-import ./helpers { after_half_time, ticks, train, wobbles }
+import ./helpers { after_half_time, steady, ticks, train, wobbles }
 import ./holding { Answer, Event, Slack, answers_to, holds, on_beats }
 
 // The beats that have events: 0 to 60, then 40 that are a step apart, and then the next 120.
@@ -147,6 +147,14 @@ test "small errors stay small, however many beats are skipped" (stretches: Leaps
 
   answers = answers_to(edit tracker, on_beats(beats, k => 500_000 * k + rng.between(-2, 2)))
   expect holds(answers)
+}
+
+test "a match that doesn't fit exact events moves its beat by at most half the window" {
+  var tracker = steady(500, 11)
+  _ = tracker.observe(8500)
+  expect tracker.observe(11_430) == :matched(Match { number: 23, error: -70, missed: 5 })
+  expect tracker.next_beat(11_430) is some(next) and (next.number, next.time) == (24, 11_962)
+  expect tracker.observe(14_500) == :matched(Match { number: 29, error: 38, missed: 5 })
 }
 
 test "a stray at the edge of a window doesn't cost a young lock its period or its count" {

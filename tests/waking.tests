@@ -2,7 +2,7 @@
 
 import phaselock { Match, Outcome, Tracker }
 import random
-import ./helpers { expecting, idle, locks, steady, ticks, train }
+import ./helpers { acquired, expecting, idle, locks, matched, steady, ticks, train }
 import ./signals { Signal, Sway, follow }
 
 test "too many misses still end the lock, and the silence has no predictions" {
@@ -136,6 +136,22 @@ test "a display that starts on every other refresh locks once, at the full rate"
   )
 
   expect good >= 198
+}
+
+// README.md gives these.
+test "one stray stops lone frames from waking a lock, unless the misses allowed cover their gaps" {
+  (has_stray, max_misses) = each((false, 6), (true, 6), (true, 9))
+  var tracker = Tracker.new(4000, 42_000, max_misses: max_misses)
+  tracker.expect_period(16_667, 100)
+  _ = locks(edit tracker, train(0, 16_667, 60))
+  if has_stray { expect tracker.observe(1_008_000) == :stray }
+  for k in 69..=1059 by 10 {
+    expect tracker.observe(16_667 * k) == match (has_stray, max_misses) {
+      (false, _) => acquired(k, missed: 9)
+      (true, 6) => :searching
+      (true, _) => matched(k, missed: 9)
+    }
+  }
 }
 
 // A tracker whose lock has just begun at time 0, on three events or by waking. Returns that beat's

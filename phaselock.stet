@@ -1,8 +1,9 @@
 // Locks on to the period and phase of a jittery repeating event, and predicts the next one through
 // missed beats, stray pulses and gradual changes of pace.
 //
-// Only events change a Tracker. Its questions take the time as an argument, so it needs no timer to
-// notice a miss, and an event still counts if it's handed over a little after it happened.
+// Events, restarts and expectations change a Tracker, and questions never do. Those take the time
+// as an argument, so it needs no timer to notice a miss, and an event still counts if it's handed
+// over a little after it happened.
 
 pub module
 
@@ -251,7 +252,7 @@ pub fn Tracker.observe(edit self, time: Time, reading: Reading? = none) -> Outco
 fn Tracker.acquire(edit self, time: Time, lost_by: Time, reading: Reading?) -> Match? {
   proved require @latest_event == time
 
-  if @lock is some(lost) and lost.is_echo(time) { return none }
+  if @lock is some(lost) and lost.is_too_soon(time) { return none }
   var acquired = try (@woken_lock(time) else @fitted_lock(time, lost_by))
   if reading is some(given) and not @has_used(given, lost_by) { acquired.renumber(given) }
   number = acquired.grid.number
@@ -499,7 +500,7 @@ pub spec fn Tracker.would_be_third(self, time: Time) -> Bool {
     and @search.unmatched_event(0) is some(second)
     and any beats: Int { @settings.spans(second - first, beats, period) }
     and any beats: Int { @settings.spans(time - second, beats, period) }
-    and not (@lock is some(lost) and lost.is_echo(time))
+    and not (@lock is some(lost) and lost.is_too_soon(time))
 }
 
 // Whether a period is expected, and nothing but misses and bounces has followed the latest match.

@@ -33,24 +33,24 @@ const onset_beats = 8.0
 // stretch, the start of a change of pace would be dismissed as outliers.
 pub const least_jitter = 0.0625
 
-// A longer gap between matches counts as this many beats, since more doubt would lose the filter's
-// small terms to rounding.
+// A longer gap between matches counts as this many beats, since a larger covariance would lose the
+// filter's small terms to rounding.
 pub const longest_gap = 10_000
 
 // A trend counts for at most this many beats of a gap, and what it does to the period is spread
-// over the whole gap. Otherwise its doubt grows so fast that jitter is taken for a change of pace.
-// Lowering this makes sparse events steer more gently, but follows their sways less well.
+// over the whole gap. Otherwise its variance grows so fast that jitter is taken for a change of
+// pace. Lowering this makes sparse events steer more gently, but follows their sways less well.
 const longest_trend = 16.0
 
 pub data Nudge { phase: F64, period: F64 }
 
-// The covariance of the phase, the period and the trend, in units of the jitter's variance.
-type Doubt = [[F64; 3]; 3]
+// How unsure it is of the phase, the period and the trend, in units of the jitter's variance.
+type Covariance = [[F64; 3]; 3]
 
 pub type Filter {
   pace: Pace,
   pub readonly nudge: Nudge = Nudge { phase: 0.0, period: 0.0 },  // From the grid to the estimate.
-  doubt: Doubt,
+  covariance: Covariance,
   trend: F64 = 0.0,
   bias: F64 = 0.0,  // The average of the latest errors.
   pub readonly jitter: F64,
@@ -62,16 +62,16 @@ pub fn Filter.new(pace: Pace, fit: Fit, window: F64) -> Filter {
   period = 1.0 / line.sum_xx
   both = line.mean_x * period
   phase = 1.0 / line.count + line.mean_x * both
-  doubt = [[phase, both, 0.0], [both, period, 0.0], [0.0, 0.0, first_trend]]
-  Filter { pace, doubt, jitter: fit.jitter / window }
+  covariance = [[phase, both, 0.0], [both, period, 0.0], [0.0, 0.0, first_trend]]
+  Filter { pace, covariance, jitter: fit.jitter / window }
 }
 
 // Starts again after a silence, with the phase resting on one event. The pace held through the
-// silence, so there's no trend, and the period is as sure as it was. Doubting it more would let the
+// silence, so there's no trend, and the period is as sure as it was. Trusting it less would let the
 // jitter of each short burst spoil it for the next silence.
 pub fn Filter.woken(self) -> Filter {
-  doubt = [[1.0, 0.0, 0.0], [0.0, @doubt[1][1], 0.0], [0.0, 0.0, 0.0]]
-  Filter { pace: @pace, doubt, jitter: @jitter }
+  covariance = [[1.0, 0.0, 0.0], [0.0, @covariance[1][1], 0.0], [0.0, 0.0, 0.0]]
+  Filter { pace: @pace, covariance, jitter: @jitter }
 }
 
 // From 0 to 1, how far the prediction this many beats after the latest match would be trusted over
@@ -82,7 +82,7 @@ pub fn Filter.confidence(self, gap: Int) -> F64 { 1.0 / (1.0 + @aged(Gap.new(gap
 // grid. Returns how far the event was from this filter's own prediction.
 pub fn Filter.learn(edit self, beats: Int, error: F64) -> F64 {
   gap = Gap.new(beats)
-  var doubt = @aged(gap)
+  var covariance = @aged(gap)
   jitter = max(@jitter, least_jitter)
 
   // The grid coasts at a constant period, so the estimate accounts for this much of the error.
@@ -90,23 +90,23 @@ pub fn Filter.learn(edit self, beats: Int, error: F64) -> F64 {
   surprise = error - expected
 
   // A stray can land inside the window, so an error that's unlike the latest ones counts for less.
-  deviation = surprise / (1.0 + doubt[0][0]).sqrt() - @bias
+  deviation = surprise / (1.0 + covariance[0][0]).sqrt() - @bias
   usual = outlier_limit * jitter
   is_outlier = deviation.abs() > usual
   noise = if is_outlier { deviation.abs() / usual } else { 1.0 }
   @note_deviation(if is_outlier { deviation / noise } else { deviation })
 
-  // A bias means that the pace began to change a few beats ago, which puts all three in doubt.
+  // A bias means that the pace began to change a few beats ago, so all three are less sure.
   if @bias.abs() > bias_limit * jitter {
     excess = (@bias / jitter).powi(2) - bias_limit * bias_limit
     slope = 2.0 / onset_beats * gap.span / gap.beats
-    add_outer(edit doubt, excess, [1.0, slope, 2.0 / onset_beats.powi(2)])
+    add_outer(edit covariance, excess, [1.0, slope, 2.0 / onset_beats.powi(2)])
   }
 
-  column = doubt[0]
+  column = covariance[0]
   weight = 1.0 / (column[0] + noise)
-  add_outer(edit doubt, -weight, column)
-  @doubt = doubt
+  add_outer(edit covariance, -weight, column)
+  @covariance = covariance
 
   @nudge = Nudge {
     phase: expected + column[0] * weight * surprise,
@@ -126,12 +126,12 @@ pub fn Filter.note_nudge(edit self, made: Nudge) {
 // For when the period is at the edge of its range, where a trend would only build up.
 pub fn Filter.drop_trend(edit self) { @trend = 0.0 }
 
-// The trend's row and column of the doubt shrink with it, so its own variance does so twice.
+// The trend's row and column of the covariance shrink with it, so its own variance does so twice.
 fn Filter.fade_trend(edit self) {
   @trend *= @pace.persistence
   for i in 0..3 {
-    @doubt[2][i] *= @pace.persistence
-    @doubt[i][2] *= @pace.persistence
+    @covariance[2][i] *= @pace.persistence
+    @covariance[i][2] *= @pace.persistence
   }
 }
 
@@ -143,9 +143,9 @@ fn Filter.note_deviation(edit self, deviation: F64) {
   @jitter += jitter_rate * (1.25 * deviation.abs() - @jitter)
 }
 
-// The doubt after a gap.
-fn Filter.aged(self, gap: Gap) -> Doubt {
-  var rows = @doubt
+// The covariance after a gap.
+fn Filter.aged(self, gap: Gap) -> Covariance {
+  var rows = @covariance
   for edit row in rows { row = gap.advance(row) }
 
   // How far a change of trend at the start would have moved each of the three. One that may come at
@@ -184,8 +184,8 @@ fn Gap.advance(self, state: [F64; 3]) -> [F64; 3] {
   [phase + period * @beats + trend * @drift, period + trend * @growth, trend]
 }
 
-fn add_outer(edit doubt: Doubt, scale: F64, direction: [F64; 3]) {
+fn add_outer(edit covariance: Covariance, scale: F64, direction: [F64; 3]) {
   for i in 0..3 {
-    for j in 0..3 { doubt[i][j] += scale * (direction[i] * direction[j]) }
+    for j in 0..3 { covariance[i][j] += scale * (direction[i] * direction[j]) }
   }
 }

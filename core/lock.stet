@@ -115,7 +115,7 @@ pub fn Lock.give_up(edit self) { @is_given_up = true }
 pub fn Lock.renumber(edit self, number: Int) { @grid.number = number }
 
 // Whether an event is so soon after the latest match that it may belong to the same beat.
-pub fn Lock.is_echo(self, time: Time) -> Bool {
+pub fn Lock.is_too_soon(self, time: Time) -> Bool {
   i128(time - @latest_match) * fine_per_tick < @grid.period / 2
 }
 

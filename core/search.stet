@@ -29,7 +29,7 @@ const burst_weight_needed = 2.0 * weight_needed
 
 // How much more weight it needs than any other period. A few misses can make twice the true period
 // look as good, and a few strays half of it.
-const lead_needed = 4.0
+const margin_needed = 4.0
 
 // How many times as many events as a lock has matched a new pace has to explain. A pace that only
 // fits the lock's own matches explains as many, and one that shares every other beat twice as many.
@@ -47,7 +47,7 @@ pub data Fit {
 }
 
 // An event that was matched, this many beats after the match before.
-data Matched { time: Time, gap: Int }
+data Matched { time: Time, beats: Int }
 
 // The events are oldest first. Those that a live lock didn't match are also among the strays. The
 // bursts are the events that started one, and the matches may include bounces. Each list keeps its
@@ -71,12 +71,12 @@ pub spec fn Search.unmatched_event(self, back: Int) -> Time? {
 
 // Whether an event is so soon after the one before it that the two are one pulse, as from a switch
 // that bounces. Only the first is worth keeping, or a few bursts would crowd out all the rest.
-pub fn is_bounce(gap: Int, settings: Settings) -> Bool {
-  F64(gap) < settings.window_for(F64(settings.shortest)) / 2.0
+pub fn is_bounce(interval: Int, settings: Settings) -> Bool {
+  F64(interval) < settings.window_for(F64(settings.shortest)) / 2.0
 }
 
 // Whether events this far apart may belong to one burst.
-pub fn is_in_burst(gap: Int, settings: Settings) -> Bool { gap <= settings.shortest / 3 }
+pub fn is_in_burst(interval: Int, settings: Settings) -> Bool { interval <= settings.shortest / 3 }
 
 pub fn Search.add(edit self, time: Time, starts_burst: Bool = true) {
   claim @unmatched_event(0) == time
@@ -95,14 +95,14 @@ pub fn Search.note_stray(edit self, time: Time) {
   @has_new_stray = true
 }
 
-pub fn Search.add_match(edit self, time: Time, gap: Int) {
-  keep_at_least(edit @matches, Matched { time, gap })
+pub fn Search.add_match(edit self, time: Time, beats: Int) {
+  keep_at_least(edit @matches, Matched { time, beats })
 }
 
 // When the first match from this time on was, and how many beats before the latest.
 pub fn Search.first_match_from(self, start: Time) -> (Time, Int)? {
   first = try @matches.find_where(found => found.time >= start)
-  (@matches[first].time, @matches[first + 1..].sum(found => found.gap))
+  (@matches[first].time, @matches[first + 1..].sum(found => found.beats))
 }
 
 pub fn Search.note_match(edit self) {
@@ -171,7 +171,7 @@ pub fn Search.best_fit(self, settings: Settings) -> Fit? {
   // If the newest event is a stray, the true period is only a candidate without it.
   fits.append(fits_of(@events[..@events.size - 1], settings))
   has_rival = fits.any(fit => {
-    settings.differ(best.period, fit.period) and fit.weight > best.weight - lead_needed
+    settings.differ(best.period, fit.period) and fit.weight > best.weight - margin_needed
   })
 
   if has_rival { none } else { best }
@@ -184,7 +184,7 @@ pub fn Search.expected_fit(self, settings: Settings) -> Fit? {
   later = try whole_beats(third - second, expected, settings)
   beats = later + try whole_beats(second - first, expected, settings)
 
-  // The line only fits what the expected period leaves over, so exact gaps aren't rounded.
+  // The line only fits what the expected period leaves over, so exact intervals aren't rounded.
   var line = Line.new()
   for (beats_ago, time) in [(0, third), (later, second), (beats, first)] {
     line.add(F64(beats_ago), F64(third - time - beats_ago * expected))
@@ -196,14 +196,14 @@ pub fn Search.expected_fit(self, settings: Settings) -> Fit? {
   Fit { period, error: line.intercept(slope), jitter, start: first, beats, line, weight: 0.0 }
 }
 
-// How many periods a gap is, give or take half a window, unless that's none or too many.
-fn whole_beats(gap: Int, period: Ticks, settings: Settings) -> Int? {
+// How many periods an interval is, give or take half a window, unless that's none or too many.
+fn whole_beats(interval: Int, period: Ticks, settings: Settings) -> Int? {
   claim every count: Int {
-    (result is some(found) and found == count) == settings.spans(gap, count, period)
+    (result is some(found) and found == count) == settings.spans(interval, count, period)
   }
 
-  beats = (gap + period / 2) / period
-  is_whole = 200 * i128(gap - beats * period).abs() <= i128(period) * settings.window_percent
+  beats = (interval + period / 2) / period
+  is_whole = 200 * i128(interval - beats * period).abs() <= i128(period) * settings.window_percent
   if is_whole and 1 <= beats <= settings.max_misses + 1 { beats } else { none }
 }
 

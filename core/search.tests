@@ -102,8 +102,8 @@ test "the newest event is in its window, even if leaving that would fit more eve
 }
 
 // The shortest period's window is 60.
-fn bounces(gap: Int) -> Bool {
-  is_bounce(gap, Settings { shortest: 400, longest: 2500, window_percent: 15, max_misses: 6 })
+fn bounces(interval: Int) -> Bool {
+  is_bounce(interval, Settings { shortest: 400, longest: 2500, window_percent: 15, max_misses: 6 })
 }
 
 test bounces {

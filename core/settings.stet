@@ -1,6 +1,7 @@
-// What the caller chooses, and the units that it's measured in.
+// What the caller chooses, and the units that it's measured in. Throughout the code, an interval is
+// the ticks between two events, and a gap is the beats between two matches.
 
-// A reading of the caller's clock, in whole ticks of any size. The range has room for Unix time in
+// A moment on the caller's clock, in whole ticks of any size. The range has room for Unix time in
 // nanoseconds, and keeps the difference of two times within an Int.
 pub type Time = Int where -4_000_000_000_000_000_000 <= it <= 4_000_000_000_000_000_000
 
@@ -94,8 +95,9 @@ pub fn Settings.differ(self, period: F64, other: F64) -> Bool {
   (other - period).abs() > @window_for(period)
 }
 
-// Whether a gap is this many periods, give or take half a window, and doesn't skip too many beats.
-pub spec fn Settings.spans(self, gap: Int, beats: Int, period: Int) -> Bool {
+// Whether an interval is this many periods, give or take half a window, and doesn't skip too many
+// beats.
+pub spec fn Settings.spans(self, interval: Int, beats: Int, period: Int) -> Bool {
   0 <= beats - 1 <= @max_misses
-    and 2 * (gap - beats * period).abs() <= period * @window_percent / 100
+    and 2 * (interval - beats * period).abs() <= period * @window_percent / 100
 }

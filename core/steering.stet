@@ -7,14 +7,14 @@
 import ./filter { Filter, Nudge, least_jitter, longest_gap }
 import ./search { Fit }
 
-// The swaying filter's share grows from nothing at the first of these leads to everything at the
-// second. Jitter alone seldom takes it far past the first. Lowering either follows a sway sooner,
-// but lets strays in the window pull the lock away.
-const lead_to_share = 0.5
-const lead_to_steer = 3.5
+// The swaying filter's share grows from nothing at the first of these advantages to everything at
+// the second. Jitter alone seldom takes it far past the first. Lowering either follows a sway
+// sooner, but lets strays in the window pull the lock away.
+const advantage_to_share = 0.5
+const advantage_to_steer = 3.5
 
-// How much of the lead is left after each match.
-const lead_kept = 0.98
+// How much of the advantage is left after each match.
+const advantage_kept = 0.98
 
 // Errors well under this many standard deviations of the jitter say little about which is better.
 const near_enough = 2.0
@@ -35,7 +35,7 @@ pub type Steering {
 
   // How much better the swaying filter has lately predicted. A new lock may be of either kind, so
   // it starts on the brink.
-  lead: F64 = lead_to_share,
+  advantage: F64 = advantage_to_share,
 }
 
 // Starts out as sure as the fit is.
@@ -66,7 +66,7 @@ pub fn Steering.learn(edit self, gap: Int, error: F64, leeway: Leeway?) -> Nudge
   slack = near_enough * max(min(@steady.jitter, @swaying.jitter), least_jitter)
   edge = (steady_error.powi(2) - swaying_error.powi(2))
     / (steady_error.powi(2) + swaying_error.powi(2) + slack.powi(2))
-  @lead = (lead_kept * @lead + edge).clamp(0.0, lead_to_steer)
+  @advantage = (advantage_kept * @advantage + edge).clamp(0.0, advantage_to_steer)
 
   wanted = Nudge {
     phase: @blend(@steady.nudge.phase, @swaying.nudge.phase),
@@ -93,6 +93,6 @@ pub fn Steering.drop_trend(edit self) {
 
 // Weighs an answer from each filter by its share.
 fn Steering.blend(self, steady: F64, swaying: F64) -> F64 {
-  share = max(@lead - lead_to_share, 0.0) / (lead_to_steer - lead_to_share)
+  share = max(@advantage - advantage_to_share, 0.0) / (advantage_to_steer - advantage_to_share)
   steady + share * (swaying - steady)
 }

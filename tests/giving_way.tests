@@ -212,19 +212,20 @@ type Run { tracker: Tracker, now: Int }
 
 fn Run.new() -> Run { Run { tracker: steady(1000, 60, around_1000), now: 60_000 } }
 
-fn Run.after(edit self, gap: Int) -> Outcome {
-  @now += gap
+fn Run.after(edit self, interval: Int) -> Outcome {
+  @now += interval
   @tracker.observe(@now)
 }
 
 fn Run.has_lock(self) -> Bool { @tracker.status(@now) != :searching }
 
-// Repeats a pattern of gaps, up to a limit on matches. Returns which match ended the lock, from 1.
-fn Run.ending_match(edit self, gaps: [Int], limit: Int = 200) -> Int? {
+// Repeats a pattern of intervals, up to a limit on matches. Returns which match ended the lock,
+// from 1.
+fn Run.ending_match(edit self, intervals: [Int], limit: Int = 200) -> Int? {
   var matches = 0
   loop {
-    for gap in gaps {
-      if @after(gap) is :matched(_) { matches += 1 }
+    for interval in intervals {
+      if @after(interval) is :matched(_) { matches += 1 }
       if not @has_lock() { return matches }
       if matches == limit { return none }
     }

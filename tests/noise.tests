@@ -5,11 +5,17 @@ import random
 import ./helpers { around_1000, steady, ticks }
 import ./signals { Signal, follow }
 
-// Hands over random events with this mean gap, and counts those after which there's a lock.
-fn locked_on_noise(edit tracker: Tracker, start: Int, gap: F64, events: Int, seed: u64) -> Int {
+// Hands over random events with this mean interval, and counts those after which there's a lock.
+fn locked_on_noise(
+  edit tracker: Tracker,
+  start: Int,
+  interval: F64,
+  events: Int,
+  seed: u64,
+) -> Int {
   var rng = random.new(seed), time = start, locked = 0
   for _ in 0..events {
-    time += ticks(-(1.0 - rng.float()).ln() * gap)
+    time += ticks(-(1.0 - rng.float()).ln() * interval)
     _ = tracker.observe(time)
     if tracker.status(time) != :searching { locked += 1 }
   }
@@ -19,16 +25,16 @@ fn locked_on_noise(edit tracker: Tracker, start: Int, gap: F64, events: Int, see
 
 test "noise is seldom taken for a rhythm" {
   var tracker = Tracker.new(300_000, 1_000_000)
-  gap = each(50_000.0, 200_000.0, 500_000.0, 1_500_000.0)
-  expect locked_on_noise(edit tracker, 0, gap, 4000, 1) < 80
+  interval = each(50_000.0, 200_000.0, 500_000.0, 1_500_000.0)
+  expect locked_on_noise(edit tracker, 0, interval, 4000, 1) < 80
 }
 
 test "a lock ends when its rhythm turns to noise, even if that fills every window" {
   per_beat = each(1, 3, 10, 30)
   var tracker = Tracker.new(400_000, 600_000)
   expect follow(edit tracker, Signal { jitter: 0.01, beats: 100 }.play(1)).locks == 1
-  gap = 500_000.0 / F64(per_beat)
-  expect locked_on_noise(edit tracker, 50_000_000, gap, 400 * per_beat, each(1, 2, 3))
+  interval = 500_000.0 / F64(per_beat)
+  expect locked_on_noise(edit tracker, 50_000_000, interval, 400 * per_beat, each(1, 2, 3))
     < 200 * per_beat
 }
 
@@ -71,9 +77,9 @@ test "evenly spread gaps pass for a rhythm more often, and narrower settings hel
   var tracker = Tracker.new(shortest, longest, window_percent, max_misses)
   var rng = random.new(1), time = 0, locked = 0
   for _ in 0..20_000 {
-    gap = rng.between(250, 1500)
-    if tracker.status(time + rng.below(gap)) != :searching { locked += gap }
-    time += gap
+    interval = rng.between(250, 1500)
+    if tracker.status(time + rng.below(interval)) != :searching { locked += interval }
+    time += interval
     _ = tracker.observe(time)
   }
 

@@ -1,14 +1,8 @@
 // Evenly spaced, numbered beats. Every prediction and every decision to accept an event is made
 // here, in whole numbers, so none of them loses precision however large the clock's readings are.
 
+import ./fine { FinePeriod, FineTime, fine_bits, fine_per_tick }
 import ./settings { Time, WindowPercent }
-
-// The phase and the period are kept in fine units, so that rounding doesn't add up over many beats.
-const fine_bits = 20
-pub const fine_per_tick = 1 << fine_bits
-
-pub type FineTime = i128 where -(1 << 83) <= it <= 1 << 83
-pub type FinePeriod = i128 where 4 * fine_per_tick <= it <= 1 << 80
 
 pub data Grid {
   number: Int,      // The latest beat that has an event.

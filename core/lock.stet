@@ -1,6 +1,7 @@
 // Follows one rhythm, from when it's found until it's lost.
 
-import ./grid { FinePeriod, FineTime, Grid, fine_per_tick }
+import ./fine { FinePeriod, fine_per_tick, from_fine, middle_of, part_of, plausible, to_fine }
+import ./grid { Grid }
 import ./search { Fit, Search }
 import ./settings { Settings, Time }
 import ./steering { Steering }
@@ -250,43 +251,4 @@ fn is_on_time(fine_error: i128, period: FinePeriod) -> Bool { 10 * fine_error.ab
 fn credit_after(credit: Int, missed: Int, was_on_time: Bool) -> Int {
   left = Int(max(credit - credit_cost * i128(missed), 0))
   if was_on_time { min(left + credit_earned, full_credit) } else { max(left - credit_cost, 0) }
-}
-
-// An event may have come at any time in its tick, so it's taken to be in the middle.
-fn middle_of(time: Time) -> i128 { i128(time) * fine_per_tick + fine_per_tick / 2 }
-
-// A fraction of the window in fine units, up to the whole window either way.
-fn part_of(window: Int, fraction: F64) -> i128 {
-  claim result.abs() <= window.abs() * fine_per_tick
-
-  whole = i128(window).abs() * fine_per_tick
-  to_fine(fraction.clamp(-1.0, 1.0) * F64(window)).clamp(-whole, whole)
-}
-
-fn plausible(period: i128, settings: Settings) -> FinePeriod {
-  band = settings.band()
-  max(i128(band.shortest) * fine_per_tick, min(period, i128(band.longest) * fine_per_tick))
-}
-
-// A long period in fine units isn't within an Int, so its whole ticks are converted separately.
-fn to_fine(ticks: F64) -> i128 {
-  if (ticks * F64(fine_per_tick) + 0.5).floor().to_int() is some(fine) { return fine }
-  whole = ticks.floor().to_int() else panic("a period or a nudge is within an Int")
-  fraction = ((ticks - ticks.floor()) * F64(fine_per_tick)).round().to_int(0, fine_per_tick)
-  i128(whole) * fine_per_tick + (fraction else panic("a fraction is from 0 to 1"))
-}
-
-// Rounding never takes the result past a whole tick, so a period in a range stays in it.
-fn from_fine(period: FinePeriod) -> F64 {
-  claim every ticks: Int {
-    if ticks * fine_per_tick <= period { F64(ticks) <= result }
-  }
-
-  claim every ticks: Int {
-    if period <= ticks * fine_per_tick { result <= F64(ticks) }
-  }
-
-  whole = Int(period / fine_per_tick)
-  fraction = F64(Int(period % fine_per_tick)) / F64(fine_per_tick)
-  if fraction == 0.0 { F64(whole) } else { min(F64(whole) + fraction, F64(whole + 1)) }
 }

@@ -9,7 +9,8 @@
 // was a stray, its pull on the period would add up over the next gap, and lose the beat after it.
 
 import ./filter { Nudge }
-import ./grid { Grid, fine_per_tick }
+import ./fine { fine_per_tick, overlaps_band }
+import ./grid { Grid }
 import ./search { Fit }
 import ./settings { Settings, Time }
 import ./steering { Leeway }
@@ -55,12 +56,12 @@ pub fn Streak.add(edit self, gap: Int, time: Time, settings: Settings) {
   span = i128(time - @start) * fine_per_tick
   shortest = max(@shortest, (span - fine_per_tick) / @beats)
   longest = min(@longest, (span + fine_per_tick + @beats - 1) / @beats)
-  band = settings.band()
-  is_plausible = shortest <= i128(band.longest) * fine_per_tick
-    and longest >= i128(band.shortest) * fine_per_tick
-  if shortest < longest and is_plausible {
+
+  // This match isn't among the events yet, so there are as many beats unless one was skipped.
+  has_skipped = @beats > @events
+  if shortest < longest and overlaps_band(shortest, longest, settings) {
     self = Streak { ..self, events: @events + 1, has_slipped: false, shortest, longest }
-  } else if @events >= @needed and @beats > @events and not @has_slipped {
+  } else if @events >= @needed and has_skipped and not @has_slipped {
     @has_slipped = true
   } else {
     self = Streak { start: time, needed: min(2 * @needed, most_needed) }
@@ -73,10 +74,10 @@ pub fn Streak.add(edit self, gap: Int, time: Time, settings: Settings) {
 pub fn Streak.leeway(self, grid: Grid, error: F64) -> Leeway? {
   if @events < @needed { return none }
   tick = 1.0 / F64(grid.window())
-  fine = tick / F64(fine_per_tick)
+  unit = tick / F64(fine_per_tick)
   (middle, reach) = if @has_slipped { (0.0, slip_limit) } else { (error, tick / 2.0) }
   Leeway {
-    least: Nudge { phase: middle - reach, period: F64(min(@shortest - grid.period, 0)) * fine },
-    most: Nudge { phase: middle + reach, period: F64(max(@longest - grid.period, 0)) * fine },
+    least: Nudge { phase: middle - reach, period: F64(min(@shortest - grid.period, 0)) * unit },
+    most: Nudge { phase: middle + reach, period: F64(max(@longest - grid.period, 0)) * unit },
   }
 }

@@ -4,7 +4,7 @@
 // grows in a beat. Each match makes it surer, and so gentler. Missed beats make it less sure, and
 // so do errors that keep falling on one side. All lengths here are fractions of the window.
 
-import ./search { Fit }
+import ./fitting { Fit }
 
 // What a filter takes the pace to be like. The wander is how much the trend may change in a beat,
 // as a variance in units of the jitter's, and sets how gentle the nudges become. The persistence is

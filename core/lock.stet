@@ -1,8 +1,9 @@
 // Follows one rhythm, from when it's found until it's lost.
 
 import ./fine { FinePeriod, fine_per_tick, from_fine, middle_of, part_of, plausible, to_fine }
+import ./fitting { Fit }
 import ./grid { Grid }
-import ./search { Fit, Search }
+import ./search { Search }
 import ./settings { Settings, Time }
 import ./steering { Steering }
 import ./streak { Streak }

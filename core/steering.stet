@@ -5,7 +5,7 @@
 // share for as long as it predicts the events better. All lengths here are fractions of the window.
 
 import ./filter { Filter, Nudge, least_jitter, longest_gap }
-import ./search { Fit }
+import ./fitting { Fit }
 
 // The swaying filter's share grows from nothing at the first of these advantages to everything at
 // the second. Jitter alone seldom takes it far past the first. Lowering either follows a sway

@@ -10,8 +10,8 @@
 
 import ./filter { Nudge }
 import ./fine { fine_per_tick, overlaps_band }
+import ./fitting { Fit }
 import ./grid { Grid }
-import ./search { Fit }
 import ./settings { Settings, Time }
 import ./steering { Leeway }
 

@@ -8,9 +8,12 @@
 pub module
 
 import ./core/grid { same_first_after }
+import ./core/history { History }
 import ./core/lock { Lock }
-import ./core/search { Search, is_bounce, is_in_burst }
+import ./core/search { starting_fit }
 import ./core/settings { Settings }
+import ./core/spacing { Spacing, is_bounce, spacing_of }
+import ./core/three_events { fit_of_three }
 
 pub type Time = settings.Time
 pub type Ticks = settings.Ticks
@@ -55,7 +58,7 @@ OutOfOrder is Shown {
 
 pub type Tracker {
   settings: Settings,
-  search: Search,
+  history: History,
   lock: Lock?,
   latest_event: Time?,
 
@@ -89,7 +92,7 @@ pub fn Tracker.new(
 
   Tracker {
     settings: Settings.new(shortest, longest, window_percent, max_misses),
-    search: Search.new(),
+    history: History.new(),
     lock: none,
     latest_event: none,
   }
@@ -182,12 +185,12 @@ pub fn Tracker.observe(edit self, time: Time, reading: Reading? = none) -> Outco
   spec is_pulse = not (old self).would_bounce(time)
   claim if succeeds {
     if result is :acquired(_) | :matched(_) {
-      @search.unmatched_event(0) is none
+      @history.unmatched_event(0) is none
     } else if is_pulse {
-      @search.unmatched_event(0) == time
-        and @search.unmatched_event(1) == (old @search).unmatched_event(0)
+      @history.unmatched_event(0) == time
+        and @history.unmatched_event(1) == (old @history).unmatched_event(0)
     } else {
-      identical(@search, old @search)
+      identical(@history, old @history)
     }
   }
 
@@ -208,44 +211,48 @@ pub fn Tracker.observe(edit self, time: Time, reading: Reading? = none) -> Outco
   }
 
   if @latest_event is some(latest) and time < latest { fail OutOfOrder { time, latest } }
-  is_new_pulse = not (@latest_event is some(latest) and is_bounce(time - latest, @settings))
-  starts_burst = not (@latest_event is some(latest) and is_in_burst(time - latest, @settings))
+  spacing = @spacing_at(time)
   @latest_event = time
-  if is_new_pulse { @search.add(time, starts_burst) }
 
   if edit @lock is some(current) and current.is_live(time, @settings) {
     number = current.grid.beat_for(time) else {
-      if is_new_pulse { @search.note_stray(time) }
+      @history.add_unmatched(time, spacing)
       return :stray
     }
 
     error = Int(time - current.grid.time_of(number))
     missed = number - current.grid.number - 1
     current.accept(number, time, @settings)
-    @search.add_match(time, missed + 1)
+    follows_stray = @history.unmatched > 0
+    @history.add_match(time, spacing, missed + 1)
 
     // If the lock is lost, the search only needs what has happened since it last ran smoothly.
-    if current.runs_smoothly(@search) {
+    if current.runs_smoothly(@history) {
       current.forget_gaps()
-      @search.clear()
+      @history.clear()
     }
 
-    if current.is_mistaken(@search, @settings) {
+    if current.is_mistaken(follows_stray, @history, @settings) {
       current.give_up()
       @lost_by = time
     }
 
-    @search.note_match()
     return :matched(Match { number, error, missed })
   }
 
   lost_by = min(@lost_by else time, time)
   @lost_by = lost_by
-  if is_new_pulse and @acquire(time, lost_by, reading) is some(first) {
+  @history.add_unmatched(time, spacing)
+  if spacing != :bounce and @acquire(time, lost_by, reading) is some(first) {
     :acquired(first)
   } else {
     :searching
   }
+}
+
+fn Tracker.spacing_at(self, time: Time) -> Spacing {
+  latest = @latest_event else return :starts_burst
+  spacing_of(time - latest, @settings)
 }
 
 // Starts a new lock, if the event at this time wakes the old one or completes a rhythm.
@@ -259,7 +266,7 @@ fn Tracker.acquire(edit self, time: Time, lost_by: Time, reading: Reading?) -> M
   missed = if @lock is some(lost) { number - lost.grid.number - 1 } else { 0 }
   @lost_by = none
   @lock = acquired
-  @search.clear()
+  @history.clear()
   Match { number, error: Int(time - acquired.grid.time_of(number)), missed }
 }
 
@@ -270,13 +277,14 @@ fn Tracker.has_used(self, number: Int, lost_by: Time) -> Bool {
 
 // While a period is expected, the first event after a lost lock's last match may wake it.
 fn Tracker.woken_lock(self, time: Time) -> Lock? {
-  if @settings.expected is none or @search.unmatched > 1 { return none }
+  if @settings.expected is none or @history.unmatched > 1 { return none }
   (try @lock).woken_by(time)
 }
 
 fn Tracker.fitted_lock(self, time: Time, lost_by: Time) -> Lock? {
-  fit = try (@search.starting_fit(@settings) else @search.expected_fit(@settings))
-  number = @lock.map(lost => lost.number_for(fit, @search, time, lost_by, @settings)) else fit.beats
+  fit = try (starting_fit(@history, @settings) else fit_of_three(@history, @settings))
+  number =
+    @lock.map(lost => lost.number_for(fit, @history, time, lost_by, @settings)) else fit.beats
   Lock.new(fit, time, number, @settings)
 }
 
@@ -289,7 +297,7 @@ pub fn Tracker.restart(edit self, now: Time? = none) {
   claim @expectation() == (old self).expectation()
 
   @end_lock(now)
-  @search.clear()
+  @history.clear()
 }
 
 // Expects a period, give or take a tolerance, until that's replaced or withdrawn. Meanwhile that
@@ -301,7 +309,7 @@ pub fn Tracker.expect_period(edit self, period: Ticks, tolerance: Ticks, now: Ti
   claim if fails { identical(self, old self) } else { @expectation() == (period, tolerance) }
   claim @has_same_beats(old self) and @latest_match() == (old self).latest_match()
   claim @limits() == (old self).limits()
-  claim identical((@search, @latest_event), old (@search, @latest_event))
+  claim identical((@history, @latest_event), old (@history, @latest_event))
   claim if succeeds and old @lock is some(held) and not held.is_near(period, tolerance) {
     @lost_by == (old self).lost_by_after_ending(now)
       and every time: Time { @status(time) == :searching }
@@ -435,8 +443,8 @@ pub spec fn Tracker.has_same_beats(self, other: Tracker) -> Bool { @lock?.grid =
 // Whether two trackers differ at most in how they number their beats.
 pub spec fn Tracker.is_like(self, other: Tracker) -> Bool {
   identical(
-    (@settings, @search, @latest_event, @lost_by),
-    (other.settings, other.search, other.latest_event, other.lost_by),
+    (@settings, @history, @latest_event, @lost_by),
+    (other.settings, other.history, other.latest_event, other.lost_by),
   )
     and match (@lock, other.lock) {
       (some(mine), some(theirs)) => identical(mine.unnumbered(), theirs.unnumbered())
@@ -479,7 +487,7 @@ pub spec fn Tracker.is_unused(self, number: Int, time: Time) -> Bool {
 
 // Whether there's a lock, and nothing has been seen that could count against it.
 pub spec fn Tracker.is_untroubled(self) -> Bool {
-  @lock is some(held) and held.is_calm() and not @search.has_new_stray
+  @lock is some(held) and held.is_calm() and @history.unmatched == 0
 }
 
 // Whether there's a calm lock, whose misses have left it in no more doubt than this.
@@ -496,8 +504,8 @@ pub spec fn Tracker.would_bounce(self, time: Time) -> Bool {
 // and would be at least half the old period after that match.
 pub spec fn Tracker.would_be_third(self, time: Time) -> Bool {
   @expectation() is some((period, _))
-    and @search.unmatched_event(1) is some(first)
-    and @search.unmatched_event(0) is some(second)
+    and @history.unmatched_event(1) is some(first)
+    and @history.unmatched_event(0) is some(second)
     and any beats: Int { @settings.spans(second - first, beats, period) }
     and any beats: Int { @settings.spans(time - second, beats, period) }
     and not (@lock is some(lost) and lost.is_too_soon(time))
@@ -508,7 +516,7 @@ pub spec fn Tracker.is_wakeful(self) -> Bool {
   @expectation() is not none
     and @lock is some(held)
     and not held.is_given_up
-    and @search.unmatched_event(0) is none
+    and @history.unmatched_event(0) is none
 }
 
 // The numbering changes no predicted time, window, status or measurement.

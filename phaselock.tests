@@ -7,9 +7,9 @@ pub fn latest_lock(tracker: Tracker) -> Lock? { tracker.lock }
 
 // How many beats the ordinary search would lock on, after one more event.
 pub fn span_by_search(tracker: Tracker, time: Time, starts_burst: Bool) -> Int? {
-  var search = copy tracker.search
-  search.add(time, starts_burst)
-  search.starting_fit(tracker.settings)?.beats
+  var history = copy tracker.history
+  history.add_unmatched(time, if starts_burst { :starts_burst } else { :in_burst })
+  starting_fit(history, tracker.settings)?.beats
 }
 
 test "it searches, and then numbers the beats from the first event that fits" {

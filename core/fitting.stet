@@ -6,11 +6,12 @@
 // against one that's too long.
 
 import math { tau }
+import ./history { Pulse }
 import ./line { Line }
 import ./settings { Settings, Time }
 
 // Candidates come from this many of the events before the newest, at up to this many beats from it.
-const seed_events = 6
+const seed_pulses = 6
 const seed_beats = 8
 
 // The natural log of the odds against chance that a rhythm needs. Six clean events are enough.
@@ -32,13 +33,13 @@ pub data Fit {
 }
 
 // The weightiest rhythm, if it has enough weight and no other period comes close.
-pub fn best_fit(events: [Time], settings: Settings) -> Fit? {
-  var fits = fits_of(events, settings)
+pub fn best_fit(pulses: [Pulse], settings: Settings) -> Fit? {
+  var fits = fits_of(pulses, settings)
   best = try fits.max_by(fit => fit.weight)
   if best.weight < weight_needed { return none }
 
   // If the newest event is a stray, the true period is only a candidate without it.
-  fits.append(fits_of(events[..events.size - 1], settings))
+  fits.append(fits_of(pulses[..pulses.size - 1], settings))
   has_rival = fits.any(fit => {
     settings.differ(best.period, fit.period) and fit.weight > best.weight - margin_needed
   })
@@ -47,17 +48,17 @@ pub fn best_fit(events: [Time], settings: Settings) -> Fit? {
 }
 
 // Whether events keep to about this period, whatever other periods they might fit.
-pub fn keeps_pace(events: [Time], period: F64, settings: Settings) -> Bool {
-  follow(events, period, F64(seed_beats), settings) is some(fit) and fit.weight >= weight_needed
+pub fn keeps_pace(pulses: [Pulse], period: F64, settings: Settings) -> Bool {
+  follow(pulses, period, F64(seed_beats), settings) is some(fit) and fit.weight >= weight_needed
 }
 
-fn fits_of(events: [Time], settings: Settings) -> List<Fit> {
+fn fits_of(pulses: [Pulse], settings: Settings) -> List<Fit> {
   var fits = List<Fit>()
-  newest = events.last() else return fits
-  for seed in events[..events.size - 1].last_items(seed_events) {
+  newest = pulses.last()?.time else return fits
+  for seed in pulses[..pulses.size - 1].last_items(seed_pulses) {
     for beats in 1..=seed_beats {
-      period = try_period(F64(newest - seed), F64(beats), settings) else continue
-      if follow(events, period, F64(beats), settings) is some(fit) { fits.push(fit) }
+      period = try_period(F64(newest - seed.time), F64(beats), settings) else continue
+      if follow(pulses, period, F64(beats), settings) is some(fit) { fits.push(fit) }
     }
   }
 
@@ -72,19 +73,20 @@ fn try_period(interval: F64, beats: F64, settings: Settings) -> F64? {
 
 // Follows a candidate back from the newest event, and returns the stretch that it explains best.
 // Older events are left out, since they may be from before the rhythm began.
-fn follow(events: [Time], candidate: F64, seeded_over: F64, settings: Settings) -> Fit? {
-  newest = try events.last()
+fn follow(pulses: [Pulse], candidate: F64, seeded_over: F64, settings: Settings) -> Fit? {
+  newest = (try pulses.last()).time
   var line = Line.new(), best: Fit? = none
   var period = candidate, phase = 0.0, latest_beats = 0.0, strays = 0.0
   line.add(0.0, 0.0)
-  for index in reverse 0..events.size - 1 {
-    age = F64(newest - events[index])
+  for index in reverse 0..pulses.size - 1 {
+    age = F64(newest - pulses[index].time)
     beats = ((age - phase) / period).round()
     if beats - latest_beats - 1.0 > F64(settings.max_misses) { break }
 
     expected = phase + beats * period
     distance = (age - expected).abs()
-    is_next_nearer = index > 0 and (F64(newest - events[index - 1]) - expected).abs() < distance
+    is_next_nearer =
+      index > 0 and (F64(newest - pulses[index - 1].time) - expected).abs() < distance
     if beats <= latest_beats or distance > settings.window_for(period) or is_next_nearer {
       strays += 1.0
       continue
@@ -110,7 +112,15 @@ fn follow(events: [Time], candidate: F64, seeded_over: F64, settings: Settings) 
     weight = weigh(hits, beats, strays, max(jitter, floor) / period)
     if best is none or best is some(other) and weight > other.weight {
       span = beats.to_int() else panic("there are fewer beats than ticks")
-      best = Fit { period, error: phase, jitter, start: events[index], beats: span, line, weight }
+      best = Fit {
+        period,
+        error: phase,
+        jitter,
+        start: pulses[index].time,
+        beats: span,
+        line,
+        weight,
+      }
     }
   }
 

@@ -1,5 +1,6 @@
 fn fit_of(times: [Time], shortest: Int = 200, longest: Int = 2500, max_misses: Size = 6) -> Fit? {
-  best_fit(times, Settings { shortest, longest, window_percent: 15, max_misses })
+  pulses = times.map(time => Pulse { time, is_matched: false })
+  best_fit(pulses, Settings { shortest, longest, window_percent: 15, max_misses })
 }
 
 fn period_of(times: [Time], shortest: Int = 200, longest: Int = 2500) -> Int? {

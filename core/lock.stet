@@ -3,7 +3,8 @@
 import ./fine { FinePeriod, fine_per_tick, from_fine, middle_of, part_of, plausible, to_fine }
 import ./fitting { Fit }
 import ./grid { Grid }
-import ./search { Search }
+import ./history { History }
+import ./search { shows_new_pace }
 import ./settings { Settings, Time }
 import ./steering { Steering }
 import ./streak { Streak }
@@ -132,7 +133,7 @@ pub fn Lock.first_unused(self, lost_by: Time, settings: Settings) -> Int {
 pub fn Lock.number_for(
   self,
   fit: Fit,
-  search: Search,
+  history: History,
   time: Time,
   lost_by: Time,
   settings: Settings,
@@ -140,7 +141,7 @@ pub fn Lock.number_for(
   coasted = @first_unused(lost_by, settings)
 
   // The gap before the fit began is counted at this lock's pace, and the rest at the fit's.
-  counted = @beat_at(fit.start, search) + fit.beats
+  counted = @beat_at(fit.start, history) + fit.beats
   if fit.start >= @latest_match { return max(counted, coasted) }
 
   // A slower fit has fewer beats than this lock has already numbered, but those since still count.
@@ -151,8 +152,8 @@ pub fn Lock.number_for(
 
 // The beat that's nearest a time. An earlier one is counted back from the match that followed it,
 // since the period may have drifted after that.
-fn Lock.beat_at(self, time: Time, search: Search) -> Int {
-  (matched_at, beats_ago) = search.first_match_from(time) else return @grid.nearest(time)
+fn Lock.beat_at(self, time: Time, history: History) -> Int {
+  (matched_at, beats_ago) = history.first_match_from(time) else return @grid.nearest(time)
   @grid.nearest(@latest_match - (matched_at - time)) - beats_ago
 }
 
@@ -195,38 +196,25 @@ pub fn Lock.accept(edit self, beat: Int, time: Time, settings: Settings) {
 }
 
 // Whether the latest matches show that the period is right.
-pub fn Lock.runs_smoothly(self, search: Search) -> Bool {
+pub fn Lock.runs_smoothly(self, history: History) -> Bool {
   @credit == full_credit
     or @run == run_among_strays
-    or (@run >= 2 and not search.is_mostly_strays())
+    or (@run >= 2 and not history.is_mostly_strays())
 }
 
 pub fn Lock.forget_gaps(edit self) { @gaps = 0 }
 
 // Whether the matches are only a coincidence, though there's never a long enough run of misses to
 // say so. Either events fill every window, or the pace has jumped to one that shares some beats.
-pub fn Lock.is_mistaken(self, search: Search, settings: Settings) -> Bool {
+pub fn Lock.is_mistaken(self, follows_stray: Bool, history: History, settings: Settings) -> Bool {
   if @strain > strain_limit { return true }
 
   // Gaps are missed beats, whatever other period would fit them. Only strays can show a new pace.
-  if @gaps < gaps_before_doubt or not search.has_new_stray { return false }
+  if @gaps < gaps_before_doubt or not follows_stray { return false }
 
   // Strays are offbeats if there's more credit than the latest match alone could have earned.
   if @credit > credit_earned { return false }
-  @sees_new_pace(search, settings)
-    or (search.by_bursts(settings) is some(bursts) and @sees_new_pace(bursts, settings))
-}
-
-fn Lock.sees_new_pace(self, search: Search, settings: Settings) -> Bool {
-  search.has_new_stray
-    and search.best_fit(settings) is some(fit)
-    and @drifts_from(fit, settings)
-    and search.strays_show(fit, settings)
-}
-
-// Whether a fit's period is far enough from this one to gain or lose a window over its beats.
-fn Lock.drifts_from(self, fit: Fit, settings: Settings) -> Bool {
-  (fit.period - @period()).abs() * F64(fit.beats) > settings.window_for(@period())
+  shows_new_pace(history, @period(), settings)
 }
 
 // The period in ticks.

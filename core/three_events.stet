@@ -1,12 +1,15 @@
 // While a period is expected, three events that keep to it are a rhythm, without being weighed.
 
 import ./fitting { Fit }
+import ./history { History }
 import ./line { Line }
-import ./settings { Settings, Ticks, Time }
+import ./settings { Settings, Ticks }
 
-// The rhythm of three events, if they keep to the expected period.
-pub fn fit_of_three(first: Time, second: Time, third: Time, settings: Settings) -> Fit? {
+// The rhythm of the latest three events, if none was matched and they keep to the expected period.
+pub fn fit_of_three(history: History, settings: Settings) -> Fit? {
   expected = (try settings.expected).period
+  [.., oldest, middle, newest] = history.pulses_since_match() else return none
+  (first, second, third) = (oldest.time, middle.time, newest.time)
   later = try whole_beats(third - second, expected, settings)
   beats = later + try whole_beats(second - first, expected, settings)
 

@@ -14,6 +14,7 @@ import ./core/search { starting_fit }
 import ./core/settings { Settings }
 import ./core/spacing { Spacing, is_bounce, spacing_of }
 import ./core/three_events { fit_of_three }
+import ./core/trust { harmless_doubt }
 
 pub type Time = settings.Time
 pub type Ticks = settings.Ticks
@@ -176,7 +177,7 @@ pub fn Tracker.observe(edit self, time: Time, reading: Reading? = none) -> Outco
   claim if succeeds and result is :acquired(_) { @is_doubted_at_most(0) }
   claim if succeeds and result is :matched(found) and old @lock is some(before) {
     most = max(before.doubt() + 6 * found.missed - 3, 0)
-    if before.is_calm() and before.grid.is_close(found.error.abs() + 1) and most <= 45 {
+    if before.is_calm() and before.grid.is_close(found.error.abs() + 1) and most <= harmless_doubt {
       @is_doubted_at_most(most) and @status(time) == :locked
     }
   }
@@ -225,18 +226,8 @@ pub fn Tracker.observe(edit self, time: Time, reading: Reading? = none) -> Outco
     current.accept(number, time, @settings)
     follows_stray = @history.unmatched > 0
     @history.add_match(time, spacing, missed + 1)
-
-    // If the lock is lost, the search only needs what has happened since it last ran smoothly.
-    if current.runs_smoothly(@history) {
-      current.forget_gaps()
-      @history.clear()
-    }
-
-    if current.is_mistaken(follows_stray, @history, @settings) {
-      current.give_up()
-      @lost_by = time
-    }
-
+    current.judge(follows_stray, edit @history, @settings)
+    if current.is_given_up { @lost_by = time }
     return :matched(Match { number, error, missed })
   }
 

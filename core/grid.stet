@@ -1,7 +1,7 @@
 // Evenly spaced, numbered beats. Every prediction and every decision to accept an event is made
 // here, in whole numbers, so none of them loses precision however large the clock's readings are.
 
-import ./fine { FinePeriod, FineTime, fine_bits, fine_per_tick }
+import ./fine { FinePeriod, FineTime, fine_bits, fine_per_tick, middle_of }
 import ./settings { Time, WindowPercent }
 
 pub data Grid {
@@ -9,6 +9,15 @@ pub data Grid {
   phase: FineTime,  // When that beat was. Times are rounded down from this to a whole tick.
   period: FinePeriod,
   window_percent: WindowPercent,
+}
+
+// How an event fits the beat that it's matched to.
+pub data Timing {
+  beats: Int,  // Since the match before.
+  window: Int,
+  error: Int,  // In whole ticks.
+  fine_error: i128,
+  fraction: F64,  // The error before it's rounded, as a fraction of the window.
 }
 
 // When a beat is predicted, in ticks.
@@ -49,6 +58,14 @@ pub fn Grid.beat_for(self, time: Time) -> Int? {
 
   open = @first_open(time)
   if @time_of(open) - @window() <= time { open } else { none }
+}
+
+pub fn Grid.timing_of(self, beat: Int, time: Time) -> Timing {
+  beats = beat - @number
+  window = @window()
+  fine_error = middle_of(time) - (@phase + beats * @period)
+  fraction = F64(fine_error) / F64(fine_per_tick) / F64(window)
+  Timing { beats, window, error: Int(time - @time_of(beat)), fine_error, fraction }
 }
 
 // The beat that's nearest a time, which may be one from before the latest with an event.

@@ -2,49 +2,24 @@
 
 import ./fine { FinePeriod, fine_per_tick, from_fine, middle_of, part_of, plausible, to_fine }
 import ./fitting { Fit }
-import ./grid { Grid }
+import ./grid { Grid, Timing }
 import ./history { History }
-import ./search { shows_new_pace }
 import ./settings { Settings, Time }
 import ./steering { Steering }
 import ./streak { Streak }
-
-// Random events that fall in the window are half of it from their beats on average, and a rhythm
-// that the search would accept is at most 0.4 of it. A lock is given up in between.
-const strain_limit = 0.45
-const strain_rate = 0.03
-
-// After this many matches that each followed a miss, with no smooth run between them, strays put
-// the period in doubt.
-const gaps_before_doubt = 16
-
-// Matching two beats running is a smooth run, unless most events are strays. Then it takes this
-// many, since a wrong period can match a few beats running each time that the events drift past.
-const run_among_strays = 6
-
-// A beat whose event is on time earns credit, and any other beat costs some. Credit builds up if
-// two beats in three are on time, with some to spare for bad luck. If only every other one is, as
-// with a new pace at 2/3 of the period, it has run out by the time that the period is in doubt.
-const credit_earned = 3
-const credit_cost = 4
-const full_credit = run_among_strays * credit_earned
+import ./trust { Trust }
 
 // A lock is kept after it's lost, so that the next one can carry on its numbering.
 pub type Lock {
   pub readonly grid: Grid,
   pub readonly steering: Steering,
   streak: Streak,
+  trust: Trust = Trust.new(),
   pub readonly latest_match: Time,
   pub readonly is_given_up: Bool = false,
-  strain: F64 = 0.0,  // The average size of the latest errors, as a fraction of the window.
-  gaps: Int = 0,      // How many matches have followed a miss, up to gaps_before_doubt.
-  run: Int = 1,       // How many beats running have been matched, up to run_among_strays.
-  credit: Int = full_credit,
 }
   // The grid stays within a third of a period of the latest match.
   claim 3 * (@latest_match - @grid.due(@grid.number)).abs() * fine_per_tick <= @grid.period
-  claim @strain.abs() <= 2.0  // It's really from 0 to 1, and this leaves room for rounding.
-  claim 0 <= @credit <= full_credit and @gaps >= 0
 
 // Whether the period is in the caller's range, and the window is as they asked. Only a lock that's
 // been given up may be outside their band.
@@ -63,11 +38,9 @@ pub spec fn Lock.is_near(self, period: Int, tolerance: Int) -> Bool {
 pub spec fn Lock.unnumbered(self) -> Lock { Lock { ..self, grid: Grid { ..@grid, number: 0 } } }
 
 // Whether it hasn't been given up, and its errors have lately been smaller than noise's.
-pub spec fn Lock.is_calm(self) -> Bool { not @is_given_up and @strain <= strain_limit }
+pub spec fn Lock.is_calm(self) -> Bool { not @is_given_up and @trust.is_calm() }
 
-// How near strays are to ending the lock. A missed beat adds at most 6 to this, and one that's on
-// time takes 3 off, so it doesn't build up at two beats in three.
-pub spec fn Lock.doubt(self) -> Int { full_credit - @credit + 2 * @gaps }
+pub spec fn Lock.doubt(self) -> Int { @trust.doubt() }
 
 // Starts from a fit whose newest event was at this time, and gives that event's beat this number.
 pub fn Lock.new(fit: Fit, time: Time, number: Int, settings: Settings) -> Lock {
@@ -170,23 +143,19 @@ pub fn Lock.accept(edit self, beat: Int, time: Time, settings: Settings) {
   // Full credit is a smooth run, after which the gaps are forgotten and no doubt is left.
   claim if (old @grid).is_close((time - (old @grid).due(beat)).abs() + 1) {
     @doubt() <= max((old self).doubt() + 6 * (beat - (old @grid).number - 1) - 3, 0)
-      or @credit == full_credit
+      or @trust.has_full_credit()
   }
 
+  timing = @grid.timing_of(beat, time)
+  @trust.add_match(timing, @grid.period)
+
   // The steering needs the error before it's rounded, since a tick may be the whole window.
-  beats = beat - @grid.number
-  predicted = @grid.phase + beats * @grid.period
-  fine_error = middle_of(time) - predicted
-  window = @grid.window()
-  fraction = F64(fine_error) / F64(fine_per_tick) / F64(window)
+  Timing { beats, window, fine_error, fraction, .. } = timing
   @streak.add(beats, time, settings)
   nudge = @steering.learn(beats, fraction, @streak.leeway(@grid, fraction))
-  @strain = strain_after(@strain, Int(time - @grid.time_of(beat)), window, fraction)
-  @run = if beats == 1 { min(@run + 1, run_among_strays) } else { 1 }
-  if beats > 1 { @gaps = min(@gaps + 1, gaps_before_doubt) }
-  @credit = credit_after(@credit, beats - 1, is_on_time(fine_error, @grid.period))
 
   // Whatever the filter proposes, the beat ends up between its prediction and its event.
+  predicted = middle_of(time) - fine_error
   shift = max(min(fine_error, 0), min(part_of(window, nudge.phase), max(fine_error, 0)))
   wanted = @grid.period + part_of(window, nudge.period)
   period = plausible(wanted, settings)
@@ -195,49 +164,17 @@ pub fn Lock.accept(edit self, beat: Int, time: Time, settings: Settings) {
   @latest_match = time
 }
 
-// Whether the latest matches show that the period is right.
-pub fn Lock.runs_smoothly(self, history: History) -> Bool {
-  @credit == full_credit
-    or @run == run_among_strays
-    or (@run >= 2 and not history.is_mostly_strays())
-}
+// Gives up if the latest match, which the history has to have already, shows the lock to be
+// mistaken.
+pub fn Lock.judge(edit self, follows_stray: Bool, edit history: History, settings: Settings) {
+  // If the lock is lost, the search only needs what has happened since it last ran smoothly.
+  if @trust.runs_smoothly(history) {
+    @trust.forget_gaps()
+    history.clear()
+  }
 
-pub fn Lock.forget_gaps(edit self) { @gaps = 0 }
-
-// Whether the matches are only a coincidence, though there's never a long enough run of misses to
-// say so. Either events fill every window, or the pace has jumped to one that shares some beats.
-pub fn Lock.is_mistaken(self, follows_stray: Bool, history: History, settings: Settings) -> Bool {
-  if @strain > strain_limit { return true }
-
-  // Gaps are missed beats, whatever other period would fit them. Only strays can show a new pace.
-  if @gaps < gaps_before_doubt or not follows_stray { return false }
-
-  // Strays are offbeats if there's more credit than the latest match alone could have earned.
-  if @credit > credit_earned { return false }
-  shows_new_pace(history, @period(), settings)
+  if @trust.is_lost(@grid.period, follows_stray, history, settings) { @give_up() }
 }
 
 // The period in ticks.
 pub fn Lock.period(self) -> F64 { from_fine(@grid.period) }
-
-// The strain after one more match, whose error is given both in whole ticks and as an exact
-// fraction of the window. The smaller counts, so that rounding alone never ends a lock.
-fn strain_after(strain: F64, error: Int, window: Int, fraction: F64) -> F64 {
-  proved require strain.abs() <= 2.0 and window >= 1 and error.abs() <= window
-  claim result.abs() <= 2.0
-  claim if strain <= strain_limit and 5 * error.abs() <= 2 * window { result <= strain_limit }
-
-  rounded = (F64(error) / F64(window)).abs()
-  size = if fraction.abs() < rounded { fraction.abs() } else { rounded }
-  strain + strain_rate * (size - strain)
-}
-
-// Whether a match is less than a tenth of the period from its beat. Being in the window isn't
-// enough, since another pace can put an event in three wide windows out of four.
-fn is_on_time(fine_error: i128, period: FinePeriod) -> Bool { 10 * fine_error.abs() < period }
-
-// The credit after some misses and then a match.
-fn credit_after(credit: Int, missed: Int, was_on_time: Bool) -> Int {
-  left = Int(max(credit - credit_cost * i128(missed), 0))
-  if was_on_time { min(left + credit_earned, full_credit) } else { max(left - credit_cost, 0) }
-}

@@ -57,24 +57,13 @@ OutOfOrder is Shown {
   }
 }
 
-pub type Tracker {
-  settings: Settings,
-  history: History,
-  lock: Lock?,
-  latest_event: Time?,
-
-  // The first event that found the lock over or that ended it, or the time that was given by a call
-  // that ended it.
-  lost_by: Time? = none,
-}
+pub type Tracker { settings: Settings, history: History, lock: Lock?, latest_event: Time? }
   claim if @lock is some(current) {
     current.obeys(@settings) and @latest_event is some(latest) and current.latest_match <= latest
   }
 
-  claim if @lost_by is some(time) {
-    @latest_event is some(latest)
-      and (time <= latest or @lock?.is_given_up == true)
-      and if @lock is some(lost) { not lost.is_live(time, @settings) }
+  claim if @lock is some(lost) and lost.ending is :lapsed(time) {
+    @latest_event is some(latest) and time <= latest and not lost.is_live(time, @settings)
   }
 
 // Looks for a period from shortest to longest ticks. A lock survives max_misses misses in a row.
@@ -127,7 +116,8 @@ pub fn Tracker.observe(edit self, time: Time, reading: Reading? = none) -> Outco
               and 3 * (time - at) >= @settings.shortest
           }
       }
-      :searching | :stray => identical(@lock, old @lock)
+      :stray => identical(@lock, old @lock)
+      :searching => identical(@lock?.undated(), (old @lock)?.undated())
     }
   }
 
@@ -148,7 +138,7 @@ pub fn Tracker.observe(edit self, time: Time, reading: Reading? = none) -> Outco
   }
 
   // It doesn't reuse the number of a beat that the lock coasted through before it was over.
-  claim if succeeds and @lost_by is some(lost_by) { lost_by == (old self).coasted_until(time) }
+  claim if succeeds and @lost_by() is some(lost_by) { lost_by == (old self).coasted_until(time) }
   claim if succeeds and result is :acquired(found) | :matched(found) and old @lock is some(held) {
     open = held.grid.first_open((old self).coasted_until(time))
     found.number >= min(open, held.grid.number + @settings.max_misses + 1)
@@ -227,14 +217,12 @@ pub fn Tracker.observe(edit self, time: Time, reading: Reading? = none) -> Outco
     follows_stray = @history.unmatched > 0
     @history.add_match(time, spacing, missed + 1)
     current.judge(follows_stray, edit @history, @settings)
-    if current.is_given_up { @lost_by = time }
     return :matched(Match { number, error, missed })
   }
 
-  lost_by = min(@lost_by else time, time)
-  @lost_by = lost_by
+  if edit @lock is some(lost) { lost.stop_coasting(time) }
   @history.add_unmatched(time, spacing)
-  if spacing != :bounce and @acquire(time, lost_by, reading) is some(first) {
+  if spacing != :bounce and @acquire(time, reading) is some(first) {
     :acquired(first)
   } else {
     :searching
@@ -247,23 +235,22 @@ fn Tracker.spacing_at(self, time: Time) -> Spacing {
 }
 
 // Starts a new lock, if the event at this time wakes the old one or completes a rhythm.
-fn Tracker.acquire(edit self, time: Time, lost_by: Time, reading: Reading?) -> Match? {
+fn Tracker.acquire(edit self, time: Time, reading: Reading?) -> Match? {
   proved require @latest_event == time
 
   if @lock is some(lost) and lost.is_too_soon(time) { return none }
-  var acquired = try (@woken_lock(time) else @fitted_lock(time, lost_by))
-  if reading is some(given) and not @has_used(given, lost_by) { acquired.renumber(given) }
+  var acquired = try (@woken_lock(time) else @fitted_lock(time))
+  if reading is some(given) and not @has_used(given, time) { acquired.renumber(given) }
   number = acquired.grid.number
   missed = if @lock is some(lost) { number - lost.grid.number - 1 } else { 0 }
-  @lost_by = none
   @lock = acquired
   @history.clear()
   Match { number, error: Int(time - acquired.grid.time_of(number)), missed }
 }
 
 // Whether a new lock that started on this number would go back on the old one's.
-fn Tracker.has_used(self, number: Int, lost_by: Time) -> Bool {
-  @lock is some(lost) and number < lost.first_unused(lost_by, @settings)
+fn Tracker.has_used(self, number: Int, time: Time) -> Bool {
+  @lock is some(lost) and number < lost.first_unused(time, @settings)
 }
 
 // While a period is expected, the first event after a lost lock's last match may wake it.
@@ -272,10 +259,9 @@ fn Tracker.woken_lock(self, time: Time) -> Lock? {
   (try @lock).woken_by(time)
 }
 
-fn Tracker.fitted_lock(self, time: Time, lost_by: Time) -> Lock? {
+fn Tracker.fitted_lock(self, time: Time) -> Lock? {
   fit = try (starting_fit(@history, @settings) else fit_of_three(@history, @settings))
-  number =
-    @lock.map(lost => lost.number_for(fit, @history, time, lost_by, @settings)) else fit.beats
+  number = @lock.map(lost => lost.number_for(fit, @history, time, @settings)) else fit.beats
   Lock.new(fit, time, number, @settings)
 }
 
@@ -283,7 +269,7 @@ fn Tracker.fitted_lock(self, time: Time, lost_by: Time) -> Lock? {
 // numbering carries on. The lock has coasted until the next event, or until now if that's earlier.
 pub fn Tracker.restart(edit self, now: Time? = none) {
   claim every time: Time { @status(time) == :searching }
-  claim @has_same_beats(old self) and @lost_by == (old self).lost_by_after_ending(now)
+  claim @has_same_beats(old self) and @lost_by() == (old self).lost_by_after_ending(now)
   claim @latest_match() == (old self).latest_match() and @limits() == (old self).limits()
   claim @expectation() == (old self).expectation()
 
@@ -302,10 +288,10 @@ pub fn Tracker.expect_period(edit self, period: Ticks, tolerance: Ticks, now: Ti
   claim @limits() == (old self).limits()
   claim identical((@history, @latest_event), old (@history, @latest_event))
   claim if succeeds and old @lock is some(held) and not held.is_near(period, tolerance) {
-    @lost_by == (old self).lost_by_after_ending(now)
+    @lost_by() == (old self).lost_by_after_ending(now)
       and every time: Time { @status(time) == :searching }
   } else {
-    identical((@lock, @lost_by), old (@lock, @lost_by))
+    identical(@lock, old @lock)
   }
 
   told = @settings.expecting(period, tolerance)
@@ -313,13 +299,10 @@ pub fn Tracker.expect_period(edit self, period: Ticks, tolerance: Ticks, now: Ti
   @settings = told
 }
 
-// Only the call that ends a lock says when it stopped coasting, which wasn't before an event that
-// found it live.
+// A lock can't have stopped coasting before an event that found it live.
 fn Tracker.end_lock(edit self, now: Time?) {
-  edit current = @lock else return
-  if current.is_given_up { return }
-  current.give_up()
-  if @lost_by is none and now is some(time) { @lost_by = max(time, @latest_event else time) }
+  stopped = now.map(time => max(time, @latest_event else time))
+  if edit @lock is some(current) { current.give_up(stopped) }
 }
 
 // Goes back to the whole range, with no period expected.
@@ -333,7 +316,7 @@ pub fn Tracker.withdraw_expectation(edit self) {
 pub fn Tracker.status(self, now: Time) -> Status {
   // It coasts from when the first window after the latest match closes, until one too many have.
   claim result
-    == if @lock is some(held) and not held.is_given_up {
+    == if @lock is some(held) and not held.is_given_up() {
       if held.grid.has_closed(held.grid.number + @settings.max_misses + 1, now) {
         Status.searching
       } else if held.grid.has_closed(held.grid.number + 1, now) {
@@ -434,8 +417,8 @@ pub spec fn Tracker.has_same_beats(self, other: Tracker) -> Bool { @lock?.grid =
 // Whether two trackers differ at most in how they number their beats.
 pub spec fn Tracker.is_like(self, other: Tracker) -> Bool {
   identical(
-    (@settings, @history, @latest_event, @lost_by),
-    (other.settings, other.history, other.latest_event, other.lost_by),
+    (@settings, @history, @latest_event),
+    (other.settings, other.history, other.latest_event),
   )
     and match (@lock, other.lock) {
       (some(mine), some(theirs)) => identical(mine.unnumbered(), theirs.unnumbered())
@@ -444,18 +427,27 @@ pub spec fn Tracker.is_like(self, other: Tracker) -> Bool {
     }
 }
 
+// The time by which the lock is known to have stopped coasting.
+pub spec fn Tracker.lost_by(self) -> Time? {
+  match (try @lock).ending {
+    :open => none
+    :lapsed(time) => time
+    :given_up(time) => time
+  }
+}
+
 // When a lock that's over stopped coasting, if the next event is at this time.
-pub spec fn Tracker.coasted_until(self, time: Time) -> Time { min(@lost_by else time, time) }
+pub spec fn Tracker.coasted_until(self, time: Time) -> Time { min(@lost_by() else time, time) }
 
 // What a call that ends the lock leaves as lost_by.
 pub spec fn Tracker.lost_by_after_ending(self, now: Time?) -> Time? {
-  if @lost_by is not none or @lock?.is_given_up != false { return @lost_by }
+  if @lost_by() is not none or @lock?.is_given_up() != false { return @lost_by() }
   max(try now, try @latest_event)
 }
 
 // Whether the lock is known to have been over before this time.
 pub spec fn Tracker.was_lost_before(self, now: Time) -> Bool {
-  @lost_by is some(time) and time < now
+  @lost_by() is some(time) and time < now
 }
 
 pub spec fn Tracker.has_no_event_after(self, now: Time) -> Bool {
@@ -464,7 +456,7 @@ pub spec fn Tracker.has_no_event_after(self, now: Time) -> Bool {
 
 // Whether the lock has been given up, and is known to have coasted no later than this.
 pub spec fn Tracker.was_ended_by(self, now: Time) -> Bool {
-  @lock is some(held) and held.is_given_up and @lost_by is some(time) and time <= now
+  @lock is some(held) and held.is_given_up() and @lost_by() is some(time) and time <= now
 }
 
 // Whether a number is above the latest match's, and above each beat that its lock has coasted
@@ -506,7 +498,7 @@ pub spec fn Tracker.would_be_third(self, time: Time) -> Bool {
 pub spec fn Tracker.is_wakeful(self) -> Bool {
   @expectation() is not none
     and @lock is some(held)
-    and not held.is_given_up
+    and not held.is_given_up()
     and @history.unmatched_event(0) is none
 }
 

@@ -1,5 +1,6 @@
 // Follows one rhythm, from when it's found until it's lost.
 
+import ./ending { Ending }
 import ./fine { FinePeriod, fine_per_tick, from_fine, middle_of, part_of, plausible, to_fine }
 import ./fitting { Fit }
 import ./grid { Grid, Timing }
@@ -16,7 +17,7 @@ pub type Lock {
   streak: Streak,
   trust: Trust = Trust.new(),
   pub readonly latest_match: Time,
-  pub readonly is_given_up: Bool = false,
+  pub readonly ending: Ending = :open,
 }
   // The grid stays within a third of a period of the latest match.
   claim 3 * (@latest_match - @grid.due(@grid.number)).abs() * fine_per_tick <= @grid.period
@@ -26,7 +27,9 @@ pub type Lock {
 pub spec fn Lock.obeys(self, settings: Settings) -> Bool {
   settings.shortest * fine_per_tick <= @grid.period <= settings.longest * fine_per_tick
     and @grid.window_percent == settings.window_percent
-    and if settings.expected is some(told) { @is_given_up or @is_near(told.period, told.tolerance) }
+    and if settings.expected is some(told) {
+      @is_given_up() or @is_near(told.period, told.tolerance)
+    }
 }
 
 // Whether its period is within a tolerance of this one.
@@ -37,8 +40,13 @@ pub spec fn Lock.is_near(self, period: Int, tolerance: Int) -> Bool {
 // The same lock, with its latest match as beat 0.
 pub spec fn Lock.unnumbered(self) -> Lock { Lock { ..self, grid: Grid { ..@grid, number: 0 } } }
 
+// The same lock, with no record of when it stopped coasting.
+pub spec fn Lock.undated(self) -> Lock {
+  Lock { ..self, ending: if @ending is :given_up(_) { :given_up(none) } else { :open } }
+}
+
 // Whether it hasn't been given up, and its errors have lately been smaller than noise's.
-pub spec fn Lock.is_calm(self) -> Bool { not @is_given_up and @trust.is_calm() }
+pub spec fn Lock.is_calm(self) -> Bool { not @is_given_up() and @trust.is_calm() }
 
 pub spec fn Lock.doubt(self) -> Int { @trust.doubt() }
 
@@ -67,7 +75,7 @@ pub fn Lock.new(fit: Fit, time: Time, number: Int, settings: Settings) -> Lock {
 // A new lock with this one's period and numbers, if an event is in one of its windows and it wasn't
 // given up. The beat moves to the event.
 pub fn Lock.woken_by(self, time: Time) -> Lock? {
-  if @is_given_up { return none }
+  if @is_given_up() { return none }
   number = try @grid.beat_for(time)
   Lock {
     grid: Grid { ..@grid, number, phase: middle_of(time) },
@@ -78,14 +86,19 @@ pub fn Lock.woken_by(self, time: Time) -> Lock? {
 }
 
 pub fn Lock.is_live(self, now: Time, settings: Settings) -> Bool {
-  not @is_given_up and @grid.misses(now) <= settings.max_misses
+  not @is_given_up() and @grid.misses(now) <= settings.max_misses
 }
 
 pub fn Lock.is_in_band(self, settings: Settings) -> Bool {
   plausible(@grid.period, settings) == @grid.period
 }
 
-pub fn Lock.give_up(edit self) { @is_given_up = true }
+pub fn Lock.is_given_up(self) -> Bool { @ending is :given_up(_) }
+
+pub fn Lock.give_up(edit self, now: Time?) { @ending = @ending.after_giving_up(now) }
+
+// For an event that finds the lock over.
+pub fn Lock.stop_coasting(edit self, event: Time) { @ending = @ending.after_event(event) }
 
 // Gives the latest match this number. Every beat stays where it is.
 pub fn Lock.renumber(edit self, number: Int) { @grid.number = number }
@@ -95,23 +108,16 @@ pub fn Lock.is_too_soon(self, time: Time) -> Bool {
   i128(time - @latest_match) * fine_per_tick < @grid.period / 2
 }
 
-// The lowest number that the next lock may start on, if this one was over by `lost_by`. Those below
+// The lowest number that the next lock may start on, at this time. Those below
 // it were matched, or were missed while coasting.
-pub fn Lock.first_unused(self, lost_by: Time, settings: Settings) -> Int {
-  @grid.number + 1 + min(@grid.misses(lost_by), settings.max_misses)
+pub fn Lock.first_unused(self, time: Time, settings: Settings) -> Int {
+  @grid.number + 1 + min(@grid.misses(@ending.coasted_until(time)), settings.max_misses)
 }
 
-// The number that the next lock gives to its first event, if this one was over by `lost_by`. It's
+// The number that the next lock gives to its first event, at this time. It's
 // never less than the last that was predicted while coasting, even if the pace has slowed.
-pub fn Lock.number_for(
-  self,
-  fit: Fit,
-  history: History,
-  time: Time,
-  lost_by: Time,
-  settings: Settings,
-) -> Int {
-  coasted = @first_unused(lost_by, settings)
+pub fn Lock.number_for(self, fit: Fit, history: History, time: Time, settings: Settings) -> Int {
+  coasted = @first_unused(time, settings)
 
   // The gap before the fit began is counted at this lock's pace, and the rest at the fit's.
   counted = @beat_at(fit.start, history) + fit.beats
@@ -132,7 +138,7 @@ fn Lock.beat_at(self, time: Time, history: History) -> Int {
 
 // Gives a beat its event, and nudges the grid toward that.
 pub fn Lock.accept(edit self, beat: Int, time: Time, settings: Settings) {
-  proved require @obeys(settings) and not @is_given_up and @grid.accepts(beat, time)
+  proved require @obeys(settings) and not @is_given_up() and @grid.accepts(beat, time)
   claim @grid.number == beat and @latest_match == time and @obeys(settings)
   claim 3 * (time - old @latest_match) >= settings.shortest
   claim min(time, (old @grid).due(beat)) <= @grid.due(beat) <= max(time, (old @grid).due(beat))
@@ -173,7 +179,7 @@ pub fn Lock.judge(edit self, follows_stray: Bool, edit history: History, setting
     history.clear()
   }
 
-  if @trust.is_lost(@grid.period, follows_stray, history, settings) { @give_up() }
+  if @trust.is_lost(@grid.period, follows_stray, history, settings) { @give_up(@latest_match) }
 }
 
 // The period in ticks.

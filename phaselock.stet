@@ -10,6 +10,7 @@ pub module
 import ./core/grid { same_first_after }
 import ./core/history { History }
 import ./core/lock { Lock }
+import ./core/numbering { first_unused, number_for }
 import ./core/search { starting_fit }
 import ./core/settings { Settings }
 import ./core/spacing { Spacing, is_bounce, spacing_of }
@@ -250,7 +251,7 @@ fn Tracker.acquire(edit self, time: Time, reading: Reading?) -> Match? {
 
 // Whether a new lock that started on this number would go back on the old one's.
 fn Tracker.has_used(self, number: Int, time: Time) -> Bool {
-  @lock is some(lost) and number < lost.first_unused(time, @settings)
+  @lock is some(lost) and number < first_unused(lost, time, @settings)
 }
 
 // While a period is expected, the first event after a lost lock's last match may wake it.
@@ -261,7 +262,7 @@ fn Tracker.woken_lock(self, time: Time) -> Lock? {
 
 fn Tracker.fitted_lock(self, time: Time) -> Lock? {
   fit = try (starting_fit(@history, @settings) else fit_of_three(@history, @settings))
-  number = @lock.map(lost => lost.number_for(fit, @history, time, @settings)) else fit.beats
+  number = @lock.map(lost => number_for(lost, fit, @history, time, @settings)) else fit.beats
   Lock.new(fit, time, number, @settings)
 }
 

@@ -108,34 +108,6 @@ pub fn Lock.is_too_soon(self, time: Time) -> Bool {
   i128(time - @latest_match) * fine_per_tick < @grid.period / 2
 }
 
-// The lowest number that the next lock may start on, at this time. Those below
-// it were matched, or were missed while coasting.
-pub fn Lock.first_unused(self, time: Time, settings: Settings) -> Int {
-  @grid.number + 1 + min(@grid.misses(@ending.coasted_until(time)), settings.max_misses)
-}
-
-// The number that the next lock gives to its first event, at this time. It's
-// never less than the last that was predicted while coasting, even if the pace has slowed.
-pub fn Lock.number_for(self, fit: Fit, history: History, time: Time, settings: Settings) -> Int {
-  coasted = @first_unused(time, settings)
-
-  // The gap before the fit began is counted at this lock's pace, and the rest at the fit's.
-  counted = @beat_at(fit.start, history) + fit.beats
-  if fit.start >= @latest_match { return max(counted, coasted) }
-
-  // A slower fit has fewer beats than this lock has already numbered, but those since still count.
-  since = (F64(time - @latest_match) / fit.period).round().to_int()
-    else panic("there are fewer beats than ticks")
-  max(max(counted, @grid.number + since), coasted)
-}
-
-// The beat that's nearest a time. An earlier one is counted back from the match that followed it,
-// since the period may have drifted after that.
-fn Lock.beat_at(self, time: Time, history: History) -> Int {
-  (matched_at, beats_ago) = history.first_match_from(time) else return @grid.nearest(time)
-  @grid.nearest(@latest_match - (matched_at - time)) - beats_ago
-}
-
 // Gives a beat its event, and nudges the grid toward that.
 pub fn Lock.accept(edit self, beat: Int, time: Time, settings: Settings) {
   proved require @obeys(settings) and not @is_given_up() and @grid.accepts(beat, time)

@@ -205,21 +205,46 @@ pub fn Tracker.observe(edit self, time: Time, reading: Reading? = none) -> Outco
   if @latest_event is some(latest) and time < latest { fail OutOfOrder { time, latest } }
   spacing = @spacing_at(time)
   @latest_event = time
-
   if edit @lock is some(current) and current.is_live(time, @settings) {
-    number = current.grid.beat_for(time) else {
-      @history.add_unmatched(time, spacing)
-      return :stray
-    }
-
-    error = Int(time - current.grid.time_of(number))
-    missed = number - current.grid.number - 1
-    current.accept(number, time, @settings)
-    follows_stray = @history.unmatched > 0
-    @history.add_match(time, spacing, missed + 1)
-    current.judge(follows_stray, edit @history, @settings)
-    return :matched(Match { number, error, missed })
+    follow(edit current, edit @history, time, spacing, @settings)
+  } else {
+    @search(time, spacing, reading)
   }
+}
+
+fn Tracker.spacing_at(self, time: Time) -> Spacing {
+  latest = @latest_event else return :starts_burst
+  spacing_of(time - latest, @settings)
+}
+
+// Takes in an event that found this lock live.
+fn follow(
+  edit current: Lock,
+  edit history: History,
+  time: Time,
+  spacing: Spacing,
+  settings: Settings,
+) -> Outcome {
+  proved require current.obeys(settings) and not current.is_given_up()
+
+  number = current.grid.beat_for(time) else {
+    history.add_unmatched(time, spacing)
+    return :stray
+  }
+
+  error = Int(time - current.grid.time_of(number))
+  beats = number - current.grid.number
+  follows_stray = history.unmatched > 0
+  history.add_match(time, spacing, beats)
+  current.accept(number, time, settings)
+  current.judge(follows_stray, edit history, settings)
+  :matched(Match { number, error, missed: beats - 1 })
+}
+
+// Takes in an event that found no live lock.
+fn Tracker.search(edit self, time: Time, spacing: Spacing, reading: Reading?) -> Outcome {
+  proved require @latest_event == time
+  proved require if @lock is some(lost) { not lost.is_live(time, @settings) }
 
   if edit @lock is some(lost) { lost.stop_coasting(time) }
   @history.add_unmatched(time, spacing)
@@ -228,11 +253,6 @@ pub fn Tracker.observe(edit self, time: Time, reading: Reading? = none) -> Outco
   } else {
     :searching
   }
-}
-
-fn Tracker.spacing_at(self, time: Time) -> Spacing {
-  latest = @latest_event else return :starts_burst
-  spacing_of(time - latest, @settings)
 }
 
 // Starts a new lock, if the event at this time wakes the old one or completes a rhythm.

@@ -218,7 +218,7 @@ fn Tracker.spacing_at(self, time: Time) -> Spacing {
 }
 
 // Takes in an event that found this lock live.
-fn follow(
+inline fn follow(
   edit current: Lock,
   edit history: History,
   time: Time,

@@ -79,15 +79,19 @@ fn follow(pulses: [Pulse], candidate: F64, seeded_over: F64, settings: Settings)
   var period = candidate, phase = 0.0, latest_beats = 0.0, strays = 0.0
   line.add(0.0, 0.0)
   for index in reverse 0..pulses.size - 1 {
-    age = F64(newest - pulses[index].time)
+    time = pulses[index].time
+    age = F64(newest - time)
     beats = ((age - phase) / period).round()
     if beats - latest_beats - 1.0 > F64(settings.max_misses) { break }
 
     expected = phase + beats * period
     distance = (age - expected).abs()
-    is_next_nearer =
-      index > 0 and (F64(newest - pulses[index - 1].time) - expected).abs() < distance
-    if beats <= latest_beats or distance > settings.window_for(period) or is_next_nearer {
+
+    // Of two pulses in a window, the nearer takes the beat.
+    is_stray = beats <= latest_beats
+      or distance > settings.window_for(period)
+      or (index > 0 and (F64(newest - pulses[index - 1].time) - expected).abs() < distance)
+    if is_stray {
       strays += 1.0
       continue
     }
@@ -112,15 +116,7 @@ fn follow(pulses: [Pulse], candidate: F64, seeded_over: F64, settings: Settings)
     weight = weigh(hits, beats, strays, max(jitter, floor) / period)
     if best is none or best is some(other) and weight > other.weight {
       span = beats.to_int() else panic("there are fewer beats than ticks")
-      best = Fit {
-        period,
-        error: phase,
-        jitter,
-        start: pulses[index].time,
-        beats: span,
-        line,
-        weight,
-      }
+      best = Fit { period, error: phase, jitter, start: time, beats: span, line, weight }
     }
   }
 

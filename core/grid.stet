@@ -63,9 +63,10 @@ pub fn Grid.beat_for(self, time: Time) -> Int? {
 pub fn Grid.timing_of(self, beat: Int, time: Time) -> Timing {
   beats = beat - @number
   window = @window()
-  fine_error = middle_of(time) - (@phase + beats * @period)
+  predicted = @phase + beats * @period
+  fine_error = middle_of(time) - predicted
   fraction = F64(fine_error) / F64(fine_per_tick) / F64(window)
-  Timing { beats, window, error: Int(time - @time_of(beat)), fine_error, fraction }
+  Timing { beats, window, error: Int(time - (predicted >> fine_bits)), fine_error, fraction }
 }
 
 // The beat that's nearest a time, which may be one from before the latest with an event.

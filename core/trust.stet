@@ -54,7 +54,7 @@ pub spec fn Trust.has_full_credit(self) -> Bool { @credit == full_credit }
 
 // Takes in a match of a lock that had this period.
 pub fn Trust.add_match(edit self, timing: Timing, period: FinePeriod) {
-  proved require timing.window >= 1 and timing.error.abs() <= timing.window
+  proved require timing.beats >= 1 and timing.window >= 1 and timing.error.abs() <= timing.window
 
   @strain = strain_after(@strain, timing.error, timing.window, timing.fraction)
   @run = if timing.beats == 1 { min(@run + 1, run_among_strays) } else { 1 }

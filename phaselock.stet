@@ -7,6 +7,8 @@
 
 pub module
 
+part claims/observing, claims/terms
+
 import ./core/grid { same_first_after }
 import ./core/history { History }
 import ./core/lock { Lock }
@@ -99,108 +101,28 @@ pub fn Tracker.observe(edit self, time: Time, reading: Reading? = none) -> Outco
   claim fails == ((old @latest_event) is some(before) and time < before)
   claim if fails { identical(self, old self) }
   claim if succeeds { @latest_event == time }
-  claim if succeeds and result is :acquired(_) { @status(time) == :locked }
-  claim if succeeds {
-    (result is :matched(_) | :stray) == ((old self).status(time) != :searching)
-  }
-
   claim @limits() == (old self).limits() and @expectation() == (old self).expectation()
 
-  // A match has a higher number than the one before, and says how many numbers it skipped.
+  // claims/observing.stet spells these out.
+  claim if succeeds { outcome_fits_the_status(old self, self, time, result) }
+  claim if succeeds { only_a_match_raises_the_number(old self, self, time, result) }
+  claim if succeeds { coasted_numbers_stay_used(old self, self, time, result) }
+  claim if succeeds { error_is_from_the_beat(old self, self, time, result) }
   claim if succeeds {
-    match result {
-      :acquired(found) | :matched(found) => {
-        @latest_match() == (found.number, time)
-          and if (old self).latest_match() is some((number, at)) {
-            found.missed >= 0
-              and found.number == number + found.missed + 1
-              and 3 * (time - at) >= @settings.shortest
-          }
-      }
-      :stray => identical(@lock, old @lock)
-      :searching => identical(@lock?.undated(), (old @lock)?.undated())
-    }
+    close_match_keeps_an_untroubled_lock(old self, self, time, result)
   }
 
-  // A lock's first error is measured from the beat that the lock starts on, and a later one from
-  // the beat's prediction. Either way, it's inside the window.
-  claim if succeeds and result is :acquired(found) {
-    @lock is some(held) and held.grid.has_error(found.number, time, found.error)
-  }
-
-  claim if succeeds and result is :matched(found) {
-    old @lock is some(held) and held.grid.has_error(found.number, time, found.error)
-  }
-
-  // A match leaves its beat between where it was predicted and the event.
-  claim if succeeds and result is :matched(found) {
-    @lock is some(held)
-      and min(found.error, 0) <= time - held.grid.due(found.number) <= max(found.error, 0)
-  }
-
-  // It doesn't reuse the number of a beat that the lock coasted through before it was over.
-  claim if succeeds and @lost_by() is some(lost_by) { lost_by == (old self).coasted_until(time) }
-  claim if succeeds and result is :acquired(found) | :matched(found) and old @lock is some(held) {
-    open = held.grid.first_open((old self).coasted_until(time))
-    found.number >= min(open, held.grid.number + @settings.max_misses + 1)
-  }
-
-  // Short of that, an event that acquires takes its reading. A first lock has missed nothing.
-  spec takes_reading = reading is some(given) and (old self).is_unused(given, time)
-  claim if succeeds and result is :acquired(found) {
-    (if takes_reading { reading is some(given) and found.number == given })
-      and (if (old self).latest_match() is none { found.missed == 0 })
-  }
-
-  // A lock that has just survived a match has nothing against it. A close match keeps it that way,
-  // however many beats it skips.
-  claim if succeeds and result is :acquired(_) | :matched(_) {
-    @is_untroubled() or @status(time) == :searching
-  }
-
-  claim if succeeds and result is :matched(found) and old @lock is some(held) {
-    if (old self).is_untroubled() and held.grid.is_close(found.error) {
-      @is_untroubled() and @status(time) == :locked
-    }
-  }
-
-  // Whatever strays there have been, a close match only ends a lock that's in too much doubt.
-  claim if succeeds and result is :acquired(_) { @is_doubted_at_most(0) }
-  claim if succeeds and result is :matched(found) and old @lock is some(before) {
-    most = max(before.doubt() + 6 * found.missed - 3, 0)
-    if before.is_calm() and before.grid.is_close(found.error.abs() + 1) and most <= harmless_doubt {
-      @is_doubted_at_most(most) and @status(time) == :locked
-    }
-  }
-
-  // The search passes over a bounce, and otherwise knows the latest events since a match.
-  spec is_pulse = not (old self).would_bounce(time)
   claim if succeeds {
-    if result is :acquired(_) | :matched(_) {
-      @history.unmatched_event(0) is none
-    } else if is_pulse {
-      @history.unmatched_event(0) == time
-        and @history.unmatched_event(1) == (old @history).unmatched_event(0)
-    } else {
-      identical(@history, old @history)
-    }
+    close_match_keeps_a_lock_in_little_doubt(old self, self, time, result)
   }
 
-  // While a period is expected, three such events that keep to it start a lock.
-  spec may_lock = is_pulse and (old self).status(time) == :searching
-  claim if succeeds and may_lock and (old self).would_be_third(time) { result is :acquired(_) }
-
-  // And the first wakes a lock that ended by its misses, if it's in one of that lock's windows.
-  claim if succeeds and may_lock and (old self).is_wakeful() and old @lock is some(lost) {
-    every beat: Int {
-      if lost.grid.accepts(beat, time) {
-        result is :acquired(found)
-          and (found.number == beat or takes_reading)
-          and found.error == 0
-          and @lock?.grid.period == lost.grid.period
-      }
-    }
+  claim if succeeds {
+    history_has_the_unmatched_pulses(old self, self, time, result)
   }
+
+  claim if succeeds { third_event_locks(old self, time, result) }
+  claim if succeeds { first_event_wakes(old self, self, time, reading, result) }
+  claim if succeeds { new_lock_takes_its_reading(old self, time, reading, result) }
 
   if @latest_event is some(latest) and time < latest { fail OutOfOrder { time, latest } }
   spacing = @spacing_at(time)
@@ -404,134 +326,4 @@ pub fn Tracker.rhythm(self, now: Time) -> Rhythm? {
 fn Tracker.live_lock(self, now: Time) -> Lock? {
   current = try @lock
   if current.is_live(now, @settings) { current } else { none }
-}
-
-// The claims are written in terms of these, which are never compiled.
-
-pub spec data Limits { shortest: Int, longest: Int, window_percent: Int, max_misses: Int }
-
-// What the tracker was made with.
-pub spec fn Tracker.limits(self) -> Limits {
-  Limits {
-    shortest: @settings.shortest,
-    longest: @settings.longest,
-    window_percent: @settings.window_percent,
-    max_misses: @settings.max_misses,
-  }
-}
-
-// The period that's expected, and its tolerance.
-pub spec fn Tracker.expectation(self) -> (Int, Int)? {
-  told = try @settings.expected
-  (told.period, told.tolerance)
-}
-
-// The number and the time of the latest event that was matched, by this lock or an earlier one.
-pub spec fn Tracker.latest_match(self) -> (Int, Int)? {
-  current = try @lock
-  (current.grid.number, current.latest_match)
-}
-
-// Whether two trackers have the same beats at the same times, whether or not their locks are live.
-pub spec fn Tracker.has_same_beats(self, other: Tracker) -> Bool { @lock?.grid == other.lock?.grid }
-
-// Whether two trackers differ at most in how they number their beats.
-pub spec fn Tracker.is_like(self, other: Tracker) -> Bool {
-  identical(
-    (@settings, @history, @latest_event),
-    (other.settings, other.history, other.latest_event),
-  )
-    and match (@lock, other.lock) {
-      (some(mine), some(theirs)) => identical(mine.unnumbered(), theirs.unnumbered())
-      (none, none) => true
-      else => false
-    }
-}
-
-// The time by which the lock is known to have stopped coasting.
-pub spec fn Tracker.lost_by(self) -> Time? {
-  match (try @lock).ending {
-    :open => none
-    :lapsed(time) => time
-    :given_up(time) => time
-  }
-}
-
-// When a lock that's over stopped coasting, if the next event is at this time.
-pub spec fn Tracker.coasted_until(self, time: Time) -> Time { min(@lost_by() else time, time) }
-
-// What a call that ends the lock leaves as lost_by.
-pub spec fn Tracker.lost_by_after_ending(self, now: Time?) -> Time? {
-  if @lost_by() is not none or @lock?.is_given_up() != false { return @lost_by() }
-  max(try now, try @latest_event)
-}
-
-// Whether the lock is known to have been over before this time.
-pub spec fn Tracker.was_lost_before(self, now: Time) -> Bool {
-  @lost_by() is some(time) and time < now
-}
-
-pub spec fn Tracker.has_no_event_after(self, now: Time) -> Bool {
-  if @latest_event is some(latest) { latest <= now }
-}
-
-// Whether the lock has been given up, and is known to have coasted no later than this.
-pub spec fn Tracker.was_ended_by(self, now: Time) -> Bool {
-  @lock is some(held) and held.is_given_up() and @lost_by() is some(time) and time <= now
-}
-
-// Whether a number is above the latest match's, and above each beat that its lock has coasted
-// through, if the next event is at this time.
-pub spec fn Tracker.is_unused(self, number: Int, time: Time) -> Bool {
-  held = @lock else return true
-  number > held.grid.number
-    and (number > held.grid.number + @settings.max_misses
-      or not held.grid.has_closed(number, @coasted_until(time)))
-}
-
-// Whether there's a lock, and nothing has been seen that could count against it.
-pub spec fn Tracker.is_untroubled(self) -> Bool {
-  @lock is some(held) and held.is_calm() and @history.unmatched == 0
-}
-
-// Whether there's a calm lock, whose misses have left it in no more doubt than this.
-pub spec fn Tracker.is_doubted_at_most(self, doubt: Int) -> Bool {
-  @lock is some(held) and held.is_calm() and held.doubt() <= doubt
-}
-
-// Whether an event at this time would be a bounce.
-pub spec fn Tracker.would_bounce(self, time: Time) -> Bool {
-  @latest_event is some(latest) and is_bounce(time - latest, @settings)
-}
-
-// Whether an event at this time would be the third since any match to keep to the expected period,
-// and would be at least half the old period after that match.
-pub spec fn Tracker.would_be_third(self, time: Time) -> Bool {
-  @expectation() is some((period, _))
-    and @history.unmatched_event(1) is some(first)
-    and @history.unmatched_event(0) is some(second)
-    and any beats: Int { @settings.spans(second - first, beats, period) }
-    and any beats: Int { @settings.spans(time - second, beats, period) }
-    and not (@lock is some(lost) and lost.is_too_soon(time))
-}
-
-// Whether a period is expected, and nothing but misses and bounces has followed the latest match.
-pub spec fn Tracker.is_wakeful(self) -> Bool {
-  @expectation() is not none
-    and @lock is some(held)
-    and not held.is_given_up()
-    and @history.unmatched_event(0) is none
-}
-
-// The numbering changes no predicted time, window, status or measurement.
-pub proof fn like_trackers_answer_alike(one: Tracker, other: Tracker, now: Time, lead: Ticks) {
-  require one.is_like(other)
-  claim one.status(now) == other.status(now) and identical(one.rhythm(now), other.rhythm(now))
-  claim one.next_beat(now, lead)?.time == other.next_beat(now, lead)?.time
-  claim one.next_beat(now, lead)?.window == other.next_beat(now, lead)?.window
-
-  if one.lock is some(mine) and other.lock is some(theirs) {
-    same_first_after(mine.grid, theirs.grid, now + lead)
-    same_first_after(mine.grid, theirs.grid, now - mine.grid.window() - 1)
-  }
 }

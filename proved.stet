@@ -1,5 +1,9 @@
 // The package's rules, stated in terms of the calls that a user makes. This file is only here for
 // its proofs. It has no "pub module" line, so users can't import it.
+//
+// It follows "What's proved" in README.md, and quotes each rule's title above its laws. Where a
+// title points to other claims, those of Tracker's methods are in phaselock.stet, and the named
+// ones of Tracker.observe are in claims/observing.stet.
 
 import ./phaselock { Beat, Outcome, Reading, Rhythm, Status, Ticks, Time, Tracker }
 
@@ -20,6 +24,35 @@ fn Call.time(self) -> Time? {
   }
 }
 
+// Makes a call, and returns its outcome if it's an event that doesn't fail. It's inline because the
+// proofs that use it take twice as long otherwise.
+inline fn make(edit tracker: Tracker, call: Call) -> Outcome? {
+  match call {
+    :observe(time, reading) => return outcome_of(edit tracker, time, reading)
+    :restart(now) => tracker.restart(now)
+    :expect_period(period, tolerance, now) => tracker.expect_period(
+      period, tolerance, now,
+    ) catch _ {}
+    :withdraw_expectation => tracker.withdraw_expectation()
+  }
+
+  none
+}
+
+// It's none if the event fails.
+fn outcome_of(edit tracker: Tracker, time: Time, reading: Reading?) -> Outcome? {
+  tracker.observe(time, reading) catch _ { return none }
+}
+
+fn answers(tracker: Tracker, now: Time, lead: Ticks) -> (Beat?, Status, Rhythm?) {
+  (tracker.next_beat(now, lead), tracker.status(now), tracker.rhythm(now))
+}
+
+// ---- Numbers and predictions
+
+// "Match numbers only go up." See also only_a_match_raises_the_number, and
+// new_lock_takes_its_reading for a first match.
+
 // Whatever is called, the matches' numbers only go up, so no beat is matched twice.
 pub fn matched_numbers(edit tracker: Tracker, calls: [Call]) -> List<Int> {
   claim every i in 1..result.size { result[i - 1] < result[i] }
@@ -30,21 +63,17 @@ pub fn matched_numbers(edit tracker: Tracker, calls: [Call]) -> List<Int> {
       tracker.latest_match() is some((number, _)) and number == last
     }
 
-    match call {
-      :restart(now) => tracker.restart(now)
-      :expect_period(period, tolerance, now) => {
-        tracker.expect_period(period, tolerance, now) catch _ {}
-      }
-      :withdraw_expectation => tracker.withdraw_expectation()
-      :observe(time, reading) => {
-        outcome = tracker.observe(time, reading) catch _ { continue }
-        if outcome is :acquired(found) | :matched(found) { numbers.push(found.number) }
-      }
+    if make(edit tracker, call) is some(:acquired(found) | :matched(found)) {
+      numbers.push(found.number)
     }
   }
 
   numbers
 }
+
+// "Matches are well apart." See only_a_match_raises_the_number.
+
+// "The next beat's number never falls."
 
 // The next beat's number doesn't go down as time passes, whatever happens in between. That includes
 // losing the lock and finding another, so long as no call gives a time before the first question's.
@@ -66,59 +95,16 @@ pub fn next_number_never_falls(
       or (tracker.latest_match() is some((number, _)) and number + 1 >= earlier.number)
 
     if call.time() is some(time) and time < before { continue }
-    match call {
-      :restart(now) => tracker.restart(now)
-      :expect_period(period, tolerance, now) => {
-        tracker.expect_period(period, tolerance, now) catch _ {}
-      }
-      :withdraw_expectation => tracker.withdraw_expectation()
-      :observe(time, reading) => _ = tracker.observe(time, reading) catch _ { continue }
-    }
+    _ = make(edit tracker, call)
   }
 
   later = tracker.next_beat(after) else return true
   later.number >= earlier.number
 }
 
-// If a restart or a telling ends a lock and gives its time, the number that was next at that time
-// is still free, as is any higher one. The next lock takes it as a reading, whenever that starts.
-pub fn timed_end_frees_the_next_number(
-  edit tracker: Tracker,
-  now: Time,
-  told: (Ticks, Ticks)?,
-  calls: [Call],
-) -> Bool {
-  proved require tracker.has_no_event_after(now)
-  claim result
+// "No beat is passed over." See Tracker.next_beat.
 
-  spec start = tracker
-  next = tracker.next_beat(now) else return true
-  match told {
-    some((period, tolerance)) => tracker.expect_period(period, tolerance, now) catch _ {}
-    none => tracker.restart(now)
-  }
-
-  if tracker.status(now) != :searching { return true }
-  for call in calls {
-    invariant tracker.has_same_beats(start) and tracker.was_ended_by(now)
-
-    match call {
-      :restart(later) => tracker.restart(later)
-      :expect_period(period, tolerance, later) => {
-        tracker.expect_period(period, tolerance, later) catch _ {}
-      }
-      :withdraw_expectation => tracker.withdraw_expectation()
-      :observe(time, reading) => {
-        outcome = tracker.observe(time, reading) catch _ { continue }
-        :acquired(found) = outcome else continue
-        given = reading else return true
-        return given < next.number or found.number == given
-      }
-    }
-  }
-
-  true
-}
+// "Predicted beats are consecutive."
 
 // Predicted beats are numbered one by one, whether or not they get events, and each is a plausible
 // period after the one before.
@@ -137,25 +123,35 @@ pub fn beats_are_consecutive(tracker: Tracker, now: Time, lead: Ticks) -> ProofO
   )
 }
 
-// A new lock's error says where its first beat was, and its predictions go on from there.
-pub fn first_error_places_the_beat(
-  edit tracker: Tracker,
-  time: Time,
-  reading: Reading?,
-) -> ProofOnly<Bool> {
+// "The rhythm agrees with the predictions." See also Tracker.rhythm.
+
+// The measured period is the one that predictions use, to within the tick that they're rounded to.
+pub fn period_is_the_spacing(tracker: Tracker, now: Time, lead: Ticks) -> ProofOnly<Bool> {
   claim result
 
-  outcome = tracker.observe(time, reading) catch _ { return proof_only(true) }
-  :acquired(first) = outcome else return proof_only(true)
-  next = tracker.next_beat(time) else return proof_only(false)
-  rhythm = tracker.rhythm(time) else return proof_only(false)
-  spacing = next.time - (time - first.error)
-  proof_only(
-    next.number == first.number + 1
-      and first.error.abs() <= next.window
-      and F64(spacing - 1) <= rhythm.period <= F64(spacing + 1)
-  )
+  beat = tracker.next_beat(now, lead) else return proof_only(true)
+  further = Ticks.of(beat.time - now) else return proof_only(true)
+  following = tracker.next_beat(now, further) else return proof_only(false)
+  rhythm = tracker.rhythm(now) else return proof_only(false)
+  spacing = following.time - beat.time
+  prove following.number == beat.number + 1
+  proof_only(F64(spacing - 1) <= rhythm.period <= F64(spacing + 1))
 }
+
+// Coasting changes neither the period, the jitter nor the window.
+pub proof fn coasting_keeps_the_pace(tracker: Tracker, now: Time, later: Time) {
+  claim if tracker.rhythm(now) is some(first) and tracker.rhythm(later) is some(second) {
+    identical(first.period, second.period) and identical(first.jitter, second.jitter)
+  }
+
+  claim if tracker.next_beat(now) is some(first) and tracker.next_beat(later) is some(second) {
+    first.window == second.window
+  }
+}
+
+// ---- Matches and strays
+
+// "The window decides what's matched."
 
 // While there's a lock, an event in a predicted beat's window is matched to that beat.
 pub fn inside_is_matched(
@@ -201,6 +197,58 @@ pub fn outside_changes_nothing(
   }
 }
 
+// A stray leaves what has been measured exactly as it was, for any time that's asked about.
+pub fn stray_leaves_the_rhythm(
+  edit tracker: Tracker,
+  time: Time,
+  reading: Reading?,
+  now: Time,
+) -> ProofOnly<Bool> {
+  claim result
+
+  before = tracker.rhythm(now)
+  outcome = tracker.observe(time, reading) catch _ { return proof_only(true) }
+  proof_only(outcome != :stray or identical(tracker.rhythm(now), before))
+}
+
+// "An error is measured from its beat." See also error_is_from_the_beat.
+
+// A new lock's error says where its first beat was, and its predictions go on from there.
+pub fn first_error_places_the_beat(
+  edit tracker: Tracker,
+  time: Time,
+  reading: Reading?,
+) -> ProofOnly<Bool> {
+  claim result
+
+  outcome = tracker.observe(time, reading) catch _ { return proof_only(true) }
+  :acquired(first) = outcome else return proof_only(true)
+  next = tracker.next_beat(time) else return proof_only(false)
+  rhythm = tracker.rhythm(time) else return proof_only(false)
+  spacing = next.time - (time - first.error)
+  proof_only(
+    next.number == first.number + 1
+      and first.error.abs() <= next.window
+      and F64(spacing - 1) <= rhythm.period <= F64(spacing + 1)
+  )
+}
+
+// ---- Keeping and losing a lock
+
+// "Too many misses end a lock." See also Tracker.status.
+
+// However the lock was steered, it's over once a silence is long enough to hold too many beats of
+// the longest period. With no match at all, there's no lock.
+pub proof fn silence_ends_the_lock(tracker: Tracker, now: Time, lead: Ticks) {
+  require if tracker.latest_match() is some((_, time)) {
+    now > time + (tracker.limits().max_misses + 2) * tracker.limits().longest
+  }
+
+  claim tracker.status(now) == :searching and tracker.next_beat(now, lead) is none
+}
+
+// "Skipping beats keeps the lock."
+
 // After any match that leaves a lock standing, events that are within 40% of the window of their
 // beats never end it. That holds however many there are, whichever beats they skip and whatever
 // strays came before that match, so only too many misses in a row can.
@@ -223,6 +271,8 @@ pub fn skipping_keeps_the_lock(edit tracker: Tracker, first: Event, events: [Eve
 
   true
 }
+
+// "Offbeats keep the lock."
 
 // No strays end a lock while two beats in three get an event that's within 40% of the window, with
 // a tick to spare. The rests needn't be even, so long as no stretch since the lock began is more
@@ -255,53 +305,13 @@ pub fn offbeats_keep_the_lock(edit tracker: Tracker, first: Event, events: [Even
   true
 }
 
-// However the lock was steered, it's over once a silence is long enough to hold too many beats of
-// the longest period. With no match at all, there's no lock.
-pub proof fn silence_ends_the_lock(tracker: Tracker, now: Time, lead: Ticks) {
-  require if tracker.latest_match() is some((_, time)) {
-    now > time + (tracker.limits().max_misses + 2) * tracker.limits().longest
-  }
+// ---- Expecting a period
 
-  claim tracker.status(now) == :searching and tracker.next_beat(now, lead) is none
-}
+// "The period stays in the band." See Tracker.rhythm, beats_are_consecutive above, and each call's
+// claim about expectation().
 
-// A stray leaves what has been measured exactly as it was, for any time that's asked about.
-pub fn stray_leaves_the_rhythm(
-  edit tracker: Tracker,
-  time: Time,
-  reading: Reading?,
-  now: Time,
-) -> ProofOnly<Bool> {
-  claim result
-
-  before = tracker.rhythm(now)
-  outcome = tracker.observe(time, reading) catch _ { return proof_only(true) }
-  proof_only(outcome != :stray or identical(tracker.rhythm(now), before))
-}
-
-// The measured period is the one that predictions use, to within the tick that they're rounded to.
-pub fn period_is_the_spacing(tracker: Tracker, now: Time, lead: Ticks) -> ProofOnly<Bool> {
-  claim result
-
-  beat = tracker.next_beat(now, lead) else return proof_only(true)
-  further = Ticks.of(beat.time - now) else return proof_only(true)
-  following = tracker.next_beat(now, further) else return proof_only(false)
-  rhythm = tracker.rhythm(now) else return proof_only(false)
-  spacing = following.time - beat.time
-  prove following.number == beat.number + 1
-  proof_only(F64(spacing - 1) <= rhythm.period <= F64(spacing + 1))
-}
-
-// Coasting changes neither the period, the jitter nor the window.
-pub proof fn coasting_keeps_the_pace(tracker: Tracker, now: Time, later: Time) {
-  claim if tracker.rhythm(now) is some(first) and tracker.rhythm(later) is some(second) {
-    identical(first.period, second.period) and identical(first.jitter, second.jitter)
-  }
-
-  claim if tracker.next_beat(now) is some(first) and tracker.next_beat(later) is some(second) {
-    first.window == second.window
-  }
-}
+// "A telling only ends a lock that's outside its band." See also Tracker.expect_period and
+// Tracker.withdraw_expectation.
 
 // Unless telling it a period ends the lock, that changes no prediction, status or measurement.
 pub fn telling_changes_nothing(
@@ -330,9 +340,47 @@ pub fn withdrawing_changes_nothing(
   proof_only(identical(answers(tracker, now, lead), before))
 }
 
-fn answers(tracker: Tracker, now: Time, lead: Ticks) -> (Beat?, Status, Rhythm?) {
-  (tracker.next_beat(now, lead), tracker.status(now), tracker.rhythm(now))
+// "Three events or a waking start a lock." See third_event_locks, first_event_wakes and
+// history_has_the_unmatched_pulses.
+
+// ---- Readings
+
+// "A new lock takes a reading that's high enough." See new_lock_takes_its_reading,
+// only_a_match_raises_the_number and coasted_numbers_stay_used.
+
+// "A timed end frees the next number."
+
+// If a restart or a telling ends a lock and gives its time, the number that was next at that time
+// is still free, as is any higher one. The next lock takes it as a reading, whenever that starts.
+pub fn timed_end_frees_the_next_number(
+  edit tracker: Tracker,
+  now: Time,
+  told: (Ticks, Ticks)?,
+  calls: [Call],
+) -> Bool {
+  proved require tracker.has_no_event_after(now)
+  claim result
+
+  spec start = tracker
+  next = tracker.next_beat(now) else return true
+  match told {
+    some((period, tolerance)) => tracker.expect_period(period, tolerance, now) catch _ {}
+    none => tracker.restart(now)
+  }
+
+  if tracker.status(now) != :searching { return true }
+  for call in calls {
+    invariant tracker.has_same_beats(start) and tracker.was_ended_by(now)
+
+    some(:acquired(found)) = make(edit tracker, call) else continue
+    :observe(_, some(given)) = call else return true
+    return given < next.number or found.number == given
+  }
+
+  true
 }
+
+// "An ignored reading changes nothing."
 
 // A reading that isn't taken leaves the answer and the tracker just as if there had been none.
 pub fn ignored_reading_changes_nothing(
@@ -351,8 +399,10 @@ pub fn ignored_reading_changes_nothing(
   )
 }
 
+// "A reading changes only numbers." See also like_trackers_answer_alike, in claims/terms.stet.
+
 // Taken or not, a reading changes at most the number and the missed beats in its event's answer,
-// and the tracker's numbering. See like_trackers_answer_alike for what the tracker then says.
+// and the tracker's numbering.
 pub fn reading_changes_only_numbers(
   edit tracker: Tracker,
   time: Time,
@@ -369,9 +419,4 @@ pub fn reading_changes_only_numbers(
   }
 
   proof_only(is_alike and tracker.is_like(unread))
-}
-
-// It's none if the event fails.
-fn outcome_of(edit tracker: Tracker, time: Time, reading: Reading?) -> Outcome? {
-  tracker.observe(time, reading) catch _ { return none }
 }

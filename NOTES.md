@@ -12,7 +12,7 @@ None.
 4. While there's a lock, an event outside the window never moves a prediction.
 5. Too many misses in a row always end the lock, even if no event ever comes again, and however many strays come meanwhile.
 6. The period is always in the range that I gave. While I expect a period, it's also in the band.
-7. A real rhythm is found and followed, however often it bounces, if each burst is over within a third of my range's shortest period. With the default settings noise isn't taken for one, unless its gaps are spread evenly, or are otherwise more regular than chance. A pulse that has a steady echo from the start may be taken for a faster rhythm, if my range allows one. While I expect a period, noise passes for a rhythm more often, and a wrong expectation may lock on to some of the beats.
+7. A real rhythm is found and followed, however often it bounces, if each burst is over within a third of my range's shortest period. With the default settings noise isn't taken for one, unless its intervals are spread evenly, or are otherwise more regular than chance. A pulse that has a steady echo from the start may be taken for a faster rhythm, if my range allows one. While I expect a period, noise passes for a rhythm more often, and a wrong expectation may lock on to some of the beats.
 8. A tempo that sways gently keeps its lock and its count with the default settings, whether it sways from the start or after a long steady stretch. Gently includes 3% either way over 32 beats, with jitter whose standard deviation is up to 2% of a period.
 9. On a steady rhythm, nudges get gentler, and predictions are nearer the true beats than the events are.
 10. Skipping beats never costs me the lock or the count, unless I miss too many in a row. While the events fit the lock, the gaps are missed beats, however long that lasts and whatever other period in my range would fit. An odd stray among them doesn't change that.
@@ -21,7 +21,7 @@ None.
     - Both take up to 30 exact events if the lock has had some that weren't exact.
     - The rule stops at the first very long gap, at a gap straight after a lock on three events, and at heavy jitter, since the window doesn't widen while coasting.
 11. A lock gives way when repeated strays show a new pace, or when its rhythm turns to noise. A pace that's nearly doubled, or faster, may pass for offbeats for good. A new pace or phase that never lands in a window ends a lock only by its misses, since rule 4 comes first.
-12. Offbeats that are outside every window never cost me a lock or its count while two beats in three still get their event on time. They're strays, however many and however regular they are. With more rests than that, the lock may give way.
+12. Offbeats that are outside every window never cost me a lock or its count while two beats in three still get their event on time. They're strays, however many and however regular they are. With more misses than that, the lock may give way.
 13. Telling it a period ends the latest lock at once if that lock's period is outside the band. Otherwise it changes no prediction, status or measurement, and withdrawing never does. Neither forgets an event. A period outside my range is refused, and changes nothing.
 14. A reading of my counter changes only numbers and counts of missed beats. It never changes whether an event fails, acquires or is matched, or any error, predicted time, window, status or measurement. Wherever it isn't used, the event is answered just as if it had none.
 

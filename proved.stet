@@ -305,7 +305,7 @@ pub fn offbeats_keep_the_lock(edit tracker: Tracker, first: Event, events: [Even
   true
 }
 
-// ---- Expecting a period
+// ---- Expectations
 
 // "The period stays in the band." See Tracker.rhythm, beats_are_consecutive above, and each call's
 // claim about expectation().

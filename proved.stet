@@ -30,9 +30,9 @@ inline fn make(edit tracker: Tracker, call: Call) -> Outcome? {
   match call {
     :observe(time, reading) => return outcome_of(edit tracker, time, reading)
     :restart(now) => tracker.restart(now)
-    :expect_period(period, tolerance, now) => tracker.expect_period(
-      period, tolerance, now,
-    ) catch _ {}
+    :expect_period(period, tolerance, now) => {
+      tracker.expect_period(period, tolerance, now) catch _ {}
+    }
     :withdraw_expectation => tracker.withdraw_expectation()
   }
 

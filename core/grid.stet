@@ -1,5 +1,5 @@
 // Evenly spaced, numbered beats. Every prediction and every decision to accept an event is made
-// here, in whole numbers, so none of them loses precision however large the clock's readings are.
+// here, in whole numbers, so none of them loses precision however large the times are.
 
 import ./fine { FinePeriod, FineTime, fine_bits, fine_per_tick, middle_of }
 import ./settings { Time, WindowPercent }

@@ -1,7 +1,7 @@
 // Follows one rhythm, from when it's found until it's lost.
 
 import ./ending { Ending }
-import ./fine { FinePeriod, fine_per_tick, from_fine, middle_of, part_of, plausible, to_fine }
+import ./fine { fine_per_tick, from_fine, middle_of, part_of, plausible, to_fine }
 import ./fitting { Fit }
 import ./grid { Grid, Timing }
 import ./history { History }

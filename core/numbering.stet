@@ -5,22 +5,22 @@ import ./history { History }
 import ./lock { Lock }
 import ./settings { Settings, Time }
 
-// The lowest number that the next lock may start on, at this time. Those below
-// it were matched, or were missed while coasting.
+// The lowest number that the next lock may give to an event at this time. Those below it were
+// matched, or were missed while coasting.
 pub fn first_unused(lost: Lock, time: Time, settings: Settings) -> Int {
   lost.grid.number + 1 + min(lost.grid.misses(lost.ending.coasted_until(time)), settings.max_misses)
 }
 
-// The number that the next lock gives to its first event, at this time. It's
-// never less than the last that was predicted while coasting, even if the pace has slowed.
+// The number that the next lock gives to its first event. It's never less than the last that was
+// predicted while coasting, even if the pace has slowed.
 pub fn number_for(lost: Lock, fit: Fit, history: History, time: Time, settings: Settings) -> Int {
   coasted = first_unused(lost, time, settings)
 
-  // The gap before the fit began is counted at this lock's pace, and the rest at the fit's.
+  // The time before the fit began is counted at the old lock's pace, and the rest at the fit's.
   counted = beat_at(lost, fit.start, history) + fit.beats
   if fit.start >= lost.latest_match { return max(counted, coasted) }
 
-  // A slower fit has fewer beats than this lock has already numbered, but those since still count.
+  // A slower fit has fewer beats than the old lock has numbered, but those since still count.
   since = (F64(time - lost.latest_match) / fit.period).round().to_int()
     else panic("there are fewer beats than ticks")
   max(max(counted, lost.grid.number + since), coasted)

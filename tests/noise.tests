@@ -64,7 +64,7 @@ test "errors end a lock once they've lately averaged over 45% of the window" {
 }
 
 // README.md gives these, which are percentages of the time. They vary a little from run to run.
-test "evenly spread gaps pass for a rhythm more often, and narrower settings help" {
+test "evenly spread intervals pass for a rhythm more often, and narrower settings help" {
   (shortest, longest, window_percent, max_misses, percent) = each(
     (250, 1500, 15, 6, 22.0),
     (250, 1500, 10, 6, 6.0),

@@ -36,7 +36,7 @@ fn first_locks(times: List<Int>) -> List<(Int, Int)> {
   locks(edit tracker, times)
 }
 
-// Half of the window is 37.5, and a bounce is a gap of up to 18, whatever the band is.
+// Half of the window is 37.5, and a bounce is an interval of up to 18, whatever the band is.
 test first_locks {
   [0, 537, 1000]                  => [(1000, 2)]
   [0, 463, 1000]                  => [(1000, 2)]

@@ -32,6 +32,11 @@ pub fn from_fine(period: FinePeriod) -> F64 {
   if fraction == 0.0 { F64(whole) } else { min(F64(whole) + fraction, F64(whole + 1)) }
 }
 
+// The same as F64(fine), but quicker for the usual length, which is within an Int.
+pub fn to_float(fine: i128) -> F64 {
+  if Int.of(fine) is some(small) { F64(small) } else { F64(fine) }
+}
+
 // An event may have come at any time in its tick, so it's taken to be in the middle.
 pub fn middle_of(time: Time) -> i128 { i128(time) * fine_per_tick + fine_per_tick / 2 }
 

@@ -1,7 +1,7 @@
 // Evenly spaced, numbered beats. Every prediction and every decision to accept an event is made
 // here, in whole numbers, so none of them loses precision however large the times are.
 
-import ./fine { FinePeriod, FineTime, fine_bits, fine_per_tick, middle_of }
+import ./fine { FinePeriod, FineTime, fine_bits, fine_per_tick, middle_of, to_float }
 import ./settings { Time, WindowPercent }
 
 pub data Grid {
@@ -65,7 +65,7 @@ pub fn Grid.timing_of(self, beat: Int, time: Time) -> Timing {
   window = @window()
   predicted = @phase + beats * @period
   fine_error = middle_of(time) - predicted
-  fraction = F64(fine_error) / F64(fine_per_tick) / F64(window)
+  fraction = to_float(fine_error) / F64(fine_per_tick) / F64(window)
   Timing { beats, window, error: Int(time - (predicted >> fine_bits)), fine_error, fraction }
 }
 

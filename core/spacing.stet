@@ -9,8 +9,11 @@ pub type Spacing =
   | starts_burst
 
 pub fn spacing_of(interval: Int, settings: Settings) -> Spacing {
-  if is_bounce(interval, settings) { return :bounce }
-  if is_in_burst(interval, settings) { :in_burst } else { :starts_burst }
+  claim (result == :bounce) == is_bounce(interval, settings)
+
+  // Every bounce is in a burst, and that's the quicker test.
+  if not is_in_burst(interval, settings) { return :starts_burst }
+  if is_bounce(interval, settings) { :bounce } else { :in_burst }
 }
 
 pub fn is_bounce(interval: Int, settings: Settings) -> Bool {

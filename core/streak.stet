@@ -9,7 +9,7 @@
 // was a stray, its pull on the period would add up over the next gap, and lose the beat after it.
 
 import ./filter { Nudge }
-import ./fine { fine_per_tick, overlaps_band }
+import ./fine { fine_per_tick, overlaps_band, to_float }
 import ./fitting { Fit }
 import ./grid { Grid }
 import ./settings { Settings, Time }
@@ -77,7 +77,10 @@ pub fn Streak.leeway(self, grid: Grid, error: F64) -> Leeway? {
   unit = tick / F64(fine_per_tick)
   (middle, reach) = if @has_slipped { (0.0, slip_limit) } else { (error, tick / 2.0) }
   Leeway {
-    least: Nudge { phase: middle - reach, period: F64(min(@shortest - grid.period, 0)) * unit },
-    most: Nudge { phase: middle + reach, period: F64(max(@longest - grid.period, 0)) * unit },
+    least: Nudge {
+      phase: middle - reach,
+      period: to_float(min(@shortest - grid.period, 0)) * unit,
+    },
+    most: Nudge { phase: middle + reach, period: to_float(max(@longest - grid.period, 0)) * unit },
   }
 }
